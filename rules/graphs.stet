@@ -1,0 +1,50 @@
+// The labeled graphs that users supply.
+
+// An edge between two nodes, which are given by their positions in the graph's `nodes`. Two edges
+// are alike if their keys are equal, and both are undirected or both point the same way.
+pub data Edge<E: Key + Copy + Owned> { from: Int, to: Int, key: E, is_directed: Bool = false }
+
+// `nodes` has a key for each node, and two nodes are alike if their keys are equal. A graph may
+// have loops, parallel edges, and a mix of directed and undirected edges.
+pub type Graph<N: Key + Copy + Owned, E: Key + Copy + Owned> {
+  pub readonly nodes: List<N>,
+  pub readonly edges: List<Edge<E>>,
+}
+  claim every edge in @edges { 0 <= edge.from < @nodes.size and 0 <= edge.to < @nodes.size }
+
+// The edge at this position names a node that the graph doesn't have.
+pub data DanglingEdge { edge: Int }
+
+DanglingEdge is Shown {
+  fn text(self) -> Text { "edge {@edge} names a node that isn't in the graph" }
+}
+
+pub fn Graph.new(take nodes: List<N>, take edges: List<Edge<E>>) -> Graph<N, E> fails DanglingEdge {
+  claim succeeds == every edge in old edges {
+    0 <= edge.from < (old nodes).size and 0 <= edge.to < (old nodes).size
+  }
+
+  claim if succeeds {
+    identical(result.nodes, old nodes) and identical(result.edges, old edges)
+  }
+
+  for at, edge in edges {
+    if not (0 <= edge.from < nodes.size and 0 <= edge.to < nodes.size) {
+      fail DanglingEdge { edge: at }
+    }
+  }
+
+  Graph { nodes, edges }
+}
+
+// Each edge is its two nodes, in either order, and its key.
+pub fn Graph.undirected(take nodes: List<N>, edges: [(Int, Int, E)]) -> Graph<N, E>
+    fails DanglingEdge {
+  Graph.new(nodes, edges.map(((from, to, key)) => Edge { from, to, key }))
+}
+
+// Each edge is the node that it leaves, the node that it points to, and its key.
+pub fn Graph.directed(take nodes: List<N>, edges: [(Int, Int, E)]) -> Graph<N, E>
+    fails DanglingEdge {
+  Graph.new(nodes, edges.map(((from, to, key)) => Edge { from, to, key, is_directed: true }))
+}

@@ -1,0 +1,13 @@
+test "a graph keeps its edges in the order that they were given" {
+  road = Graph.undirected(["a", "b"], [(1, 0, "road"), (0, 0, "ring")])
+  expect road.edges == [Edge { from: 1, to: 0, key: "road" }, Edge { from: 0, to: 0, key: "ring" }]
+
+  arrow = Graph.directed([7, 8], [(1, 0, 5)])
+  expect arrow.edges == [Edge { from: 1, to: 0, key: 5, is_directed: true }]
+}
+
+test "an edge to a missing node is refused" {
+  missing = each(-1, 2, Int.max_value())
+  expect Graph.undirected([7, 8], [(0, 1, 0), (missing, 1, 0)]) fails DanglingEdge { edge: 1 }
+  expect Graph.directed([7, 8], [(0, missing, 0)]) fails DanglingEdge { edge: 0 }
+}
