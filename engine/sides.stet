@@ -1,0 +1,63 @@
+// The two graphs, laid out for the search.
+
+import ../rules/graphs { Graph }
+import ./numbering { Node }
+
+// The nodes at `start..end` in a side's `members`, which have a kind or a link in common.
+pub data Group { label: Int, start: Int, end: Int }
+
+// One of the two graphs. Each list of groups is in order of their labels.
+pub data Side {
+  node_count: Size,
+  by_kind: List<Group>,
+  // Each node's neighbors, grouped by how it's linked to them.
+  by_link: List<List<Group>>,
+  members: List<Int>,
+}
+
+// The positions of the two graphs, in any array that has an item for each.
+pub const left = 0
+pub const right = 1
+
+pub type Sides = [Side; 2]
+
+pub fn Side.nodes_in(self, group: Group) -> [Int] { @members[group.start..group.end] }
+
+pub fn prepare<N: Key + Copy + Owned, E: Key + Copy + Owned>(
+  left_graph: Graph<N, E>,
+  right_graph: Graph<N, E>,
+) -> Sides {
+  numbered = numbering.number(left_graph, right_graph)
+  [arrange(numbered[left]), arrange(numbered[right])]
+}
+
+// The search tries a group's nodes in order. Those with the most neighbors come first, since
+// pairing them rules out the most.
+fn arrange(nodes: [Node]) -> Side {
+  ranks = nodes.map(node => -node.links.size)
+
+  var members = List<Int>()
+  by_kind =
+    add_groups(edit members, List.filled_by(nodes.size, node => (node, nodes[node].kind)), ranks)
+  by_link = nodes.map(
+    node => add_groups(edit members, node.links.map(link => (link.to, link.label)), ranks)
+  )
+  Side { node_count: nodes.size, by_kind, by_link, members }
+}
+
+// Each item of `labeled` is a node and its label.
+fn add_groups(
+  edit members: List<Int>,
+  take labeled: List<(Int, Int)>,
+  ranks: [Int],
+) -> List<Group> {
+  labeled.sort_by(((node, label)) => (label, ranks[node]))
+
+  var groups = List<Group>()
+  for run in labeled.chunks_by(((_, label)) => label) {
+    groups.push(Group { label: run[0].1, start: members.size, end: members.size + run.size })
+    for (node, _) in run { members.push(node) }
+  }
+
+  groups
+}
