@@ -1,0 +1,32 @@
+// Graphs for the tests to search.
+
+import random { Rng }
+import ../rules/graphs { Edge, Graph }
+
+pub type Sample = Graph<Int, Int>
+
+// A graph of up to `max_nodes` nodes. Some are simple and undirected, and others have arrows, loops
+// and parallel edges. They have few keys, so that two of them have much in common.
+pub fn small(edit rng: Rng, max_nodes: Int) -> Sample {
+  node_count = max(rng.below(max_nodes + 1), rng.below(max_nodes + 1))
+  node_keys = 1 + rng.below(2)
+  edge_keys = 1 + rng.below(2)
+  percent_linked = [15, 30, 50, 90][rng.below(4)]
+  percent_directed = [0, 0, 30, 100][rng.below(4)]
+  percent_extra = [0, 0, 15][rng.below(3)]
+
+  var edges = List<Edge<Int>>()
+  for a in 0..node_count {
+    for b in 0..=a {
+      copies = Int(a != b and rng.below(100) < percent_linked) + Int(rng.below(100) < percent_extra)
+      for _ in 0..copies {
+        (from, to) = if rng.below(2) == 0 { (a, b) } else { (b, a) }
+        is_directed = rng.below(100) < percent_directed
+        edges.push(Edge { from, to, key: rng.below(edge_keys), is_directed })
+      }
+    }
+  }
+
+  rng.shuffle(edit edges)
+  Graph.new(List.filled_by(node_count, _ => Int(rng.below(node_keys))), edges)
+}
