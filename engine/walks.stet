@@ -1,0 +1,117 @@
+// Branch and bound, as a depth-first walk that can pause after any step.
+//
+// Each level of the tree decides one left node. It has a branch for each right node in its class,
+// and a last branch that leaves it out.
+
+import ../rules/mappings { Pair }
+import ./classes { Classes, Mark }
+import ./sides { Sides, left, right }
+
+pub type Walk {
+  graphs: Sides,
+  classes: Classes,
+  // The choices that lead from the root of the tree to here, and the pairs that they've made.
+  path: List<Choice> = [],
+  pairs: List<Pair> = [],
+  // The largest mapping at any dead end so far.
+  record: List<Pair> = [],
+  pub readonly is_finished: Bool = false,
+}
+
+data Choice {
+  node: Int,
+  class: Int,
+  // How things stood before any branch was taken.
+  mark: Mark,
+  pair_count: Size,
+  // No mapping under this choice is larger.
+  bound: Int,
+  branch: Branch = :not_started,
+}
+
+// A partner is given by its position in the right side's `members`.
+type Branch = not_started | paired(Int) | left_out
+
+pub fn Walk.new(take graphs: Sides) -> Walk { Walk { classes: Classes(graphs), graphs } }
+
+// The largest mapping so far, in the order that it grew.
+pub fn Walk.best(self) -> [Pair] {
+  if @holds_best() { @pairs } else { @record }
+}
+
+// Moves to the next node of the tree that's worth a visit.
+pub fn Walk.step(edit self) {
+  require not @is_finished
+
+  if @next_choice() is some(choice) and choice.bound > @record.size {
+    @path.push(choice)
+  } else {
+    @backtrack()
+  }
+
+  if @path.is_empty() { @is_finished = true } else { @take_next_branch() }
+}
+
+fn Walk.holds_best(self) -> Bool { @pairs.size > @record.size }
+
+// Takes a node from the class whose larger side is smallest, as McSplit does.
+fn Walk.next_choice(self) -> Choice? {
+  class = try @smallest_class()
+  members = @graphs[left].nodes_in(@classes.all[class].groups[left])
+  node = members.first_where(node => @classes.class_of[left][node] == class)
+    else panic("a live class has a left node")
+  Choice {
+    node,
+    class,
+    mark: @classes.mark(),
+    pair_count: @pairs.size,
+    bound: @pairs.size + @classes.capacity,
+  }
+}
+
+fn Walk.smallest_class(self) -> Int? {
+  var smallest: Int? = none, least = Int.max_value()
+  for at in @classes.live.iter() {
+    class = @classes.all[at]
+    size = max(class.sizes[left], class.sizes[right])
+    if size < least { (smallest, least) = (at, size) }
+  }
+
+  smallest
+}
+
+// Goes back to the latest choice that has another branch, and could still beat the record.
+fn Walk.backtrack(edit self) {
+  if @holds_best() { @record = @pairs }
+  while @path.last() is some(choice)
+      and (choice.branch is :left_out or choice.bound <= @record.size) {
+    _ = @path.pop()
+  }
+}
+
+fn Walk.take_next_branch(edit self) {
+  edit choice = @path[@path.size - 1]
+  @classes.undo(choice.mark)
+  @pairs.truncate(choice.pair_count)
+
+  choice.branch = choice.next_branch(@graphs, @classes)
+  if choice.branch is :paired(position) {
+    pair = Pair(choice.node, @graphs[right].members[position])
+    @classes.pair(@graphs, pair)
+    @pairs.push(pair)
+  } else {
+    @classes.remove(left, choice.node)
+  }
+}
+
+fn Choice.next_branch(self, graphs: Sides, classes: Classes) -> Branch {
+  group = classes.all[@class].groups[right]
+  start = if @branch is :paired(position) { position + 1 } else { group.start }
+  for position in start..group.end {
+    if classes.class_of[right][graphs[right].members[position]] == @class {
+      return :paired(position)
+    }
+  }
+
+  :left_out
+}

@@ -1,0 +1,37 @@
+import random
+import subgraph { Graph, Pair, Search }
+import ./model
+import ./samples { Sample }
+
+test "a search finds a largest mapping" (seed: u64) {
+  var rng = random.new(seed)
+  left = samples.small(edit rng, 6)
+  right = samples.small(edit rng, 6)
+  mappings = model.all_mappings(left, right)
+
+  var search = Search(left, right)
+  answer = search.run()
+  expect mappings.has(answer.pairs)
+  expect mappings.all(pairs => pairs.size <= answer.pairs.size)
+}
+
+test "a path isn't part of a triangle, since its ends aren't linked" {
+  path = Graph.undirected([0, 0, 0], [(0, 1, 0), (1, 2, 0)])
+  triangle = Graph.undirected([0, 0, 0], [(0, 1, 0), (1, 2, 0), (2, 0, 0)])
+  var search = Search(path, triangle)
+  expect search.run().pairs.size == 2
+}
+
+test "arrows have to point the same way" {
+  chain = Graph.directed(["read", "check", "save"], [(0, 1, "then"), (1, 2, "then")])
+  fork = Graph.directed(["check", "save", "read"], [(0, 1, "then"), (0, 2, "then"), (2, 1, "then")])
+  var search = Search(chain, fork)
+  expect search.run().pairs == [Pair(1, 0), Pair(2, 1)]
+}
+
+test "graphs may have nothing in common" {
+  one: Sample = Graph.new([1], [])
+  other: Sample = Graph.new(each([], [2]), [])
+  var search = Search(one, other)
+  expect search.run().pairs == []
+}
