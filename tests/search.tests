@@ -1,5 +1,5 @@
 import random
-import subgraph { Graph, Pair, Search }
+import subgraph { Graph, Leftover, Pair, Search }
 import ./model
 import ./samples { Sample }
 
@@ -34,4 +34,17 @@ test "graphs may have nothing in common" {
   other: Sample = Graph.new(each([], [2]), [])
   var search = Search(one, other)
   expect search.run().pairs == []
+}
+
+test "an edge is left over if either of its ends is" {
+  flat = Graph.undirected(["hall", "bath", "kitchen"], [(0, 1, "door"), (0, 2, "arch")])
+  house = Graph.undirected(
+    ["porch", "garden", "kitchen", "hall"],
+    [(0, 1, "steps"), (2, 3, "arch"), (3, 0, "door")],
+  )
+  var search = Search(flat, house)
+  answer = search.run()
+  expect answer.pairs == [Pair(0, 3), Pair(2, 2)]
+  expect answer.left_only == Leftover { nodes: [1], edges: [0] }
+  expect answer.right_only == Leftover { nodes: [0, 1], edges: [0, 2] }
 }
