@@ -39,6 +39,13 @@ pub fn Walk.best(self) -> [Pair] {
   if @holds_best() { @pairs } else { @record }
 }
 
+// No mapping is larger than this. All that's left to search lies under the first choice that has
+// another branch.
+pub fn Walk.upper_bound(self) -> Int {
+  if @is_finished { return @record.size }
+  max(@record.size, @path.first_where(choice => choice.is_open())?.bound else @bound_here())
+}
+
 // Moves to the next node of the tree that's worth a visit.
 pub fn Walk.step(edit self) {
   require not @is_finished
@@ -54,19 +61,15 @@ pub fn Walk.step(edit self) {
 
 fn Walk.holds_best(self) -> Bool { @pairs.size > @record.size }
 
+fn Walk.bound_here(self) -> Int { @pairs.size + @classes.capacity }
+
 // Takes a node from the class whose larger side is smallest, as McSplit does.
 fn Walk.next_choice(self) -> Choice? {
   class = try @smallest_class()
   members = @graphs[left].nodes_in(@classes.all[class].groups[left])
   node = members.first_where(node => @classes.class_of[left][node] == class)
     else panic("a live class has a left node")
-  Choice {
-    node,
-    class,
-    mark: @classes.mark(),
-    pair_count: @pairs.size,
-    bound: @pairs.size + @classes.capacity,
-  }
+  Choice { node, class, mark: @classes.mark(), pair_count: @pairs.size, bound: @bound_here() }
 }
 
 fn Walk.smallest_class(self) -> Int? {
@@ -83,8 +86,7 @@ fn Walk.smallest_class(self) -> Int? {
 // Goes back to the latest choice that has another branch, and could still beat the record.
 fn Walk.backtrack(edit self) {
   if @holds_best() { @record = @pairs }
-  while @path.last() is some(choice)
-      and (choice.branch is :left_out or choice.bound <= @record.size) {
+  while @path.last() is some(choice) and (not choice.is_open() or choice.bound <= @record.size) {
     _ = @path.pop()
   }
 }
@@ -103,6 +105,8 @@ fn Walk.take_next_branch(edit self) {
     @classes.remove(left, choice.node)
   }
 }
+
+fn Choice.is_open(self) -> Bool { @branch is not :left_out }
 
 fn Choice.next_branch(self, graphs: Sides, classes: Classes) -> Branch {
   group = classes.all[@class].groups[right]

@@ -13,6 +13,7 @@ test "a search finds a largest mapping" (seed: u64) {
   answer = search.run()
   expect mappings.has(answer.pairs)
   expect mappings.all(pairs => pairs.size <= answer.pairs.size)
+  expect answer.is_largest()
 }
 
 test "a path isn't part of a triangle, since its ends aren't linked" {
