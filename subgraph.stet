@@ -13,6 +13,7 @@ pub type Graph<N: Key + Copy + Owned, E: Key + Copy + Owned> = graphs.Graph<N, E
 pub type Edge<E: Key + Copy + Owned> = graphs.Edge<E>
 pub type DanglingEdge = graphs.DanglingEdge
 pub type Pair = mappings.Pair
+pub type Conflict = mappings.Conflict
 pub type Leftover = leftovers.Leftover
 
 pub data Answer {
@@ -32,23 +33,37 @@ pub fn Answer.is_largest(self) -> Bool { @pairs.size == @upper_bound }
 pub type Search<N: Key + Copy + Owned, E: Key + Copy + Owned> {
   pub readonly left: Graph<N, E>,
   pub readonly right: Graph<N, E>,
-  pub readonly best: List<Pair> = [],
+  pub readonly known: List<Pair>,
+  pub readonly best: List<Pair>,
   pub readonly upper_bound: Int,
   walk: Walk,
 }
   claim is_mapping(@left, @right, @best)
+  claim every pair in @known { @best.has(pair) }
   claim every method {
     @best.size >= old @best.size and @upper_bound <= old @upper_bound
   }
   claim every method {
-    identical(@left, old @left) and identical(@right, old @right)
+    identical(@left, old @left) and identical(@right, old @right) and @known == old @known
   }
 
-pub fn Search.new(take left: Graph<N, E>, take right: Graph<N, E>) -> Search<N, E> {
-  claim identical(result.left, old left) and identical(result.right, old right)
+// Prepares a search for the largest mapping that has all of the `known` pairs.
+pub fn Search.new(
+  take left: Graph<N, E>,
+  take right: Graph<N, E>,
+  known: [Pair] = [],
+) -> Search<N, E> fails Conflict {
+  claim succeeds == is_mapping(old left, old right, known)
+  claim if succeeds {
+    identical(result.left, old left)
+      and identical(result.right, old right)
+      and result.known == known
+  }
 
-  walk = Walk(sides.prepare(left, right))
-  Search { left, right, upper_bound: walk.upper_bound(), walk }
+  check_mapping(left, right, known)
+  pins = Set.of(known).keys().sorted_by(pair => pair.left)
+  walk = Walk(sides.prepare(left, right, pins), pins)
+  Search { left, right, known, best: pins, upper_bound: walk.upper_bound(), walk }
 }
 
 // Searches to the end. The problem is NP-hard, so on large graphs that may take too long.
@@ -85,7 +100,15 @@ fn Search.record_progress(edit self) {
   // The walk isn't proved, so nothing that it finds gets out unchecked.
   pairs = @walk.best().sorted_by(pair => pair.left)
   check_mapping(@left, @right, pairs) catch _ { panic("the walk only makes valid mappings") }
+  if not has_all(pairs, @known) { panic("the walk keeps the known pairs") }
   @best = pairs
+}
+
+fn has_all(pairs: [Pair], wanted: [Pair]) -> Bool {
+  claim result == every pair in wanted { pairs.has(pair) }
+
+  present = Set.of(pairs)
+  wanted.all(pair => present.has(pair))
 }
 
 fn Search.answer(self) -> Answer {

@@ -11,6 +11,8 @@ pub data Class {
   // The class's nodes on each side are those of this group that `class_of` still gives to it.
   groups: [Group; 2] = [no_nodes, no_nodes],
   sizes: [Int; 2] = [0, 0],
+  // Whether the class is just a known pair.
+  is_pinned: Bool = false,
   // While a class is being split, this is where the nodes that leave it go.
   child: Int? = none,
 }
@@ -45,7 +47,8 @@ pub fn Classes.new(graphs: Sides) -> Classes {
   }
 
   match_up(graphs[left].by_kind, graphs[right].by_kind, groups => {
-    classes.all.push(Class { groups })
+    is_pinned = graphs[left].nodes_in(groups[left]).any(node => graphs[left].is_pinned[node])
+    classes.all.push(Class { groups, is_pinned })
     for side, group in groups {
       for node in graphs[side].nodes_in(group) { classes.place(side, node, classes.all.size - 1) }
     }
@@ -87,7 +90,7 @@ fn Classes.split(edit self, graphs: Sides, groups: [Group; 2]) {
       parent = @class_of[side][node]
       if @all[parent].child is none and @live.has(parent) {
         @all[parent].child = @all.size
-        @all.push(Class { groups })
+        @all.push(Class { groups, is_pinned: @all[parent].is_pinned })
         @splitting.push(parent)
       }
 

@@ -1,21 +1,24 @@
 // Replaces the user's keys by numbers, which are equal exactly when what they stand for is alike,
 // whichever graph it's in.
 
-import ../rules/graphs { Edge, Graph }
+import ../rules/graphs { Graph }
+import ../rules/mappings { Pair }
 
 // The label stands for all the edges between two nodes, as one of them sees those edges.
 pub data Link { to: Int, label: Int }
 
-// The kind stands for a node's key and its loops, and only nodes of one kind can be partners.
-// There's a link to each neighbor, in order of their positions.
-pub data Node { kind: Int, links: List<Link> }
+// Only nodes of one kind can be partners. There's a link to each neighbor, in order of their
+// positions.
+pub data Node { kind: Int, is_pinned: Bool, links: List<Link> }
 
 type Direction = undirected | outgoing | incoming
 
 // An edge, as one of its nodes sees it.
 data End { neighbor: Int, key: Int, direction: Direction }
 
-data Kind { key: Int, loops: Int? }
+// A node of a known pair is a pin, which is named by that pair's position. So a pin's kind is
+// shared only by its partner, and nodes of one kind can't conflict with any known pair.
+data Kind { key: Int, loops: Int?, pin: Int?, links_to_pins: List<(Int, Int)> }
 
 // The numbers that have been given out so far.
 type Numbering<N: Key + Copy + Owned, E: Key + Copy + Owned> {
@@ -28,9 +31,16 @@ type Numbering<N: Key + Copy + Owned, E: Key + Copy + Owned> {
 pub fn number<N: Key + Copy + Owned, E: Key + Copy + Owned>(
   left: Graph<N, E>,
   right: Graph<N, E>,
+  known: [Pair] = [],
 ) -> [List<Node>; 2] {
   var numbering = Numbering<N, E> {}
-  [numbering.nodes(left), numbering.nodes(right)]
+  var left_pins = Map<Int, Int>(), right_pins = Map<Int, Int>()
+  for pin, pair in known {
+    left_pins[pair.left] = pin
+    right_pins[pair.right] = pin
+  }
+
+  [numbering.nodes(left, left_pins), numbering.nodes(right, right_pins)]
 }
 
 fn number_of<T: Key + Copy + Owned>(edit numbers: Map<T, Int>, value: T) -> Int {
@@ -38,15 +48,21 @@ fn number_of<T: Key + Copy + Owned>(edit numbers: Map<T, Int>, value: T) -> Int 
   numbers.get_or_insert(value, next)
 }
 
-fn Numbering.nodes(edit self, graph: Graph<N, E>) -> List<Node> {
+fn Numbering.nodes(edit self, graph: Graph<N, E>, pins: Map<Int, Int>) -> List<Node> {
   var nodes = List<Node>()
   for node, ends in @ends(graph) {
     var links = @links_of(ends)
     loops = links.first_where(link => link.to == node)?.label
     links.retain(link => link.to != node)
 
-    kind = Kind { key: number_of(edit @node_keys, graph.nodes[node]), loops }
-    nodes.push(Node { kind: number_of(edit @kinds, kind), links })
+    kind = Kind {
+      key: number_of(edit @node_keys, graph.nodes[node]),
+      loops,
+      pin: pins.get(node),
+      links_to_pins: links.filter_map(link => (try pins.get(link.to), link.label)).sorted(),
+    }
+
+    nodes.push(Node { kind: number_of(edit @kinds, kind), is_pinned: pins.has(node), links })
   }
 
   nodes

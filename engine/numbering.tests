@@ -20,3 +20,10 @@ test "an arrow looks different from its two ends" {
   expect left.map(node => node.links[0].label) == [0, 1]
   expect right.map(node => node.links[0].label) == [1, 0]
 }
+
+test "a known pair sets apart its own nodes, and their neighbors" {
+  path = Graph.undirected([0, 0, 0], [(0, 1, 5), (1, 2, 5)])
+  [left, right] = number(path, path, [Pair(0, 2)])
+  expect left.map(node => node.kind) == [0, 1, 2]
+  expect right.map(node => node.kind) == [2, 1, 0]
+}

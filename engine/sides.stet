@@ -1,6 +1,7 @@
 // The two graphs, laid out for the search.
 
 import ../rules/graphs { Graph }
+import ../rules/mappings { Pair }
 import ./numbering { Node }
 
 // The nodes at `start..end` in a side's `members`, which have a kind or a link in common.
@@ -9,6 +10,8 @@ pub data Group { label: Int, start: Int, end: Int }
 // One of the two graphs. Each list of groups is in order of their labels.
 pub data Side {
   node_count: Size,
+  // Whether each node is in a known pair.
+  is_pinned: List<Bool>,
   by_kind: List<Group>,
   // Each node's neighbors, grouped by how it's linked to them.
   by_link: List<List<Group>>,
@@ -26,8 +29,9 @@ pub fn Side.nodes_in(self, group: Group) -> [Int] { @members[group.start..group.
 pub fn prepare<N: Key + Copy + Owned, E: Key + Copy + Owned>(
   left_graph: Graph<N, E>,
   right_graph: Graph<N, E>,
+  known: [Pair] = [],
 ) -> Sides {
-  numbered = numbering.number(left_graph, right_graph)
+  numbered = numbering.number(left_graph, right_graph, known)
   [arrange(numbered[left]), arrange(numbered[right])]
 }
 
@@ -42,7 +46,13 @@ fn arrange(nodes: [Node]) -> Side {
   by_link = nodes.map(
     node => add_groups(edit members, node.links.map(link => (link.to, link.label)), ranks)
   )
-  Side { node_count: nodes.size, by_kind, by_link, members }
+  Side {
+    node_count: nodes.size,
+    is_pinned: nodes.map(node => node.is_pinned),
+    by_kind,
+    by_link,
+    members,
+  }
 }
 
 // Each item of `labeled` is a node and its label.

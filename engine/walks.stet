@@ -1,7 +1,7 @@
 // Branch and bound, as a depth-first walk that can pause after any step.
 //
 // Each level of the tree decides one left node. It has a branch for each right node in its class,
-// and a last branch that leaves it out.
+// and a last branch that leaves it out. A node of a known pair has only one branch.
 
 import ../rules/mappings { Pair }
 import ./classes { Classes, Mark }
@@ -13,14 +13,15 @@ pub type Walk {
   // The choices that lead from the root of the tree to here, and the pairs that they've made.
   path: List<Choice> = [],
   pairs: List<Pair> = [],
-  // The largest mapping at any dead end so far.
-  record: List<Pair> = [],
+  // The largest mapping at any dead end so far, or else the known pairs.
+  record: List<Pair>,
   pub readonly is_finished: Bool = false,
 }
 
 data Choice {
   node: Int,
   class: Int,
+  is_pinned: Bool,
   // How things stood before any branch was taken.
   mark: Mark,
   pair_count: Size,
@@ -32,7 +33,10 @@ data Choice {
 // A partner is given by its position in the right side's `members`.
 type Branch = not_started | paired(Int) | left_out
 
-pub fn Walk.new(take graphs: Sides) -> Walk { Walk { classes: Classes(graphs), graphs } }
+// The known pairs are those that the graphs were prepared with, and have no conflicts or repeats.
+pub fn Walk.new(take graphs: Sides, known: [Pair]) -> Walk {
+  Walk { classes: Classes(graphs), graphs, record: known }
+}
 
 // The largest mapping so far, in the order that it grew.
 pub fn Walk.best(self) -> [Pair] {
@@ -63,19 +67,27 @@ fn Walk.holds_best(self) -> Bool { @pairs.size > @record.size }
 
 fn Walk.bound_here(self) -> Int { @pairs.size + @classes.capacity }
 
-// Takes a node from the class whose larger side is smallest, as McSplit does.
+// Takes a pinned node, or else one from the class whose larger side is smallest, as McSplit does.
 fn Walk.next_choice(self) -> Choice? {
-  class = try @smallest_class()
+  class = try @next_class()
   members = @graphs[left].nodes_in(@classes.all[class].groups[left])
   node = members.first_where(node => @classes.class_of[left][node] == class)
     else panic("a live class has a left node")
-  Choice { node, class, mark: @classes.mark(), pair_count: @pairs.size, bound: @bound_here() }
+  Choice {
+    node,
+    class,
+    is_pinned: @classes.all[class].is_pinned,
+    mark: @classes.mark(),
+    pair_count: @pairs.size,
+    bound: @bound_here(),
+  }
 }
 
-fn Walk.smallest_class(self) -> Int? {
+fn Walk.next_class(self) -> Int? {
   var smallest: Int? = none, least = Int.max_value()
   for at in @classes.live.iter() {
     class = @classes.all[at]
+    if class.is_pinned { return at }
     size = max(class.sizes[left], class.sizes[right])
     if size < least { (smallest, least) = (at, size) }
   }
@@ -106,7 +118,7 @@ fn Walk.take_next_branch(edit self) {
   }
 }
 
-fn Choice.is_open(self) -> Bool { @branch is not :left_out }
+fn Choice.is_open(self) -> Bool { not @is_pinned and @branch is not :left_out }
 
 fn Choice.next_branch(self, graphs: Sides, classes: Classes) -> Branch {
   group = classes.all[@class].groups[right]

@@ -1,0 +1,48 @@
+import random
+import subgraph { Graph, Pair, Search }
+import ./model
+import ./samples { Sample }
+
+test "known pairs are kept, unless no mapping has them" (seed: u64) {
+  var rng = random.new(seed)
+  left = samples.small(edit rng, 6)
+  right = samples.small(edit rng, 6)
+  if left.nodes.is_empty() or right.nodes.is_empty() { return }
+
+  all = model.all_mappings(left, right)
+  for count in 1..=3 {
+    known =
+      List.filled_by(count, _ => Pair(rng.below(left.nodes.size), rng.below(right.nodes.size)))
+    allowed = all.filter(pairs => known.all(pair => pairs.has(pair)))
+    var search = Search(left, right, known) catch _ {
+      expect allowed == []
+      continue
+    }
+
+    expect allowed.has(search.run_steps(rng.below(4)).pairs)
+    answer = search.run()
+    expect allowed.has(answer.pairs) and answer.is_largest()
+    expect allowed.all(pairs => pairs.size <= answer.pairs.size)
+  }
+}
+
+fn path() -> Sample { Graph.undirected([0, 0, 0], [(0, 1, 0), (1, 2, 0)]) }
+
+test "a known pair is kept even if it costs a larger mapping" {
+  var search = Search(path(), path(), known: [Pair(0, 1)])
+  expect search.run().pairs == [Pair(0, 1), Pair(1, 0)]
+}
+
+test "a pair that's given twice counts once" {
+  var search = Search(path(), path(), known: [Pair(2, 0), Pair(0, 2), Pair(2, 0)])
+  expect search.run_steps(0).pairs == [Pair(0, 2), Pair(2, 0)]
+  expect search.run().pairs == [Pair(0, 2), Pair(1, 1), Pair(2, 0)]
+}
+
+test "a refusal names the pairs that conflict" {
+  known = [Pair(0, 0), Pair(1, 2)]
+  expect Search(path(), path(), known) fails :unlike_links(
+    Pair { left: 0, right: 0 },
+    Pair { left: 1, right: 2 },
+  )
+}
