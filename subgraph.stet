@@ -8,12 +8,14 @@ import ./engine/walks { Walk }
 import ./rules/graphs
 import ./rules/leftovers { is_leftover, leftover }
 import ./rules/mappings { check_mapping, is_mapping }
+import ./rules/problems
 
 pub type Graph<N: Key + Copy + Owned, E: Key + Copy + Owned> = graphs.Graph<N, E>
 pub type Edge<E: Key + Copy + Owned> = graphs.Edge<E>
 pub type DanglingEdge = graphs.DanglingEdge
 pub type Pair = mappings.Pair
 pub type Conflict = mappings.Conflict
+pub type Problem<N: Key + Copy + Owned, E: Key + Copy + Owned> = problems.Problem<N, E>
 pub type Leftover = leftovers.Leftover
 
 pub data Answer {
@@ -29,53 +31,71 @@ pub data Answer {
 // Whether no mapping is larger. If this is false, running the search again may find one.
 pub fn Answer.is_largest(self) -> Bool { @pairs.size == @upper_bound }
 
+// A connected mapping was asked for, the known pairs lie apart, and the search hasn't joined them.
+pub type Unjoined =
+  | not_yet  // Time ran out first, and the search can be run again.
+  | impossible
+
+Unjoined is Shown {
+  fn text(self) -> Text {
+    match self {
+      :not_yet => "the search stopped before it had joined up the known pairs"
+      :impossible => "no connected mapping has all of the known pairs"
+    }
+  }
+}
+
 // A search of two graphs, and how far it has got. Each run resumes where the last one stopped.
 pub type Search<N: Key + Copy + Owned, E: Key + Copy + Owned> {
-  pub readonly left: Graph<N, E>,
-  pub readonly right: Graph<N, E>,
-  pub readonly known: List<Pair>,
-  pub readonly best: List<Pair>,
+  pub readonly problem: Problem<N, E>,
+  // This is none only while the known pairs are unjoined.
+  pub readonly best: List<Pair>?,
   pub readonly upper_bound: Int,
   walk: Walk,
 }
-  claim is_mapping(@left, @right, @best)
-  claim every pair in @known { @best.has(pair) }
-  claim every method {
-    @best.size >= old @best.size and @upper_bound <= old @upper_bound
+  claim if @best is some(pairs) {
+    @problem.is_solved_by(pairs)
+  } else {
+    @problem.connected and not @problem.known.is_empty()
   }
   claim every method {
-    identical(@left, old @left) and identical(@right, old @right) and @known == old @known
+    identical(@problem, old @problem) and @upper_bound <= old @upper_bound
+  }
+  claim every method {
+    if old @best is some(before) { @best is some(after) and after.size >= before.size }
   }
 
-// Prepares a search for the largest mapping that has all of the `known` pairs.
+// Prepares a search for the largest mapping that has all of the `known` pairs. If `connected` is
+// true, its nodes also have to form one piece.
 pub fn Search.new(
   take left: Graph<N, E>,
   take right: Graph<N, E>,
   known: [Pair] = [],
+  connected: Bool = false,
 ) -> Search<N, E> fails Conflict {
   claim succeeds == is_mapping(old left, old right, known)
   claim if succeeds {
-    identical(result.left, old left)
-      and identical(result.right, old right)
-      and result.known == known
+    identical(result.problem, Problem { left: old left, right: old right, known, connected })
   }
 
   check_mapping(left, right, known)
   pins = Set.of(known).keys().sorted_by(pair => pair.left)
-  walk = Walk(sides.prepare(left, right, pins), pins)
-  Search { left, right, known, best: pins, upper_bound: walk.upper_bound(), walk }
+  walk = Walk(sides.prepare(left, right, pins), pins, connected)
+  problem = Problem { left, right, known, connected }
+  best: List<Pair>? = if problem.is_joined_enough(pins) { pins } else { none }
+  Search { problem, best, upper_bound: walk.upper_bound(), walk }
 }
 
 // Searches to the end. The problem is NP-hard, so on large graphs that may take too long.
-pub fn Search.run(edit self) -> Answer {
-  claim @is_reported_by(result)
+pub fn Search.run(edit self) -> Answer fails Unjoined {
+  claim if succeeds { @is_reported_by(result) } else { @best is none }
 
   @run_until(() => false)
 }
 
 // Takes at most this many steps, and so gives the same answer on any machine.
-pub fn Search.run_steps(edit self, steps: Int) -> Answer {
-  claim @is_reported_by(result)
+pub fn Search.run_steps(edit self, steps: Int) -> Answer fails Unjoined {
+  claim if succeeds { @is_reported_by(result) } else { @best is none }
 
   var taken = 0
   @run_until(() => {
@@ -85,8 +105,8 @@ pub fn Search.run_steps(edit self, steps: Int) -> Answer {
 }
 
 // Searches until it's finished or `should_stop` returns true, which it asks before each step.
-pub fn Search.run_until(edit self, should_stop: fn() -> Bool) -> Answer {
-  claim @is_reported_by(result)
+pub fn Search.run_until(edit self, should_stop: fn() -> Bool) -> Answer fails Unjoined {
+  claim if succeeds { @is_reported_by(result) } else { @best is none }
 
   while not @walk.is_finished and not should_stop() { @walk.step() }
   @record_progress()
@@ -95,29 +115,22 @@ pub fn Search.run_until(edit self, should_stop: fn() -> Bool) -> Answer {
 
 fn Search.record_progress(edit self) {
   @upper_bound = min(@upper_bound, @walk.upper_bound())
-  if @walk.best().size <= @best.size { return }
+  if @walk.best().size <= (@best?.size else 0) { return }
 
   // The walk isn't proved, so nothing that it finds gets out unchecked.
   pairs = @walk.best().sorted_by(pair => pair.left)
-  check_mapping(@left, @right, pairs) catch _ { panic("the walk only makes valid mappings") }
-  if not has_all(pairs, @known) { panic("the walk keeps the known pairs") }
+  if not @problem.accepts(pairs) { panic("the walk found a mapping that breaks the rules") }
   @best = pairs
 }
 
-fn has_all(pairs: [Pair], wanted: [Pair]) -> Bool {
-  claim result == every pair in wanted { pairs.has(pair) }
+fn Search.answer(self) -> Answer fails Unjoined {
+  claim if succeeds { @is_reported_by(result) } else { @best is none }
 
-  present = Set.of(pairs)
-  wanted.all(pair => present.has(pair))
-}
-
-fn Search.answer(self) -> Answer {
-  claim @is_reported_by(result)
-
+  pairs = @best else fail if @walk.is_finished { Unjoined.impossible } else { Unjoined.not_yet }
   Answer {
-    pairs: @best,
-    left_only: leftover(@left, @best.map(pair => pair.left)),
-    right_only: leftover(@right, @best.map(pair => pair.right)),
+    pairs,
+    left_only: leftover(@problem.left, pairs.map(pair => pair.left)),
+    right_only: leftover(@problem.right, pairs.map(pair => pair.right)),
     upper_bound: @upper_bound,
   }
 }
@@ -125,6 +138,6 @@ fn Search.answer(self) -> Answer {
 pub spec fn Search.is_reported_by(self, answer: Answer) -> Bool {
   @best == answer.pairs
     and @upper_bound == answer.upper_bound
-    and is_leftover(answer.left_only, @left, answer.pairs.map(pair => pair.left))
-    and is_leftover(answer.right_only, @right, answer.pairs.map(pair => pair.right))
+    and is_leftover(answer.left_only, @problem.left, answer.pairs.map(pair => pair.left))
+    and is_leftover(answer.right_only, @problem.right, answer.pairs.map(pair => pair.right))
 }

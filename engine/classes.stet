@@ -13,12 +13,14 @@ pub data Class {
   sizes: [Int; 2] = [0, 0],
   // Whether the class is just a known pair.
   is_pinned: Bool = false,
+  // Whether its nodes are linked to a pair.
+  is_adjacent: Bool = false,
   // While a class is being split, this is where the nodes that leave it go.
   child: Int? = none,
 }
 
-// Classes 0 and 1 hold the left and the right nodes that are out of play, because they're paired,
-// left out or have nothing to pair with. As each of those has one empty side, neither is ever live.
+// Classes 0 and 1 hold the left and the right nodes that have been paired or left out. As each of
+// those has one empty side, neither is ever live.
 pub type Classes {
   pub readonly all: List<Class>,
   pub readonly class_of: [List<Int>; 2],
@@ -90,7 +92,7 @@ fn Classes.split(edit self, graphs: Sides, groups: [Group; 2]) {
       parent = @class_of[side][node]
       if @all[parent].child is none and @live.has(parent) {
         @all[parent].child = @all.size
-        @all.push(Class { groups, is_pinned: @all[parent].is_pinned })
+        @all.push(Class { groups, is_pinned: @all[parent].is_pinned, is_adjacent: true })
         @splitting.push(parent)
       }
 
@@ -101,6 +103,9 @@ fn Classes.split(edit self, graphs: Sides, groups: [Group; 2]) {
   for parent in @splitting { @all[parent].child = none }
   @splitting.clear()
 }
+
+// Whether a node could still be paired.
+pub fn Classes.is_in_play(self, side: Int, node: Int) -> Bool { @live.has(@class_of[side][node]) }
 
 // Takes a node out of play.
 pub fn Classes.remove(edit self, side: Int, node: Int) { @move(side, node, side) }

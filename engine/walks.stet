@@ -9,12 +9,14 @@ import ./sides { Sides, left, right }
 
 pub type Walk {
   graphs: Sides,
+  connected: Bool,
+  known: List<Pair>,
   classes: Classes,
   // The choices that lead from the root of the tree to here, and the pairs that they've made.
   path: List<Choice> = [],
   pairs: List<Pair> = [],
-  // The largest mapping at any dead end so far, or else the known pairs.
-  record: List<Pair>,
+  // The largest mapping at any dead end so far, of those that have all the known pairs.
+  record: List<Pair> = [],
   pub readonly is_finished: Bool = false,
 }
 
@@ -34,11 +36,12 @@ data Choice {
 type Branch = not_started | paired(Int) | left_out
 
 // The known pairs are those that the graphs were prepared with, and have no conflicts or repeats.
-pub fn Walk.new(take graphs: Sides, known: [Pair]) -> Walk {
-  Walk { classes: Classes(graphs), graphs, record: known }
+pub fn Walk.new(take graphs: Sides, known: [Pair], connected: Bool) -> Walk {
+  Walk { classes: Classes(graphs), graphs, known, connected }
 }
 
-// The largest mapping so far, in the order that it grew.
+// The largest mapping so far, in the order that it grew. It's empty until one has all the known
+// pairs.
 pub fn Walk.best(self) -> [Pair] {
   if @holds_best() { @pairs } else { @record }
 }
@@ -63,7 +66,10 @@ pub fn Walk.step(edit self) {
   if @path.is_empty() { @is_finished = true } else { @take_next_branch() }
 }
 
-fn Walk.holds_best(self) -> Bool { @pairs.size > @record.size }
+fn Walk.holds_best(self) -> Bool {
+  // A pinned node is never left out, so if it's out of play, it has been paired.
+  @pairs.size > @record.size and not @known.any(pair => @classes.is_in_play(left, pair.left))
+}
 
 fn Walk.bound_here(self) -> Int { @pairs.size + @classes.capacity }
 
@@ -87,6 +93,7 @@ fn Walk.next_class(self) -> Int? {
   var smallest: Int? = none, least = Int.max_value()
   for at in @classes.live.iter() {
     class = @classes.all[at]
+    if @connected and not @pairs.is_empty() and not class.is_adjacent { continue }
     if class.is_pinned { return at }
     size = max(class.sizes[left], class.sizes[right])
     if size < least { (smallest, least) = (at, size) }

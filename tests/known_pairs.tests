@@ -3,23 +3,31 @@ import subgraph { Graph, Pair, Search }
 import ./model
 import ./samples { Sample }
 
-test "known pairs are kept, unless no mapping has them" (seed: u64) {
+test "known pairs are kept, unless no mapping has them" (seed: u64, connected: Bool) {
   var rng = random.new(seed)
   left = samples.small(edit rng, 6)
   right = samples.small(edit rng, 6)
   if left.nodes.is_empty() or right.nodes.is_empty() { return }
 
-  all = model.all_mappings(left, right)
+  all = model.all_mappings(left, right, connected)
   for count in 1..=3 {
     known =
       List.filled_by(count, _ => Pair(rng.below(left.nodes.size), rng.below(right.nodes.size)))
     allowed = all.filter(pairs => known.all(pair => pairs.has(pair)))
-    var search = Search(left, right, known) catch _ {
-      expect allowed == []
+    var search = Search(left, right, known, connected) catch _ {
+      expect not model.is_valid(left, right, Set.of(known).keys())
       continue
     }
 
-    expect allowed.has(search.run_steps(rng.below(4)).pairs)
+    if allowed.is_empty() {
+      expect search.run() fails :impossible
+      continue
+    }
+
+    if not connected or model.is_connected(left, known) {
+      expect allowed.has(search.run_steps(rng.below(4)).pairs)
+    }
+
     answer = search.run()
     expect allowed.has(answer.pairs) and answer.is_largest()
     expect allowed.all(pairs => pairs.size <= answer.pairs.size)

@@ -34,8 +34,19 @@ pub fn is_valid(left: Sample, right: Sample, pairs: [Pair]) -> Bool {
   true
 }
 
+pub fn is_connected(left: Sample, pairs: [Pair]) -> Bool {
+  var reached = copy pairs.first_items(1)
+  for _ in pairs {
+    reached = pairs.filter(
+      pair => reached.any(near => near == pair or links(left, near.left, pair.left) != [])
+    )
+  }
+
+  reached.size == pairs.size
+}
+
 // Every valid mapping, each in order of its left nodes.
-pub fn all_mappings(left: Sample, right: Sample) -> List<List<Pair>> {
+pub fn all_mappings(left: Sample, right: Sample, connected: Bool) -> List<List<Pair>> {
   var found: List<List<Pair>> = [[]]
   for l in 0..left.nodes.size {
     for pairs in copy found {
@@ -46,5 +57,5 @@ pub fn all_mappings(left: Sample, right: Sample) -> List<List<Pair>> {
     }
   }
 
-  found
+  found.filter(pairs => not connected or is_connected(left, pairs))
 }

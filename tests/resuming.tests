@@ -4,17 +4,19 @@ import tasks
 import ./model
 import ./samples { Sample }
 
-test "resuming closes in on the answer of an unbroken run" (seed: u64) {
+test "resuming closes in on the answer of an unbroken run" (seed: u64, connected: Bool) {
   var rng = random.new(seed)
   left = samples.small(edit rng, 8)
   right = samples.small(edit rng, 8)
-  var unbroken = Search(left, right), search = Search(left, right)
+  var search = Search(left, right, connected: connected)
+  var unbroken = copy search
   largest = unbroken.run()
 
   var before = search.run_steps(0)
   while not before.is_largest() {
     after = search.run_steps(rng.below(5))
     expect model.is_valid(left, right, after.pairs)
+    expect not connected or model.is_connected(left, after.pairs)
     expect before.pairs.size <= after.pairs.size <= largest.pairs.size
     expect before.upper_bound >= after.upper_bound >= largest.pairs.size
     before = after

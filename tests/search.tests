@@ -3,13 +3,13 @@ import subgraph { Graph, Leftover, Pair, Search }
 import ./model
 import ./samples { Sample }
 
-test "a search finds a largest mapping" (seed: u64) {
+test "a search finds a largest mapping" (seed: u64, connected: Bool) {
   var rng = random.new(seed)
   left = samples.small(edit rng, 6)
   right = samples.small(edit rng, 6)
-  mappings = model.all_mappings(left, right)
+  mappings = model.all_mappings(left, right, connected)
 
-  var search = Search(left, right)
+  var search = Search(left, right, connected: connected)
   answer = search.run()
   expect mappings.has(answer.pairs)
   expect mappings.all(pairs => pairs.size <= answer.pairs.size)

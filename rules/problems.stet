@@ -1,0 +1,45 @@
+// What a user asks for, and which mappings answer it.
+
+import ./connectivity { is_connected, is_one_piece }
+import ./graphs { Graph }
+import ./mappings { Pair, check_mapping, is_mapping }
+
+pub data Problem<N: Key + Copy + Owned, E: Key + Copy + Owned> {
+  left: Graph<N, E>,
+  right: Graph<N, E>,
+  known: List<Pair>,
+  connected: Bool,
+}
+
+// All that's asked of a mapping, apart from being the largest.
+pub spec fn Problem.is_solved_by(self, pairs: [Pair]) -> Bool {
+  is_mapping(@left, @right, pairs)
+    and (every pair in @known { pairs.has(pair) })
+    and (not @connected or @is_connected_by(pairs))
+}
+
+pub spec fn Problem.is_connected_by(self, pairs: [Pair]) -> Bool {
+  is_connected(@left.edges, pairs.map(pair => pair.left))
+    and is_connected(@right.edges, pairs.map(pair => pair.right))
+}
+
+pub fn Problem.accepts(self, pairs: [Pair]) -> Bool {
+  claim if result { @is_solved_by(pairs) }
+
+  check_mapping(@left, @right, pairs) catch _ { return false }
+  present = Set.of(pairs)
+  @known.all(pair => present.has(pair)) and @is_joined_enough(pairs)
+}
+
+// Whether the pairs form one piece, or needn't.
+pub fn Problem.is_joined_enough(self, pairs: [Pair]) -> Bool {
+  claim if result {
+    not @connected or @is_connected_by(pairs)
+  } else {
+    @connected and not pairs.is_empty()
+  }
+
+  if not @connected { return true }
+  is_one_piece(@left.edges, pairs.map(pair => pair.left))
+    and is_one_piece(@right.edges, pairs.map(pair => pair.right))
+}

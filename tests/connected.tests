@@ -1,0 +1,31 @@
+import subgraph { Graph, Pair, Search }
+
+fn chain(atoms: Str) -> Graph<Char, Int> {
+  Graph.undirected(atoms.char_list(), List.filled_by(atoms.size - 1, at => (Int(at), at + 1, 1)))
+}
+
+test "a connected mapping is only the largest piece" {
+  var pieces = Search(chain("CCONNN"), chain("CCSNNN"))
+  expect pieces.run().left_only.nodes == [2]
+
+  var one_piece = Search(chain("CCONNN"), chain("CCSNNN"), connected: true)
+  expect one_piece.run().left_only.nodes == [0, 1, 2]
+}
+
+test "a known pair chooses the piece" {
+  var search = Search(chain("CCONNN"), chain("CCSNNN"), [Pair(0, 0)], connected: true)
+  expect search.run().pairs == [Pair(0, 0), Pair(1, 1)]
+}
+
+test "known pairs that lie apart give no answer until they're joined" {
+  var search = Search(chain("NCCOS"), chain("OCCN"), [Pair(0, 3), Pair(3, 0)], connected: true)
+  expect search.run_steps(3) fails :not_yet
+  expect search.upper_bound == 4
+  expect search.run_steps(1).pairs == [Pair(0, 3), Pair(1, 2), Pair(2, 1), Pair(3, 0)]
+}
+
+test "known pairs that can't be joined are refused" {
+  var search = Search(chain("NCCO"), chain("NCCCO"), [Pair(0, 0), Pair(3, 4)], connected: true)
+  expect search.run() fails :impossible
+  expect search.run_steps(0) fails :impossible
+}
