@@ -48,3 +48,20 @@ pub fn Graph.directed(take nodes: List<N>, edges: [(Int, Int, E)]) -> Graph<N, E
     fails DanglingEdge {
   Graph.new(nodes, edges.map(((from, to, key)) => Edge { from, to, key, is_directed: true }))
 }
+
+// The same graph with other keys, such as looser ones. Nodes and edges keep their positions.
+pub fn Graph.keyed_by<N: Key + Copy + Owned, E: Key + Copy + Owned, NewN: Key + Copy + Owned, NewE: Key + Copy + Owned>(
+  self,
+  node_key: fn(N) -> NewN,
+  edge_key: fn(E) -> NewE,
+) -> Graph<NewN, NewE> {
+  Graph {
+    nodes: @nodes.map(node_key),
+    edges: @edges.map(edge => Edge {
+      from: edge.from,
+      to: edge.to,
+      key: edge_key(edge.key),
+      is_directed: edge.is_directed,
+    }),
+  }
+}

@@ -11,3 +11,10 @@ test "an edge to a missing node is refused" {
   expect Graph.undirected([7, 8], [(0, 1, 0), (missing, 1, 0)]) fails DanglingEdge { edge: 1 }
   expect Graph.directed([7, 8], [(0, missing, 0)]) fails DanglingEdge { edge: 0 }
 }
+
+test "other keys leave a graph's shape alone" {
+  rooms = Graph.directed(["bed 1", "bed 2"], [(1, 0, 90)])
+  loose = rooms.keyed_by(name => name.starts_with("bed"), width => width >= 80)
+  expect loose.nodes == [true, true]
+  expect loose.edges == [Edge { from: 1, to: 0, key: true, is_directed: true }]
+}
