@@ -1,0 +1,108 @@
+// Times the search on molecules, on dense random graphs, and on large graphs that share a core.
+
+import random { Rng }
+import subgraph { Edge, Graph, Search }
+import ../demo/molecules { Molecule }
+
+const time_limit = 5s
+
+table Drugs  | left: Str                                | right: Str {
+  opiates    | "CN1CCC23C4C1Cc5c2c(c(cc5)O)OC3C(C=C4)O" | "CC(=O)OC1C=CC2C3Cc4c5C2(C1Oc5c(cc4)OC(=O)C)CCN3C"
+  steroids   | "CC12CCC3C(C1CCC2O)CCC4=CC(=O)CCC34C"    | "CC(C)CCCC(C)C1CCC2C1(CCC3C2CC=C4C3(CCC(C4)O)C)C"
+  taxanes    | "CC1=C2C(C(=O)C3(C(CC4C(C3C(C(C2(C)C)(CC1OC(=O)C(C(c5ccccc5)NC(=O)c6ccccc6)O)O)OC(=O)c7ccccc7)(CO4)OC(=O)C)O)C)OC(=O)C" | "CC1=C2C(C(=O)C3(C(CC4C(C3C(C(C2(C)C)(CC1OC(=O)C(C(c5ccccc5)NC(=O)OC(C)(C)C)O)O)OC(=O)c6ccccc6)(CO4)OC(=O)C)O)C)O"
+  macrolides | "CCC1C(C(C(C(=O)C(CC(C(C(C(C(C(=O)O1)C)OC2CC(C(C(O2)C)O)(C)OC)C)OC3C(C(CC(O3)C)N(C)C)O)(C)O)C)C)O)(C)O" | "CCC1C(C(C(N(CC(CC(C(C(C(C(C(=O)O1)C)OC2CC(C(C(O2)C)O)(C)OC)C)OC3C(C(CC(O3)C)N(C)C)O)(C)O)C)C)C)O)(C)O"
+}
+
+fn with_hydrogens(molecule: Molecule) -> Molecule {
+  var free = molecule.nodes.map(valence)
+  for bond in molecule.edges {
+    for atom in [bond.from, bond.to] {
+      free[atom] -= if bond.key is :double { 2 } else { 1 }
+    }
+  }
+
+  var atoms = copy molecule.nodes, bonds = copy molecule.edges
+  for atom, count in free {
+    for _ in 0..count {
+      bonds.push(Edge { from: atom, to: atoms.size, key: :single })
+      atoms.push('H')
+    }
+  }
+
+  Graph(atoms, bonds)
+}
+
+table valence(atom: Char) -> Int {
+  'C'        => 4
+  'c' or 'N' => 3
+  else       => 2
+}
+
+fn dense(edit rng: Rng, size: Size) -> Graph<Int, Int> {
+  var edges = List<(Int, Int, Int)>()
+  for a in 0..size {
+    for b in 0..a {
+      if rng.below(2) == 0 { edges.push((a, b, 0)) }
+    }
+  }
+
+  Graph.undirected(List.filled(size, 0), edges)
+}
+
+// Rooms of four kinds, each with a door or two to rooms nearby.
+fn floor_plan(edit rng: Rng, size: Size) -> Graph<Int, Int> {
+  var doors = Set<(Int, Int, Int)>()
+  for room in 1..size {
+    for _ in 0..=rng.below(2) { doors.add((room, room - 1 - rng.below(min(room, 12)), 0)) }
+  }
+
+  Graph.undirected(List.filled_by(size, _ => Int(rng.below(4))), doors.keys())
+}
+
+// Renumbers the rooms, and gives some of them a kind that the original doesn't have.
+fn remodeled(edit rng: Rng, plan: Graph<Int, Int>, changes: Int) -> Graph<Int, Int> {
+  var places = List.filled_by(plan.nodes.size, room => Int(room)), rooms = copy plan.nodes
+  rng.shuffle(edit places)
+  for room, kind in plan.nodes {
+    rooms[places[room]] = if places[room] < changes { -1 } else { kind }
+  }
+
+  Graph.undirected(rooms, plan.edges.map(door => (places[door.from], places[door.to], 0)))
+}
+
+fn time<N: Key + Copy + Owned, E: Key + Copy + Owned>(
+  name: Str,
+  left: Graph<N, E>,
+  right: Graph<N, E>,
+) {
+  var line = "{name}, {left.nodes.size} and {right.nodes.size} nodes".pad_end(44)
+  for connected in [true, false] {
+    start = Clock.monotonic()
+    var search = Search(left, right, connected: connected)
+    answer = search.run_until(() => Clock.monotonic() - start > time_limit)
+    line += "{answer.pairs.size} <= {answer.upper_bound} in {Clock.monotonic() - start}".pad_end(34)
+  }
+
+  Console.print(line)
+}
+
+fn main() {
+  Console.print("".pad_end(44) + "connected".pad_end(34) + "in any number of pieces")
+  for drugs in Drugs.all {
+    (left, right) = (molecules.parse(drugs.left), molecules.parse(drugs.right))
+    time(drugs.name, left, right)
+    time("{drugs.name} with H", with_hydrogens(left), with_hydrogens(right))
+  }
+
+  var rng = random.new(1)
+  for size in [20, 25, 30] { time("dense", dense(edit rng, size), dense(edit rng, size)) }
+  for size in [30, 100] {
+    time("unrelated plans", floor_plan(edit rng, size), floor_plan(edit rng, size))
+  }
+
+  for size in [50, 200, 1000, 10_000, 100_000] {
+    plan = floor_plan(edit rng, size)
+    time("renumbered plan", plan, remodeled(edit rng, plan, 0))
+    time("5 rooms changed", plan, remodeled(edit rng, plan, 5))
+  }
+}
