@@ -3,6 +3,7 @@
 import ../rules/graphs { Graph }
 import ../rules/mappings { Pair }
 import ./numbering { Node }
+import ./twins
 
 // The nodes at `start..end` in a side's `members`, which have a kind or a link in common.
 pub data Group { label: Int, start: Int, end: Int }
@@ -12,6 +13,8 @@ pub data Side {
   node_count: Size,
   // Whether each node is in a known pair.
   is_pinned: List<Bool>,
+  // Twins have the same family, and are next to each other in any group.
+  family: List<Int>,
   by_kind: List<Group>,
   // Each node's neighbors, grouped by how it's linked to them.
   by_link: List<List<Group>>,
@@ -38,7 +41,8 @@ pub fn prepare<N: Key + Copy + Owned, E: Key + Copy + Owned>(
 // The search tries a group's nodes in order. Those with the most neighbors come first, since
 // pairing them rules out the most.
 fn arrange(nodes: [Node]) -> Side {
-  ranks = nodes.map(node => -node.links.size)
+  family = twins.families(nodes)
+  ranks = List.filled_by(nodes.size, node => (-nodes[node].links.size, family[node]))
 
   var members = List<Int>()
   by_kind =
@@ -49,6 +53,7 @@ fn arrange(nodes: [Node]) -> Side {
   Side {
     node_count: nodes.size,
     is_pinned: nodes.map(node => node.is_pinned),
+    family,
     by_kind,
     by_link,
     members,
@@ -59,7 +64,7 @@ fn arrange(nodes: [Node]) -> Side {
 fn add_groups(
   edit members: List<Int>,
   take labeled: List<(Int, Int)>,
-  ranks: [Int],
+  ranks: [(Int, Int)],
 ) -> List<Group> {
   labeled.sort_by(((node, label)) => (label, ranks[node]))
 

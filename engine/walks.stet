@@ -5,7 +5,7 @@
 
 import ../rules/mappings { Pair }
 import ./classes { Classes, Mark }
-import ./sides { Sides, left, right }
+import ./sides { Side, Sides, left, right }
 
 pub type Walk {
   graphs: Sides,
@@ -115,26 +115,39 @@ fn Walk.take_next_branch(edit self) {
   @classes.undo(choice.mark)
   @pairs.truncate(choice.pair_count)
 
-  choice.branch = choice.next_branch(@graphs, @classes)
+  choice.branch = choice.next_branch(@graphs[right], @classes)
   if choice.branch is :paired(position) {
     pair = Pair(choice.node, @graphs[right].members[position])
     @classes.pair(@graphs, pair)
     @pairs.push(pair)
   } else {
-    @classes.remove(left, choice.node)
+    choice.leave_out(@graphs[left], edit @classes)
   }
 }
 
 fn Choice.is_open(self) -> Bool { not @is_pinned and @branch is not :left_out }
 
-fn Choice.next_branch(self, graphs: Sides, classes: Classes) -> Branch {
+// The twins of a partner that has been tried would do no better, so they're skipped.
+fn Choice.next_branch(self, graph: Side, classes: Classes) -> Branch {
   group = classes.all[@class].groups[right]
-  start = if @branch is :paired(position) { position + 1 } else { group.start }
-  for position in start..group.end {
-    if classes.class_of[right][graphs[right].members[position]] == @class {
+  tried: Int? = if @branch is :paired(position) { position } else { none }
+  tried_family = tried.map(position => graph.family[graph.members[position]])
+  for position in (tried else group.start)..group.end {
+    node = graph.members[position]
+    if classes.class_of[right][node] == @class and graph.family[node] != tried_family {
       return :paired(position)
     }
   }
 
   :left_out
+}
+
+// The node's twins go too. Any mapping that has one of them in its place is as good as one that has
+// been tried.
+fn Choice.leave_out(self, graph: Side, edit classes: Classes) {
+  for node in graph.nodes_in(classes.all[@class].groups[left]) {
+    if classes.class_of[left][node] == @class and graph.family[node] == graph.family[@node] {
+      classes.remove(left, node)
+    }
+  }
 }

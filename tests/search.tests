@@ -49,3 +49,15 @@ test "an edge is left over if either of its ends is" {
   expect answer.left_only == Leftover { nodes: [1], edges: [0] }
   expect answer.right_only == Leftover { nodes: [0, 1], edges: [0, 2] }
 }
+
+test "interchangeable nodes aren't tried in every order" {
+  var edges = List<(Int, Int, Int)>()
+  for a in 0..30 {
+    for b in 0..a { edges.push((a, b, 0)) }
+  }
+
+  nodes = List.filled(30, 0)
+  var search = Search(Graph.undirected(nodes, edges), Graph.undirected(nodes, edges[1..]))
+  answer = search.run_steps(1000)
+  expect answer.pairs.size == 29 and answer.is_largest()
+}
