@@ -5,6 +5,7 @@
 
 import ../rules/mappings { Pair }
 import ./classes { Classes, Mark }
+import ./reach
 import ./sides { Side, Sides, left, right }
 
 pub type Walk {
@@ -17,6 +18,8 @@ pub type Walk {
   pairs: List<Pair> = [],
   // The largest mapping at any dead end so far, of those that have all the known pairs.
   record: List<Pair> = [],
+  // Whether a known pair is out of reach from here, which makes this a dead end.
+  is_stranded: Bool = false,
   pub readonly is_finished: Bool = false,
 }
 
@@ -57,7 +60,7 @@ pub fn Walk.upper_bound(self) -> Int {
 pub fn Walk.step(edit self) {
   require not @is_finished
 
-  if @next_choice() is some(choice) and choice.bound > @record.size {
+  if not @is_stranded and @bound_here() > @record.size and @next_choice() is some(choice) {
     @path.push(choice)
   } else {
     @backtrack()
@@ -70,6 +73,8 @@ fn Walk.holds_best(self) -> Bool {
   // A pinned node is never left out, so if it's out of play, it has been paired.
   @pairs.size > @record.size and not @known.any(pair => @classes.is_in_play(left, pair.left))
 }
+
+fn Walk.must_touch_pairs(self) -> Bool { @connected and not @pairs.is_empty() }
 
 fn Walk.bound_here(self) -> Int { @pairs.size + @classes.capacity }
 
@@ -93,7 +98,7 @@ fn Walk.next_class(self) -> Int? {
   var smallest: Int? = none, least = Int.max_value()
   for at in @classes.live.iter() {
     class = @classes.all[at]
-    if @connected and not @pairs.is_empty() and not class.is_adjacent { continue }
+    if @must_touch_pairs() and not class.is_adjacent { continue }
     if class.is_pinned { return at }
     size = max(class.sizes[left], class.sizes[right])
     if size < least { (smallest, least) = (at, size) }
@@ -115,6 +120,7 @@ fn Walk.take_next_branch(edit self) {
   @classes.undo(choice.mark)
   @pairs.truncate(choice.pair_count)
 
+  is_retry = choice.branch is not :not_started
   choice.branch = choice.next_branch(@graphs[right], @classes)
   if choice.branch is :paired(position) {
     pair = Pair(choice.node, @graphs[right].members[position])
@@ -122,6 +128,18 @@ fn Walk.take_next_branch(edit self) {
     @pairs.push(pair)
   } else {
     choice.leave_out(@graphs[left], edit @classes)
+  }
+
+  // This reads both graphs, so doing it on first branches too would make a descent quadratic.
+  @is_stranded = false
+  if is_retry and @must_touch_pairs() and @bound_here() > @record.size { @remove_unreachable() }
+}
+
+fn Walk.remove_unreachable(edit self) {
+  for side, graph in @graphs {
+    for node in reach.unreachable(graph, @classes, side) {
+      if graph.is_pinned[node] { @is_stranded = true } else { @classes.remove(side, node) }
+    }
   }
 }
 

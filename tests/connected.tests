@@ -29,3 +29,27 @@ test "known pairs that can't be joined are refused" {
   expect search.run() fails :impossible
   expect search.run_steps(0) fails :impossible
 }
+
+// A chain of 20 links, each with two arms that can be mapped either way round. After it come a
+// bridge and a last node.
+fn polymer(bridge: Char) -> Graph<Char, Int> {
+  var atoms = List<Char>(), bonds = List<(Int, Int, Int)>()
+  for link in 0..20 {
+    at = atoms.size
+    atoms.extend(['C', 'N', 'O', 'N', 'O'])
+    for (from, to) in [(0, 1), (1, 2), (0, 3), (3, 4), (0, 5)] {
+      bonds.push((at + from, at + to, link))
+    }
+  }
+
+  Graph.undirected(atoms + [bridge, 'F'], bonds + [(100, 101, 0)])
+}
+
+test "what lies behind an unlike node isn't hoped for" {
+  var search = Search(polymer('S'), polymer('P'), [Pair(0, 0)], connected: true)
+  answer = search.run_steps(1000)
+  expect answer.pairs.size == 100 and answer.is_largest()
+
+  var apart = Search(polymer('S'), polymer('P'), [Pair(0, 0), Pair(101, 101)], connected: true)
+  expect apart.run_steps(1000) fails :impossible
+}
