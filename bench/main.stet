@@ -3,8 +3,9 @@
 import random { Rng }
 import subgraph { Edge, Graph, Search }
 import ../demo/molecules { Molecule }
+import ./plans { floor_plan, remodeled }
 
-const time_limit = 5s
+const time_limit = 3s
 
 table Drugs  | left: Str                                | right: Str {
   opiates    | "CN1CCC23C4C1Cc5c2c(c(cc5)O)OC3C(C=C4)O" | "CC(=O)OC1C=CC2C3Cc4c5C2(C1Oc5c(cc4)OC(=O)C)CCN3C"
@@ -49,27 +50,6 @@ fn dense(edit rng: Rng, size: Size) -> Graph<Int, Int> {
   Graph.undirected(List.filled(size, 0), edges)
 }
 
-// Rooms of four kinds, each with a door or two to rooms nearby.
-fn floor_plan(edit rng: Rng, size: Size) -> Graph<Int, Int> {
-  var doors = Set<(Int, Int, Int)>()
-  for room in 1..size {
-    for _ in 0..=rng.below(2) { doors.add((room, room - 1 - rng.below(min(room, 12)), 0)) }
-  }
-
-  Graph.undirected(List.filled_by(size, _ => Int(rng.below(4))), doors.keys())
-}
-
-// Renumbers the rooms, and gives some of them a kind that the original doesn't have.
-fn remodeled(edit rng: Rng, plan: Graph<Int, Int>, changes: Int) -> Graph<Int, Int> {
-  var places = List.filled_by(plan.nodes.size, room => Int(room)), rooms = copy plan.nodes
-  rng.shuffle(edit places)
-  for room, kind in plan.nodes {
-    rooms[places[room]] = if places[room] < changes { -1 } else { kind }
-  }
-
-  Graph.undirected(rooms, plan.edges.map(door => (places[door.from], places[door.to], 0)))
-}
-
 fn time<N: Key + Copy + Owned, E: Key + Copy + Owned>(
   name: Str,
   left: Graph<N, E>,
@@ -101,8 +81,15 @@ fn main() {
   }
 
   for size in [50, 200, 1000, 10_000, 100_000] {
-    plan = floor_plan(edit rng, size)
-    time("renumbered plan", plan, remodeled(edit rng, plan, 0))
-    time("5 rooms changed", plan, remodeled(edit rng, plan, 5))
+    for kinds in [4, 1] {
+      plan = floor_plan(edit rng, size, kinds)
+      for changes in [0, 5] {
+        time(
+          "{kinds.with_noun("kind", "kinds")}, {changes} changes",
+          plan,
+          remodeled(edit rng, plan, changes),
+        )
+      }
+    }
   }
 }

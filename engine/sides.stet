@@ -3,6 +3,7 @@
 import ../rules/graphs { Graph }
 import ../rules/mappings { Pair }
 import ./numbering { Node }
+import ./surroundings { Surroundings, recurring, survey }
 import ./twins
 
 // The nodes at `start..end` in a side's `members`, which have a kind or a link in common.
@@ -15,6 +16,7 @@ pub data Side {
   is_pinned: List<Bool>,
   // Twins have the same family, and are next to each other in any group.
   family: List<Int>,
+  surroundings: List<Surroundings>,
   by_kind: List<Group>,
   // Each node's neighbors, grouped by how it's linked to them.
   by_link: List<List<Group>>,
@@ -35,14 +37,21 @@ pub fn prepare<N: Key + Copy + Owned, E: Key + Copy + Owned>(
   known: [Pair] = [],
 ) -> Sides {
   numbered = numbering.number(left_graph, right_graph, known)
-  [arrange(numbered[left]), arrange(numbered[right])]
+  surveys = [survey(numbered[left]), survey(numbered[right])]
+  [
+    arrange(numbered[left], surveys[left], surveys[right]),
+    arrange(numbered[right], surveys[right], surveys[left]),
+  ]
 }
 
-// The search tries a group's nodes in order. Those with the most neighbors come first, since
-// pairing them rules out the most.
-fn arrange(nodes: [Node]) -> Side {
+// The search goes through a group in order. The nodes whose surroundings recur in the other graph
+// come first, since they're likely to be in the shared core. Then it prefers those with the most
+// neighbors, since pairing them rules out the most.
+fn arrange(nodes: [Node], own: [Surroundings], other: [Surroundings]) -> Side {
+  recurs = recurring(own, other)
   family = twins.families(nodes)
-  ranks = List.filled_by(nodes.size, node => (-nodes[node].links.size, family[node]))
+  ranks =
+    List.filled_by(nodes.size, node => (not recurs[node], -nodes[node].links.size, family[node]))
 
   var members = List<Int>()
   by_kind =
@@ -54,6 +63,7 @@ fn arrange(nodes: [Node]) -> Side {
     node_count: nodes.size,
     is_pinned: nodes.map(node => node.is_pinned),
     family,
+    surroundings: own,
     by_kind,
     by_link,
     members,
@@ -64,7 +74,7 @@ fn arrange(nodes: [Node]) -> Side {
 fn add_groups(
   edit members: List<Int>,
   take labeled: List<(Int, Int)>,
-  ranks: [(Int, Int)],
+  ranks: [(Bool, Int, Int)],
 ) -> List<Group> {
   labeled.sort_by(((node, label)) => (label, ranks[node]))
 

@@ -7,6 +7,7 @@ import ../rules/mappings { Pair }
 import ./classes { Classes, Mark }
 import ./reach
 import ./sides { Side, Sides, left, right }
+import ./surroundings { likeness, max_likeness }
 
 pub type Walk {
   graphs: Sides,
@@ -35,8 +36,10 @@ data Choice {
   branch: Branch = :not_started,
 }
 
-// A partner is given by its position in the right side's `members`.
-type Branch = not_started | paired(Int) | left_out
+type Branch = not_started | paired(Partner) | left_out
+
+// Partners are tried from the most alike to the least, and otherwise by position in their group.
+data Partner { node: Int, likeness: Int, position: Int, family: Int }
 
 // The known pairs are those that the graphs were prepared with, and have no conflicts or repeats.
 pub fn Walk.new(take graphs: Sides, known: [Pair], connected: Bool) -> Walk {
@@ -121,9 +124,9 @@ fn Walk.take_next_branch(edit self) {
   @pairs.truncate(choice.pair_count)
 
   is_retry = choice.branch is not :not_started
-  choice.branch = choice.next_branch(@graphs[right], @classes)
-  if choice.branch is :paired(position) {
-    pair = Pair(choice.node, @graphs[right].members[position])
+  choice.branch = choice.next_branch(@graphs, @classes)
+  if choice.branch is :paired(partner) {
+    pair = Pair(choice.node, partner.node)
     @classes.pair(@graphs, pair)
     @pairs.push(pair)
   } else {
@@ -145,19 +148,34 @@ fn Walk.remove_unreachable(edit self) {
 
 fn Choice.is_open(self) -> Bool { not @is_pinned and @branch is not :left_out }
 
-// The twins of a partner that has been tried would do no better, so they're skipped.
-fn Choice.next_branch(self, graph: Side, classes: Classes) -> Branch {
-  group = classes.all[@class].groups[right]
-  tried: Int? = if @branch is :paired(position) { position } else { none }
-  tried_family = tried.map(position => graph.family[graph.members[position]])
-  for position in (tried else group.start)..group.end {
-    node = graph.members[position]
-    if classes.class_of[right][node] == @class and graph.family[node] != tried_family {
-      return :paired(position)
+fn Choice.next_branch(self, graphs: Sides, classes: Classes) -> Branch {
+  graph = graphs[right]
+  wanted = graphs[left].surroundings[@node]
+  tried: Partner? = if @branch is :paired(partner) { partner } else { none }
+  ceiling = tried?.likeness else max_likeness
+
+  var next = Branch.left_out
+  for position, node in graph.nodes_in(classes.all[@class].groups[right]) {
+    if classes.class_of[right][node] != @class { continue }
+    partner = Partner {
+      node,
+      likeness: likeness(wanted, graph.surroundings[node]),
+      position,
+      family: graph.family[node],
     }
+
+    if tried is some(last) and not partner.follows(last) { continue }
+    if partner.likeness == ceiling { return :paired(partner) }
+    if next is :paired(rival) and rival.likeness >= partner.likeness { continue }
+    next = :paired(partner)
   }
 
-  :left_out
+  next
+}
+
+// The twins of a partner that has been tried would do no better, so they're skipped.
+fn Partner.follows(self, tried: Partner) -> Bool {
+  @family != tried.family and (-@likeness, @position) > (-tried.likeness, tried.position)
 }
 
 // The node's twins go too. Any mapping that has one of them in its place is as good as one that has

@@ -1,0 +1,27 @@
+// Generates large graphs that share a core.
+
+import random { Rng }
+import subgraph { Graph }
+
+// Rooms of a few kinds, each with a door or two to rooms nearby.
+pub fn floor_plan(edit rng: Rng, size: Size, kinds: Int = 4) -> Graph<Int, Int> {
+  var doors = Set<(Int, Int, Int)>()
+  for room in 1..size {
+    for _ in 0..=rng.below(2) { doors.add((room, room - 1 - rng.below(min(room, 12)), 0)) }
+  }
+
+  Graph.undirected(List.filled_by(size, _ => Int(rng.below(kinds))), doors.keys())
+}
+
+// Renumbers the rooms, and makes some of the doors lead somewhere else.
+pub fn remodeled(edit rng: Rng, plan: Graph<Int, Int>, changes: Int) -> Graph<Int, Int> {
+  var places = List.filled_by(plan.nodes.size, room => Int(room)), rooms = copy plan.nodes
+  rng.shuffle(edit places)
+  for room, kind in plan.nodes { rooms[places[room]] = kind }
+
+  var doors = plan.edges.map(door => (places[door.from], places[door.to], 0))
+  rng.shuffle(edit doors)
+  for edit door in doors[..changes] { door.1 = rng.below(rooms.size) }
+
+  Graph.undirected(rooms, doors)
+}

@@ -1,0 +1,19 @@
+import random
+import subgraph { Search }
+import ../bench/plans { floor_plan, remodeled }
+
+test "a renumbered copy is found without backtracking, though all its keys are equal" {
+  var rng = random.new(1)
+  plan = floor_plan(edit rng, 1000, kinds: 1)
+  var search = Search(plan, remodeled(edit rng, plan, 0), connected: each(true, false))
+  expect search.run_steps(1000).pairs.size == 1000
+}
+
+test "a short run finds the core that five changes leave" {
+  var rng = random.new(2)
+  plan = floor_plan(edit rng, 1000)
+  var search = Search(plan, remodeled(edit rng, plan, 5))
+
+  // Leaving out the room that each changed door starts in gives a mapping of this size.
+  expect search.run_steps(10_000).pairs.size >= 995
+}
