@@ -3,6 +3,7 @@
 
 pub module
 
+import ./engine/checkpoints
 import ./engine/sides
 import ./engine/walks { Walk }
 import ./rules/graphs
@@ -17,6 +18,7 @@ pub type Pair = mappings.Pair
 pub type Conflict = mappings.Conflict
 pub type Problem<N: Key + Copy + Owned, E: Key + Copy + Owned> = problems.Problem<N, E>
 pub type Leftover = leftovers.Leftover
+pub type Unusable = checkpoints.Unusable
 
 pub data Answer {
   // The mapping, in order of its left nodes.
@@ -111,6 +113,21 @@ pub fn Search.run_until(edit self, should_stop: fn() -> Bool) -> Answer fails Un
   while not @walk.is_finished and not should_stop() { @walk.step() }
   @record_progress()
   @answer()
+}
+
+// Returns the search's progress, for `restore`. It doesn't include the graphs.
+pub fn Search.save(self) -> List<u8> { @walk.checkpoint().encode() }
+
+// Carries on from where a search of the same problem was saved. The saved mapping is checked, but
+// which part has been searched already has to be taken on trust.
+pub fn Search.restore(edit self, saved: [u8]) fails Unusable {
+  claim if fails { identical(self, old self) }
+
+  walk = @walk.retraced(checkpoints.decode(saved))
+  pairs = walk.best().sorted_by(pair => pair.left)
+  if not pairs.is_empty() and not @problem.accepts(pairs) { fail :damaged }
+  @walk = walk
+  @record_progress()
 }
 
 fn Search.record_progress(edit self) {

@@ -4,6 +4,7 @@
 // and a last branch that leaves it out. A node of a known pair has only one branch.
 
 import ../rules/mappings { Pair }
+import ./checkpoints { Checkpoint, Unusable, fingerprint }
 import ./classes { Classes, Mark }
 import ./reach
 import ./sides { Side, Sides, left, right }
@@ -34,6 +35,7 @@ data Choice {
   // No mapping under this choice is larger.
   bound: Int,
   branch: Branch = :not_started,
+  branches_taken: Int = 0,
 }
 
 type Branch = not_started | paired(Partner) | left_out
@@ -70,6 +72,38 @@ pub fn Walk.step(edit self) {
   }
 
   if @path.is_empty() { @is_finished = true } else { @take_next_branch() }
+}
+
+pub fn Walk.checkpoint(self) -> Checkpoint {
+  Checkpoint {
+    fingerprint: fingerprint(@graphs, @connected),
+    path: @path.map(choice => choice.branches_taken),
+    record: @record,
+    is_finished: @is_finished,
+  }
+}
+
+// Returns a new walk of the same tree, which has gone straight to where a checkpoint was made.
+pub fn Walk.retraced(self, checkpoint: Checkpoint) -> Walk fails Unusable {
+  if checkpoint.fingerprint != fingerprint(@graphs, @connected) { fail :other_search }
+
+  var walk = Walk(@graphs, @known, @connected)
+  for branches_taken in checkpoint.path {
+    var choice = walk.next_choice() else fail :damaged
+    for _ in 1..branches_taken {
+      choice.advance(walk.graphs, walk.classes)
+      if not choice.is_open() { fail :damaged }
+    }
+
+    walk.path.push(choice)
+    walk.take_next_branch()
+  }
+
+  // This has to come last. The path was taken under a smaller record, and with this one,
+  // `take_next_branch` might not remove the nodes that it did then.
+  walk.record = checkpoint.record
+  walk.is_finished = checkpoint.is_finished
+  walk
 }
 
 fn Walk.holds_best(self) -> Bool {
@@ -123,8 +157,7 @@ fn Walk.take_next_branch(edit self) {
   @classes.undo(choice.mark)
   @pairs.truncate(choice.pair_count)
 
-  is_retry = choice.branch is not :not_started
-  choice.branch = choice.next_branch(@graphs, @classes)
+  choice.advance(@graphs, @classes)
   if choice.branch is :paired(partner) {
     pair = Pair(choice.node, partner.node)
     @classes.pair(@graphs, pair)
@@ -135,6 +168,7 @@ fn Walk.take_next_branch(edit self) {
 
   // This reads both graphs, so doing it on first branches too would make a descent quadratic.
   @is_stranded = false
+  is_retry = choice.branches_taken > 1
   if is_retry and @must_touch_pairs() and @bound_here() > @record.size { @remove_unreachable() }
 }
 
@@ -147,6 +181,11 @@ fn Walk.remove_unreachable(edit self) {
 }
 
 fn Choice.is_open(self) -> Bool { not @is_pinned and @branch is not :left_out }
+
+fn Choice.advance(edit self, graphs: Sides, classes: Classes) {
+  @branch = @next_branch(graphs, classes)
+  @branches_taken += 1
+}
 
 fn Choice.next_branch(self, graphs: Sides, classes: Classes) -> Branch {
   graph = graphs[right]

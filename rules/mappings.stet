@@ -1,9 +1,11 @@
 // What makes a mapping between two graphs valid, and a check of that in linear time.
 
+import bytes { Bytes }
+import json { Json }
 import ./graphs { Edge, Graph }
 
 // A node of the left graph, and its partner in the right graph.
-pub data Pair { left: Int, right: Int }
+pub data Pair is Bytes, Json { left: Int, right: Int }
 
 pub fn Pair.new(left: Int, right: Int) -> Pair { Pair { left, right } }
 

@@ -14,6 +14,7 @@ pub data Problem<N: Key + Copy + Owned, E: Key + Copy + Owned> {
 // All that's asked of a mapping, apart from being the largest.
 pub spec fn Problem.is_solved_by(self, pairs: [Pair]) -> Bool {
   is_mapping(@left, @right, pairs)
+    and (every at in 1..pairs.size { pairs[at - 1].left < pairs[at].left })
     and (every pair in @known { pairs.has(pair) })
     and (not @connected or @is_connected_by(pairs))
 }
@@ -27,6 +28,10 @@ pub fn Problem.accepts(self, pairs: [Pair]) -> Bool {
   claim if result { @is_solved_by(pairs) }
 
   check_mapping(@left, @right, pairs) catch _ { return false }
+  for at in 1..pairs.size {
+    if pairs[at - 1].left >= pairs[at].left { return false }
+  }
+
   present = Set.of(pairs)
   @known.all(pair => present.has(pair)) and @is_joined_enough(pairs)
 }

@@ -1,0 +1,86 @@
+import random
+import subgraph { Graph, Pair, Search }
+import ../bench/plans { floor_plan }
+import ../engine/checkpoints { Checkpoint }
+import ./samples { Sample }
+
+fn outcome(edit search: Search<Int, Int>, steps: Int) -> Text {
+  answer = search.run_steps(steps) catch e { return "{e}, under {search.upper_bound}" }
+  "{answer}"
+}
+
+test "a restored search keeps pace with one in memory" (seed: u64, connected: Bool) {
+  var rng = random.new(seed)
+  left = samples.small(edit rng, 10)
+  right = samples.small(edit rng, 10)
+  known = List.filled_by(rng.below(3), node => Pair(node, node))
+  fresh = Search(left, right, known, connected) catch _ { Search(left, right, [], connected) }
+
+  var in_memory = copy fresh, saved = fresh.save()
+  for _ in 0..30 {
+    var restored = copy fresh
+    restored.restore(saved)
+    steps = rng.below(8)
+    expect outcome(edit restored, steps) == outcome(edit in_memory, steps)
+    saved = restored.save()
+    expect saved == in_memory.save()
+  }
+}
+
+fn path() -> Sample { Graph.undirected([0, 0, 0], [(0, 1, 0), (1, 2, 0)]) }
+
+fn after_one_step() -> List<u8> {
+  var search = Search(path(), path())
+  _ = search.run_steps(1)
+  search.save()
+}
+
+test "progress on another problem is refused" {
+  bent = Graph.undirected([0, 0, 0], [(0, 1, 0), (0, 2, 0)])
+  var search = each(
+    Search(path(), bent),
+    Search(path(), path(), [Pair(1, 1)]),
+    Search(path(), path(), connected: true),
+  )
+  expect search.restore(after_one_step()) fails :other_search
+}
+
+test "progress that's cut short or has a flipped bit is refused" {
+  var search = Search(path(), path())
+  saved = after_one_step()
+  for at in 0..saved.size {
+    var flipped = copy saved
+    flipped[at] ^= 1
+    expect search.restore(flipped) fails :damaged
+    expect search.restore(saved[..at]) fails :damaged
+  }
+}
+
+test "an impossible path or mapping is refused, even with a good checksum" {
+  real = checkpoints.decode(after_one_step())
+  forged = each(
+    Checkpoint { ..real, path: [Int.max_value()] },
+    Checkpoint { ..real, path: [1, 1, 1, 1] },
+    Checkpoint { ..real, record: [Pair(0, 0), Pair(1, 2)] },
+    Checkpoint { ..real, record: [Pair(0, 0), Pair(0, 0)] },
+    Checkpoint { ..real, record: [Pair(0, 9)] },
+  )
+
+  var search = Search(path(), path())
+  expect search.restore(forged.encode()) fails :damaged
+}
+
+test "restoring older progress doesn't lose a better mapping" {
+  var search = Search(path(), path())
+  largest = search.run()
+  search.restore(after_one_step())
+  expect search.run_steps(0) == largest and search.run() == largest
+}
+
+// If this fails because the order of the search has changed, raise `tree_version`.
+test "the tree still has the shape that saved searches rely on" {
+  var rng = random.new(1)
+  var search = Search(floor_plan(edit rng, 20, 2), floor_plan(edit rng, 20, 2), connected: true)
+  _ = search.run_steps(300)
+  expect checkpoints.decode(search.save()).path == [4, 2, 1, 1, 2]
+}
