@@ -13,8 +13,6 @@ pub data Class {
   sizes: [Int; 2] = [0, 0],
   // Whether the class is just a known pair.
   is_pinned: Bool = false,
-  // Whether its nodes are linked to a pair.
-  is_adjacent: Bool = false,
   // While a class is being split, this is where the nodes that leave it go.
   child: Int? = none,
 }
@@ -28,6 +26,8 @@ pub type Classes {
   pub readonly live: BitSet = BitSet(),
   // The most pairs that could still be made, which is the sum of each class's smaller side.
   pub readonly capacity: Int = 0,
+  // The classes from this one on were split off by a pair, so their nodes are adjacent to it.
+  pub readonly first_adjacent: Int = 0,
   moves: List<Move> = [],
   // The classes that have a child.
   splitting: List<Int> = [],
@@ -56,6 +56,7 @@ pub fn Classes.new(graphs: Sides) -> Classes {
     }
   })
 
+  classes.first_adjacent = classes.all.size
   classes
 }
 
@@ -92,7 +93,7 @@ fn Classes.split(edit self, graphs: Sides, groups: [Group; 2]) {
       parent = @class_of[side][node]
       if @all[parent].child is none and @live.has(parent) {
         @all[parent].child = @all.size
-        @all.push(Class { groups, is_pinned: @all[parent].is_pinned, is_adjacent: true })
+        @all.push(Class { groups, is_pinned: @all[parent].is_pinned })
         @splitting.push(parent)
       }
 

@@ -7,12 +7,12 @@ import ./sides { Side }
 // Returns the nodes of one side that are in play, but that no path of such nodes joins to a pair.
 pub fn unreachable(graph: Side, classes: Classes, side: Int) -> List<Int> {
   // This is the usual case in a dense graph.
-  if classes.live.iter().all(class => classes.all[class].is_adjacent) { return [] }
+  if classes.live.iter().all(class => class >= classes.first_adjacent) { return [] }
 
   var is_cut_off = List.filled(graph.node_count, false), pending = List<Int>()
   for node, class in classes.class_of[side] {
     if not classes.live.has(class) { continue }
-    if classes.all[class].is_adjacent { pending.push(node) } else { is_cut_off[node] = true }
+    if class >= classes.first_adjacent { pending.push(node) } else { is_cut_off[node] = true }
   }
 
   while pending.pop() is some(node) {

@@ -133,11 +133,10 @@ fn Walk.next_choice(self) -> Choice? {
 
 fn Walk.next_class(self) -> Int? {
   var smallest: Int? = none, least = Int.max_value()
-  for at in @classes.live.iter() {
+  for at in @classes.live.iter_from(if @must_touch_pairs() { @classes.first_adjacent } else { 0 }) {
     class = @classes.all[at]
-    if @must_touch_pairs() and not class.is_adjacent { continue }
-    if class.is_pinned { return at }
     size = max(class.sizes[left], class.sizes[right])
+    if class.is_pinned or (size == 1 and @known.is_empty()) { return at }
     if size < least { (smallest, least) = (at, size) }
   }
 
