@@ -30,3 +30,13 @@ pub fn small(edit rng: Rng, max_nodes: Int) -> Sample {
   rng.shuffle(edit edges)
   Graph.new(List.filled_by(node_count, _ => Int(rng.below(node_keys))), edges)
 }
+
+// A tree with a few more edges. It has the twins, bridges and long paths that `small` seldom makes.
+pub fn sparse(edit rng: Rng, node_count: Size) -> Sample {
+  var edges = List.filled_by(node_count - 1, node => (node + 1, Int(rng.below(node + 1)), 0))
+  for _ in 0..rng.below(3) {
+    edges.push((rng.below(node_count), rng.below(node_count), 0))
+  }
+
+  Graph.undirected(List.filled_by(node_count, _ => Int(rng.below(4) == 0)), edges)
+}
