@@ -118,15 +118,15 @@ pub fn Search.run_until(edit self, should_stop: fn() -> Bool) -> Answer fails Un
 // Returns the search's progress, for `restore`. It doesn't include the graphs.
 pub fn Search.save(self) -> List<u8> { @walk.checkpoint().encode() }
 
-// Carries on from where a search of the same problem was saved. The saved mapping is checked, but
-// which part has been searched already has to be taken on trust.
+// Skips ahead to where a search of the same problem was saved, unless this one has got further. The
+// saved mapping is checked, but which part has been searched already has to be taken on trust.
 pub fn Search.restore(edit self, saved: [u8]) fails Unusable {
   claim if fails { identical(self, old self) }
 
   walk = @walk.retraced(checkpoints.decode(saved))
   pairs = walk.best().sorted_by(pair => pair.left)
   if not pairs.is_empty() and not @problem.accepts(pairs) { fail :damaged }
-  @walk = walk
+  if walk.is_ahead_of(@walk) { @walk = walk }
   @record_progress()
 }
 

@@ -77,7 +77,7 @@ pub fn Walk.step(edit self) {
 pub fn Walk.checkpoint(self) -> Checkpoint {
   Checkpoint {
     fingerprint: fingerprint(@graphs, @connected),
-    path: @path.map(choice => choice.branches_taken),
+    path: @position(),
     record: @record,
     is_finished: @is_finished,
   }
@@ -105,6 +105,13 @@ pub fn Walk.retraced(self, checkpoint: Checkpoint) -> Walk fails Unusable {
   walk.is_finished = checkpoint.is_finished
   walk
 }
+
+// A depth-first walk goes through its positions in dictionary order.
+pub fn Walk.is_ahead_of(self, other: Walk) -> Bool {
+  (@is_finished, @position()) > (other.is_finished, other.position())
+}
+
+fn Walk.position(self) -> List<Int> { @path.map(choice => choice.branches_taken) }
 
 fn Walk.holds_best(self) -> Bool {
   // A pinned node is never left out, so if it's out of play, it has been paired.

@@ -70,10 +70,12 @@ test "an impossible path or mapping is refused, even with a good checksum" {
   expect search.restore(forged.encode()) fails :damaged
 }
 
-test "restoring older progress doesn't lose a better mapping" {
+test "restoring older progress loses nothing" {
   var search = Search(path(), path())
   largest = search.run()
+  latest = search.save()
   search.restore(after_one_step())
+  expect search.save() == latest
   expect search.run_steps(0) == largest and search.run() == largest
 }
 

@@ -32,9 +32,11 @@ fn follow(take search: Search<Int, Int>, allowed: [List<Pair>]) {
     return
   }
 
+  fresh = copy search
   while search.best?.size != search.upper_bound {
     _ = search.run_steps(1) catch :not_yet {}
-    search.restore(search.save())
+    saved = replace(edit search, fresh).save()
+    search.restore(saved)
     expect search.upper_bound >= largest
     if search.best is some(pairs) { expect allowed.has(pairs) }
   }
