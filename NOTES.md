@@ -13,3 +13,14 @@
 5. No mapping is larger than the upper bound, and a search that finishes has found a largest one.
 6. Resuming never shrinks the best mapping or raises the upper bound.
 7. What's left over is exactly what the mapping doesn't cover.
+
+## Other rules
+- If several mappings are largest, the choice among them is arbitrary, but the same input always gives the same one, however the search is paused.
+- A known pair that's given twice counts once.
+- A node's loops have to be like its partner's. An undirected edge is never like an arrow, or two opposite arrows.
+- The empty mapping counts as connected.
+- A limit of zero steps or fewer takes no step, and returns the answer so far.
+- Once known pairs are found impossible to join, the upper bound is 0.
+- Saved progress fits a search with the same options, and the same nodes and edges in the same order. A version that searches in another order refuses it.
+- Restoring progress that a search has already passed changes nothing.
+- Saved bytes are protected against damage, and not against forgery, which could give a false bound but not an invalid mapping.
