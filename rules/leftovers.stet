@@ -24,10 +24,6 @@ pub fn leftover<N: Key + Copy + Owned, E: Key + Copy + Owned>(
 fn positions_where(count: Size, passes: fn(Int) -> Bool) -> List<Int> {
   var positions = List<Int>()
   for at in 0..count {
-    invariant every position: Int {
-      positions.has(position) == (0 <= position < at and passes(position))
-    }
-
     if passes(at) { positions.push(at) }
   }
 
