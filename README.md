@@ -52,7 +52,7 @@ The problem is NP-hard, so give a run a limit unless your graphs are small. Find
 | Floor plans of 200 rooms that differ in 5 doors | Under 1 s |
 | A plan of 100,000 rooms, and a renumbered copy | About 0.5 s |
 | The same, with 5 doors changed | After 3 s, 99,995 pairs under a bound of 100,000 |
-| Unrelated dense graphs with no labels | Up to 0.2 s for 20 nodes, and 2 to 5 s for 25 |
+| Unrelated dense graphs with no labels | About 0.2 s for 20 nodes, and seconds for 25 |
 
 The search is McSplit's branch and bound (engine/). It also skips interchangeable nodes, drops those that a connected mapping can no longer reach, and tries the most similar partner first.
 
