@@ -8,7 +8,7 @@ import ./engine/sides
 import ./engine/walks { Walk }
 import ./rules/graphs
 import ./rules/leftovers { is_leftover, leftover }
-import ./rules/mappings { check_mapping, is_mapping }
+import ./rules/mappings { check_mapping, is_conflict_among, is_mapping }
 import ./rules/problems
 
 pub type Graph<N: Key + Copy + Owned, E: Key + Copy + Owned> = graphs.Graph<N, E>
@@ -76,6 +76,7 @@ pub fn Search.new(
   connected: Bool = false,
 ) -> Search<N, E> fails Conflict {
   claim succeeds == is_mapping(old left, old right, known)
+  claim if fails conflict { is_conflict_among(conflict, old left, old right, known) }
   claim if succeeds {
     identical(result.problem, Problem { left: old left, right: old right, known, connected })
   }

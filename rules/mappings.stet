@@ -79,6 +79,40 @@ spec fn copies<E: Key + Copy + Owned>(edges: [Edge<E>], wanted: Edge<E>) -> Int 
   )
 }
 
+// The conflict names only pairs that were given, and what it says of them is true.
+pub spec fn is_conflict_among<N: Key + Copy + Owned, E: Key + Copy + Owned>(
+  conflict: Conflict,
+  left: Graph<N, E>,
+  right: Graph<N, E>,
+  pairs: [Pair],
+) -> Bool {
+  match conflict {
+    :no_such_node(pair) =>
+      pairs.has(pair) and (left.nodes.get(pair.left) is none or right.nodes.get(pair.right) is none)
+    :unlike_nodes(pair) => pairs.has(pair)
+      and left.nodes.get(pair.left) is some(key)
+      and right.nodes.get(pair.right) is some(other)
+      and key != other
+    else => is_clash_among(conflict, left.edges, right.edges, pairs)
+  }
+}
+
+// The same, for a conflict between two pairs.
+spec fn is_clash_among<E: Key + Copy + Owned>(
+  conflict: Conflict,
+  left: [Edge<E>],
+  right: [Edge<E>],
+  pairs: [Pair],
+) -> Bool {
+  match conflict {
+    :two_partners(a, b) => pairs.has(a) and pairs.has(b) and share_one_node(a, b)
+    :unlike_links(a, b) => pairs.has(a) and pairs.has(b) and not are_linked_alike(left, right, a, b)
+    else => false
+  }
+}
+
+spec fn share_one_node(a: Pair, b: Pair) -> Bool { (a.left == b.left) != (a.right == b.right) }
+
 // Fails with a conflict among the pairs, if they have one. A pair may be repeated.
 pub fn check_mapping<N: Key + Copy + Owned, E: Key + Copy + Owned>(
   left: Graph<N, E>,
@@ -86,6 +120,7 @@ pub fn check_mapping<N: Key + Copy + Owned, E: Key + Copy + Owned>(
   pairs: [Pair],
 ) fails Conflict {
   claim succeeds == is_mapping(left, right, pairs)
+  claim if fails conflict { is_conflict_among(conflict, left, right, pairs) }
 
   for pair in pairs {
     if not (0 <= pair.left < left.nodes.size and 0 <= pair.right < right.nodes.size) {
@@ -105,6 +140,8 @@ fn check_links<E: Key + Copy + Owned>(left: [Edge<E>], right: [Edge<E>], pairs: 
       every b in pairs { are_linked_alike(left, right, a, b) }
     })
 
+  claim if fails conflict { is_clash_among(conflict, left, right, pairs) }
+
   (to_right, to_left) = partners(pairs)
   left_counts = count_edges(left)
   right_counts = count_edges(right)
@@ -121,6 +158,9 @@ fn check_links<E: Key + Copy + Owned>(left: [Edge<E>], right: [Edge<E>], pairs: 
 fn partners(pairs: [Pair]) -> (Map<Int, Int>, Map<Int, Int>) fails Conflict {
   claim succeeds == is_one_to_one(pairs)
   claim if succeeds { are_partners(pairs, result.0, result.1) }
+  claim if fails conflict {
+    conflict is :two_partners(a, b) and pairs.has(a) and pairs.has(b) and share_one_node(a, b)
+  }
 
   var to_right = Map<Int, Int>(), to_left = Map<Int, Int>()
   for at, pair in pairs {

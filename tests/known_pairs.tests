@@ -54,3 +54,10 @@ test "a refusal names the pairs that conflict" {
     Pair { left: 1, right: 2 },
   )
 }
+
+test "a refusal names the given pairs when only the right graph has the link" {
+  expect Search(path(), path(), [Pair(0, 1), Pair(2, 0)]) fails :unlike_links(
+    Pair { left: 2, right: 0 },
+    Pair { left: 0, right: 1 },
+  )
+}
