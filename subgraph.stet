@@ -9,7 +9,7 @@ import ./engine/walks { Walk }
 import ./rules/graphs
 import ./rules/leftovers { is_leftover, leftover }
 import ./rules/mappings { check_mapping, is_conflict_among, is_mapping }
-import ./rules/problems
+import ./rules/problems { same_pairs_are_connected_alike }
 
 pub type Graph<N: Key + Copy + Owned, E: Key + Copy + Owned> = graphs.Graph<N, E>
 pub type Edge<E: Key + Copy + Owned> = graphs.Edge<E>
@@ -58,7 +58,9 @@ pub type Search<N: Key + Copy + Owned, E: Key + Copy + Owned> {
   claim if @best is some(pairs) {
     @problem.is_solved_by(pairs)
   } else {
-    @problem.connected and not @problem.known.is_empty()
+    @problem.connected
+      and not @problem.known.is_empty()
+      and not @problem.is_connected_by(@problem.known)
   }
   claim every method {
     identical(@problem, old @problem) and @upper_bound <= old @upper_bound
@@ -82,11 +84,22 @@ pub fn Search.new(
   }
 
   check_mapping(left, right, known)
-  pins = Set.of(known).keys().sorted_by(pair => pair.left)
+  pins = in_order(known)
   walk = Walk(sides.prepare(left, right, pins), pins, connected)
   problem = Problem { left, right, known, connected }
+  proof same_pairs_are_connected_alike(problem, known, pins)
   best: List<Pair>? = if problem.is_joined_enough(pins) { pins } else { none }
   Search { problem, best, upper_bound: walk.upper_bound(), walk }
+}
+
+// Returns each pair once, in order of their left nodes.
+fn in_order(pairs: [Pair]) -> List<Pair> {
+  claim every pair in pairs { result.has(pair) }, every pair in result { pairs.has(pair) }
+  claim every at in 1..result.size {
+    result[at - 1].left <= result[at].left and result[at - 1] != result[at]
+  }
+
+  Set.of(pairs).keys().sorted_by(pair => pair.left)
 }
 
 // Searches to the end. The problem is NP-hard, so on large graphs that may take too long.

@@ -1,6 +1,6 @@
 // What a user asks for, and which mappings answer it.
 
-import ./connectivity { is_connected, is_one_piece }
+import ./connectivity { is_connected, is_one_piece, order_and_repeats_are_ignored }
 import ./graphs { Graph }
 import ./mappings { Pair, check_mapping, is_mapping }
 
@@ -25,7 +25,7 @@ pub spec fn Problem.is_connected_by(self, pairs: [Pair]) -> Bool {
 }
 
 pub fn Problem.accepts(self, pairs: [Pair]) -> Bool {
-  claim if result { @is_solved_by(pairs) }
+  claim result == @is_solved_by(pairs)
 
   check_mapping(@left, @right, pairs) catch _ { return false }
   for at in 1..pairs.size {
@@ -38,13 +38,29 @@ pub fn Problem.accepts(self, pairs: [Pair]) -> Bool {
 
 // Whether the pairs form one piece, or needn't.
 pub fn Problem.is_joined_enough(self, pairs: [Pair]) -> Bool {
-  claim if result {
-    not @connected or @is_connected_by(pairs)
-  } else {
-    @connected and not pairs.is_empty()
-  }
+  claim result == (not @connected or @is_connected_by(pairs))
 
   if not @connected { return true }
   is_one_piece(@left.edges, pairs.map(pair => pair.left))
     and is_one_piece(@right.edges, pairs.map(pair => pair.right))
+}
+
+pub proof fn same_pairs_are_connected_alike<N: Key + Copy + Owned, E: Key + Copy + Owned>(
+  problem: Problem<N, E>,
+  pairs: [Pair],
+  same: [Pair],
+) {
+  require every pair in pairs { same.has(pair) }, every pair in same { pairs.has(pair) }
+  claim problem.is_connected_by(pairs) == problem.is_connected_by(same)
+
+  order_and_repeats_are_ignored(
+    problem.left.edges,
+    pairs.map(pair => pair.left),
+    same.map(pair => pair.left),
+  )
+  order_and_repeats_are_ignored(
+    problem.right.edges,
+    pairs.map(pair => pair.right),
+    same.map(pair => pair.right),
+  )
 }

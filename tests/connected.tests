@@ -53,3 +53,12 @@ test "what lies behind an unlike node isn't hoped for" {
   var apart = Search(polymer('S'), polymer('P'), [Pair(0, 0), Pair(101, 101)], connected: true)
   expect apart.run_steps(1000) fails :impossible
 }
+
+test "known pairs that are already one piece are an answer at once" {
+  size = each(1, 2, 49, 50, 51, 500)
+  long = chain("C".repeat(size + 1))
+  known = List.filled_by(size, node => Pair(node, node))
+  var search = Search(long, long, known.reversed() + known, connected: true)
+  expect search.run_steps(0).pairs == known
+  expect search.run().pairs == known + [Pair(size, size)]
+}
