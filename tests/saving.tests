@@ -1,5 +1,5 @@
 import random
-import subgraph { Graph, Pair, Search }
+import subgraph { Edge, Graph, Pair, Search }
 import ../bench/plans { floor_plan }
 import ../engine/checkpoints { Checkpoint }
 import ./samples { Sample }
@@ -43,6 +43,74 @@ test "progress on another problem is refused" {
     Search(path(), path(), connected: true),
   )
   expect search.restore(after_one_step()) fails :other_search
+}
+
+test "progress on graphs of the same shape with other keys is refused" {
+  line = Edge { from: 0, to: 1, key: 0 }
+  graph = Graph([0, 0], [line])
+  other = each(
+    Graph([1, 1], [line]),
+    Graph([0, 0], [Edge { ..line, key: 1 }]),
+    Graph([0, 0], [Edge { ..line, is_directed: true }]),
+    Graph([0, 0], [line, line]),
+    Graph([0, 0], [line, Edge { ..line, to: 0 }, Edge { ..line, from: 1 }]),
+  )
+
+  // This bound would be false of the graph and itself.
+  var unlike = Search(graph, other)
+  expect unlike.run().upper_bound < 2
+
+  var search = Search(graph, graph)
+  expect search.restore(unlike.save()) fails :other_search
+}
+
+test "progress with other known pairs is refused" {
+  ends = Search(path(), path(), [Pair(0, 0), Pair(2, 2)])
+  known: List<Pair> = each([Pair(0, 2), Pair(2, 0)], [Pair(0, 0)], [])
+  var search = Search(path(), path(), known)
+  expect search.restore(ends.save()) fails :other_search
+}
+
+test "a known pair sets a search apart even if its nodes have no other partners" {
+  chain = Graph.undirected([0, 1, 2], [(0, 1, 0), (1, 2, 0)])
+  dots: Sample = Graph([0, 1, 2], [])
+  var pinned = Search(chain, dots, [Pair(1, 1)]), search = Search(chain, dots)
+  expect pinned.run().upper_bound == 1
+  expect search.restore(pinned.save()) fails :other_search
+  expect search.run().pairs.size == 2
+}
+
+type Change = node_key | edge_key | direction | edge_end | extra_edge | extra_node
+
+fn changed(edit rng: random.Rng, graph: Sample, change: Change) -> Sample {
+  var nodes = copy graph.nodes, edges = copy graph.edges
+  (node, edge) = (rng.below(nodes.size), rng.below(edges.size))
+  match change {
+    :node_key => nodes[node] += 1
+    :edge_key => edges[edge].key += 1
+    :direction => edges[edge].is_directed = true
+    :edge_end => edges[edge].to = node
+    :extra_edge => edges.push(graph.edges[edge])
+    :extra_node => nodes.push(0)
+  }
+
+  Graph(nodes, edges)
+}
+
+test "a search takes no save that it wouldn't have made itself" (seed: u64) {
+  var rng = random.new(seed)
+  graph = samples.sparse(edit rng, 2 + rng.below(4))
+  for change in Change.all {
+    other = changed(edit rng, graph, change)
+    for (left, right) in [(graph, other), (other, graph)] {
+      steps = rng.below(12)
+      var original = Search(graph, graph), own = Search(left, right), search = Search(left, right)
+      _ = original.run_steps(steps)
+      _ = own.run_steps(steps)
+      search.restore(original.save()) catch :other_search { continue }
+      expect original.save() == own.save() and search.run() == own.run()
+    }
+  }
 }
 
 test "progress that's cut short or has a flipped bit is refused" {
