@@ -1,0 +1,79 @@
+// Pins the order of the search to `tree_version`.
+//
+// If a test here fails, saves that users hold would lead somewhere else. Raise `tree_version`, and
+// add rows for the new version. Never edit those of an earlier one.
+
+import codec
+import random { Rng }
+import subgraph { Graph, Search }
+import ../bench/plans { floor_plan, remodeled }
+import ../tests/samples { Sample }
+
+type Inputs = small | sparse | unrelated_plans | related_plans
+
+table recorded_digest(version: Int, inputs: Inputs) -> Str {
+  1 | :small           => "3923141f88312bad"
+  1 | :sparse          => "089d2335f076345f"
+  1 | :unrelated_plans => "50f4a29b0cc286c5"
+  1 | :related_plans   => "7cdab04b5cdead06"
+  _ | _                => "not recorded"
+}
+
+fn Inputs.draw(self, edit rng: Rng) -> (Sample, Sample) {
+  match self {
+    :small => (samples.small(edit rng, 10), samples.small(edit rng, 10))
+    :sparse => (samples.sparse(edit rng, 12), samples.sparse(edit rng, 14))
+    :unrelated_plans => (floor_plan(edit rng, 20, 2), floor_plan(edit rng, 20, 2))
+    :related_plans => {
+      plan = floor_plan(edit rng, 20 + rng.below(100), 1 + rng.below(3))
+      (plan, remodeled(edit rng, plan, 1 + rng.below(3)))
+    }
+  }
+}
+
+test "this version takes the steps that it always has" {
+  set_time_limit(120s)
+  inputs = each(Inputs.all)
+  var rng = random.new(1), hash = Xxh64()
+  for _ in 0..12 {
+    (left, right) = inputs.draw(edit rng)
+    var unpinned = Search(left, right)
+    var pairs = unpinned.run_steps(30).pairs
+    rng.shuffle(edit pairs)
+    for known_count in [0, 1, 3] {
+      for connected in [false, true] {
+        add_steps(edit hash, Search(left, right, pairs.first_items(known_count), connected))
+      }
+    }
+  }
+
+  expect codec.hex(hash.digest().be_bytes()) == recorded_digest(tree_version, inputs)
+}
+
+// A path only counts branches, so the mappings that it leads to go in too.
+fn add_steps(edit hash: Xxh64, take search: Search<Int, Int>) {
+  for steps in 0..30 {
+    _ = search.run_steps(steps) catch :not_yet | :impossible {}
+    checkpoint = decode(search.save())
+    hash.add("{checkpoint.path} {checkpoint.record} {search.best else []} {search.upper_bound}")
+  }
+}
+
+fn ring_and_star() -> Search<Int, Int> {
+  ring = Graph.undirected([0, 0, 0, 0, 0], [(0, 1, 0), (1, 2, 0), (2, 3, 0), (3, 4, 0), (4, 0, 0)])
+  star = Graph.undirected([0, 0, 0, 0, 0], [(0, 1, 0), (0, 2, 0), (0, 3, 0), (3, 4, 0)])
+  Search(ring, star, connected: true)
+}
+
+// What version 1 saved after six steps.
+const first_save =
+  "4649d4333885418d84fc018ca9b1c9f7fea40206553afe0300000104040102004201031f403a07c39613a1d9"
+
+test "a save by version 1 carries on where it stopped, or is refused by a later version" {
+  saved = codec.from_hex(first_save) else panic("it's hex")
+  var search = ring_and_star(), unbroken = ring_and_star()
+  _ = unbroken.run_steps(6)
+  search.restore(saved) catch :other_search {}
+  expect (search.save() == unbroken.save()) == (tree_version == 1)
+  expect search.run() == unbroken.run()
+}
