@@ -1,5 +1,6 @@
 // The spec, written as plainly as it can be. This calls nothing in the package.
 
+import random
 import subgraph { Pair }
 import ./samples { Sample }
 
@@ -58,4 +59,56 @@ pub fn all_mappings(left: Sample, right: Sample, connected: Bool) -> List<List<P
   }
 
   found.filter(pairs => not connected or is_connected(left, pairs))
+}
+
+// The size of the largest mapping that has the known pairs, or none if there's no such mapping.
+// This reaches larger graphs than `all_mappings`, since it skips the mappings that can't be larger.
+pub fn largest_size(left: Sample, right: Sample, known: [Pair], connected: Bool) -> Int? {
+  var options = List<Pair>()
+  for l in 0..left.nodes.size {
+    for r in 0..right.nodes.size {
+      pair = Pair { left: l, right: r }
+      if fits(left, right, known, pair) { options.push(pair) }
+    }
+  }
+
+  var growth = Growth { graph: left, left: all_links(left), right: all_links(right), connected }
+  growth.grow(known, options)
+  growth.largest
+}
+
+type Links = List<List<List<(Int, Int)>>>
+
+fn all_links(graph: Sample) -> Links {
+  List.filled_by(graph.nodes.size, a => List.filled_by(graph.nodes.size, b => links(graph, a, b)))
+}
+
+type Growth { graph: Sample, left: Links, right: Links, connected: Bool, largest: Int? = none }
+
+// Each option is a pair that could be added. One at a time, they're tried and then given up.
+fn Growth.grow(edit self, pairs: [Pair], take options: List<Pair>) {
+  if pairs.size > (@largest else -1) and (not @connected or is_connected(@graph, pairs)) {
+    @largest = pairs.size
+  }
+
+  while pairs.size + options.chunks_by(pair => pair.left).size > (@largest else -1) {
+    added = options.remove(options.find_where(option => @may_come_next(pairs, option)) else return)
+    @grow(pairs + [added], options.filter(option => @go_together(added, option)))
+  }
+}
+
+fn Growth.may_come_next(self, pairs: [Pair], option: Pair) -> Bool {
+  not @connected or pairs.is_empty() or pairs.any(pair => @left[pair.left][option.left] != [])
+}
+
+fn Growth.go_together(self, a: Pair, b: Pair) -> Bool {
+  a.left != b.left and a.right != b.right and @left[a.left][b.left] == @right[a.right][b.right]
+}
+
+test "the two models agree" (seed: u64, connected: Bool) {
+  var rng = random.new(seed)
+  (left, right) = (samples.small(edit rng, 5), samples.small(edit rng, 5))
+  known = rng.choice(all_mappings(left, right, false)) else panic("the empty mapping is valid")
+  allowed = all_mappings(left, right, connected).filter(pairs => known.all(pair => pairs.has(pair)))
+  expect largest_size(left, right, known, connected) == allowed.map(pairs => Int(pairs.size)).max()
 }

@@ -40,3 +40,26 @@ pub fn sparse(edit rng: Rng, node_count: Size) -> Sample {
 
   Graph.undirected(List.filled_by(node_count, _ => Int(rng.below(4) == 0)), edges)
 }
+
+// Adds copies of some nodes, with the same edges. A copy may also be linked to its original, which
+// leaves them twins unless that's by an arrow.
+pub fn with_copies(edit rng: Rng, graph: Sample, count: Size) -> Sample {
+  if graph.nodes.is_empty() { return graph }
+
+  var nodes = copy graph.nodes, edges = copy graph.edges
+  for _ in 0..count {
+    (original, twin) = (rng.below(nodes.size), nodes.size)
+    nodes.push(nodes[original])
+    for edge in edges.filter(edge => edge.from == original or edge.to == original) {
+      from = if edge.from == original { twin } else { edge.from }
+      to = if edge.to == original { twin } else { edge.to }
+      edges.push(Edge { ..edge, from, to })
+    }
+
+    if rng.below(2) == 0 {
+      edges.push(Edge { from: original, to: twin, key: 0, is_directed: rng.below(3) == 0 })
+    }
+  }
+
+  Graph.new(nodes, edges)
+}

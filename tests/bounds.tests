@@ -1,0 +1,72 @@
+// Tests the bound on graphs that have too many mappings to list.
+
+import random { Rng }
+import subgraph { Pair, Search }
+import ../bench/plans { floor_plan, remodeled }
+import ./model
+import ./samples { Sample, small, sparse, with_copies }
+
+type Shape = mixed | twins | trees | plans
+
+fn Shape.draw(self, edit rng: Rng) -> (Sample, Sample) {
+  match self {
+    :mixed => (small(edit rng, 9), small(edit rng, 10))
+    :twins => {
+      core = small(edit rng, 5)
+      (with_copies(edit rng, core, 4), with_copies(edit rng, core, 4))
+    }
+    :trees => (sparse(edit rng, 10), sparse(edit rng, 12))
+    :plans => (floor_plan(edit rng, 14), floor_plan(edit rng, 16))
+  }
+}
+
+// Up to three pairs that don't conflict. They needn't be part of a largest mapping.
+fn some_known_pairs(edit rng: Rng, left: Sample, right: Sample) -> List<Pair> {
+  var known = List<Pair>()
+  if left.nodes.is_empty() or right.nodes.is_empty() { return known }
+  for _ in 0..rng.below(4) {
+    pair = Pair(rng.below(left.nodes.size), rng.below(right.nodes.size))
+    if model.is_valid(left, right, known + [pair]) { known.push(pair) }
+  }
+
+  known
+}
+
+// Runs a search to its end. At each pause it's saved, and restored into a new one.
+fn expect_to_close_in(fresh: Search<Int, Int>, largest: Int) {
+  var search = copy fresh, steps = 1
+  while (search.best?.size else 0) < search.upper_bound {
+    _ = search.run_steps(steps) catch :not_yet | :impossible {}
+    saved = replace(edit search, fresh).save()
+    search.restore(saved)
+    expect (search.best?.size else 0) <= largest <= search.upper_bound
+    steps += 1 + steps / 4
+  }
+
+  expect search.upper_bound == largest
+}
+
+test "the bound closes in on the model's size, for up to 16 nodes" (seed: u64, connected: Bool) {
+  set_time_limit(120s)
+  var rng = random.new(seed)
+  (left, right) = Shape.all[rng.below(Shape.all.size)].draw(edit rng)
+  known = some_known_pairs(edit rng, left, right)
+  var search = Search(left, right, known, connected)
+  largest = model.largest_size(left, right, known, connected)
+
+  expect_to_close_in(search, largest else 0)
+  if largest is none { expect search.run() fails :impossible }
+}
+
+// No model reaches this size. But the two searches have unrelated trees, so a shortcut that loses
+// the largest mapping in one is unlikely to lose as much in the other.
+test "swapping and renumbering the graphs changes no size, for up to 80 nodes" (seed: u64) {
+  set_time_limit(120s)
+  var rng = random.new(seed)
+  connected = rng.below(2) == 0
+  size = if connected { 30 + rng.below(51) } else { 18 + rng.below(8) }
+  (left, right) = (floor_plan(edit rng, size, 6), floor_plan(edit rng, size, 6))
+
+  var swapped = Search(remodeled(edit rng, right, 0), remodeled(edit rng, left, 0), [], connected)
+  expect_to_close_in(Search(left, right, [], connected), swapped.run().pairs.size)
+}
