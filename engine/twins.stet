@@ -1,7 +1,8 @@
 // Two nodes are twins if swapping them leaves their graph as it was, like the hydrogens of one
 // carbon, or the members of a clique. What the search learns about one holds for the other.
 
-import ./numbering { Link, Node }
+import ./links { Link }
+import ./numbering { Node }
 
 // Returns the family of each node, which is the first of itself and its twins.
 pub fn families(nodes: [Node]) -> List<Int> {

@@ -55,7 +55,7 @@ spec fn is_one_to_one(pairs: [Pair]) -> Bool {
   }
 }
 
-spec fn are_linked_alike<E: Key + Copy + Owned>(
+pub spec fn are_linked_alike<E: Key + Copy + Owned>(
   left: [Edge<E>],
   right: [Edge<E>],
   a: Pair,
@@ -70,7 +70,7 @@ spec fn are_linked_alike<E: Key + Copy + Owned>(
 }
 
 // How many times an edge occurs. An undirected one may be written from either end.
-spec fn copies<E: Key + Copy + Owned>(edges: [Edge<E>], wanted: Edge<E>) -> Int {
+pub spec fn copies<E: Key + Copy + Owned>(edges: [Edge<E>], wanted: Edge<E>) -> Int {
   edges.count(
     edge => edge.key == wanted.key
       and edge.is_directed == wanted.is_directed
