@@ -57,7 +57,7 @@ pub spec fn are_two_way(links: Links) -> Bool {
     }
 }
 
-pub spec fn cover(links: Links, edges: [Edge<Int>]) -> Bool {
+pub spec fn cover<E: Key + Copy + Owned>(links: Links, edges: [Edge<E>]) -> Bool {
   every edge in edges {
     0 <= edge.from < links.size
       and 0 <= edge.to < links.size

@@ -1,9 +1,11 @@
 // Replaces the user's keys by numbers, which are equal exactly when what they stand for is alike,
 // whichever graph it's in.
 
+part proofs/numbering
+
 import ../rules/graphs { Edge, Graph }
-import ../rules/mappings { Pair }
-import ./links { Link, Links, link_up }
+import ../rules/mappings { Pair, are_linked_alike, copies, is_mapping }
+import ./links { Link, Links, are_two_way, cover, is_in_order, label_to, link_up }
 import ./numbers { Numbers }
 
 // Only nodes of one kind can be partners. There's a link to each neighbor, in order of their
@@ -14,36 +16,142 @@ pub data Node { kind: Int, is_pinned: Bool, links: List<Link> }
 // shared only by its partner, and nodes of one kind can't conflict with any known pair.
 data Kind { key: Int, loops: Int?, pin: Int?, links_to_pins: List<(Int, Int)> }
 
+// All that decides the kinds of one graph's nodes.
+data Parts { keys: List<Int>, links: Links, pins: Map<Int, Int> }
+
+// No node links to itself, how a link looks from one end decides how it looks from the other, and a
+// pin is the only node of its kind.
+pub spec fn is_well_formed(nodes: [Node]) -> Bool {
+  opaque
+  (every a, node in nodes {
+    is_in_order(node.links)
+      and every link in node.links { 0 <= link.to < nodes.size and link.to != a }
+  })
+    and (every a in 0..nodes.size {
+      every b in 0..nodes.size {
+        if nodes[a].is_pinned and nodes[a].kind == nodes[b].kind { a == b }
+      }
+    })
+    and every a in 0..nodes.size {
+      every b in 0..nodes.size {
+        every c in 0..nodes.size {
+          if c != a and c != b and label_to(nodes[a].links, c) == label_to(nodes[b].links, c) {
+            label_to(nodes[c].links, a) == label_to(nodes[c].links, b)
+          }
+        }
+      }
+    }
+}
+
+// Partners are of one kind, and any two nodes have the link that their partners have.
+pub spec fn have_equal_numbers(left: [Node], right: [Node], pairs: [Pair]) -> Bool {
+  opaque
+  every a in pairs {
+    0 <= a.left < left.size
+      and 0 <= a.right < right.size
+      and left[a.left].kind == right[a.right].kind
+      and every b in pairs {
+        label_to(left[a.left].links, b.left) == label_to(right[a.right].links, b.right)
+      }
+  }
+}
+
 pub fn number<N: Key + Copy + Owned, E: Key + Copy + Owned>(
   left: Graph<N, E>,
   right: Graph<N, E>,
   known: [Pair] = [],
 ) -> [List<Node>; 2] {
+  claim result[0].size == left.nodes.size and is_well_formed(result[0])
+  claim result[1].size == right.nodes.size and is_well_formed(result[1])
+  claim every at, node in result[0] {
+    node.is_pinned == any pair in known { pair.left == at }
+  }
+
+  claim every at, node in result[1] {
+    node.is_pinned == any pair in known { pair.right == at }
+  }
+
+  claim every a in result[0] {
+    every b in result[1] {
+      if a.kind == b.kind { a.is_pinned == b.is_pinned }
+    }
+  }
+
+  claim every edge in left.edges {
+    edge.from == edge.to
+      or (label_to(result[0][edge.from].links, edge.to) is not none
+        and label_to(result[0][edge.to].links, edge.from) is not none)
+  }
+
+  // The numbers rule out no mapping that has the known pairs.
+  claim every pairs: List<Pair> {
+    if is_mapping(left, right, pairs) and (every pair in known { pairs.has(pair) }) {
+      have_equal_numbers(result[0], result[1], pairs)
+    }
+  }
+
   (left_keys, right_keys) = numbered_keys(left.nodes, right.nodes)
   (left_links, right_links) = numbered_links(left, right)
-  left_pins = positions(known.map(pair => pair.left))
-  right_pins = positions(known.map(pair => pair.right))
+  left_parts = Parts {
+    keys: left_keys,
+    links: left_links,
+    pins: positions(known.map(pair => pair.left)),
+  }
+
+  right_parts = Parts {
+    keys: right_keys,
+    links: right_links,
+    pins: positions(known.map(pair => pair.right)),
+  }
 
   var kinds = Numbers<Kind>()
-  left_nodes = nodes_of(edit kinds, left_keys, left_links, left_pins)
-  right_nodes = nodes_of(edit kinds, right_keys, right_links, right_pins)
+  left_nodes = left_parts.nodes(edit kinds)
+  spec earlier = kinds
+  right_nodes = right_parts.nodes(edit kinds)
+
+  proof kinds_last(earlier, kinds, left_parts, left_nodes)
+  proof nodes_are_well_formed(kinds, left_parts, left_nodes)
+  proof nodes_are_well_formed(kinds, right_parts, right_nodes)
+  proof kinds_decide_pins(kinds, left_parts, left_nodes, right_parts, right_nodes)
+  prove every pairs: List<Pair> {
+    if is_mapping(left, right, pairs) and (every pair in known { pairs.has(pair) }) {
+      have_equal_numbers(left_nodes, right_nodes, pairs)
+    }
+  } by {
+    pins_match(known, left_parts.pins, right_parts.pins, pairs)
+    prove have_equal_parts(left_parts, right_parts, pairs)
+    nodes_match(kinds, left_parts, left_nodes, right_parts, right_nodes, pairs)
+  }
+
   [left_nodes, right_nodes]
 }
 
 fn numbered_keys<T: Key + Copy + Owned>(left: [T], right: [T]) -> (List<Int>, List<Int>) {
-  var keys = Numbers<T>(), found = (List<Int>(), List<Int>())
-  for key in left { found.0.push(keys.number(key)) }
-  for key in right { found.1.push(keys.number(key)) }
-  found
+  claim result.0.size == left.size and result.1.size == right.size
+  claim every l, a in left {
+    every r, b in right {
+      if a == b { result.0[l] == result.1[r] }
+    }
+  }
+
+  var keys = Numbers<T>()
+  (keys.number_each(left), keys.number_each(right))
 }
 
 fn numbered_links<N: Key + Copy + Owned, E: Key + Copy + Owned>(
   left: Graph<N, E>,
   right: Graph<N, E>,
 ) -> (Links, Links) {
+  claim result.0.size == left.nodes.size and are_two_way(result.0) and cover(result.0, left.edges)
+  claim result.1.size == right.nodes.size and are_two_way(result.1)
+  claim every pairs: List<Pair> {
+    if is_mapping(left, right, pairs) { have_equal_links(result.0, result.1, pairs) }
+  }
+
   var keys = Numbers<E>()
   left_edges = numbered_edges(edit keys, left.edges)
   right_edges = numbered_edges(edit keys, right.edges)
+  proof numbered_edges_stay_alike(keys, left.edges, left_edges, right.edges, right_edges)
   link_up(left.nodes.size, left_edges, right.nodes.size, right_edges)
 }
 
@@ -51,8 +159,12 @@ fn numbered_edges<E: Key + Copy + Owned>(
   edit keys: Numbers<E>,
   edges: [Edge<E>],
 ) -> List<Edge<Int>> {
+  claim keys.extends(old keys) and are_numbered(result, edges, keys)
+
   var numbered = List<Edge<Int>>()
-  for edge in edges {
+  for at, edge in edges {
+    invariant keys.extends(old keys) and are_numbered(numbered, edges[..at], keys)
+
     key = keys.number(edge.key)
     numbered.push(Edge { from: edge.from, to: edge.to, key, is_directed: edge.is_directed })
   }
@@ -61,37 +173,53 @@ fn numbered_edges<E: Key + Copy + Owned>(
 }
 
 fn positions(nodes: [Int]) -> Map<Int, Int> {
+  claim are_last_positions(result, nodes)
+
   var found = Map<Int, Int>()
-  for at, node in nodes { found[node] = at }
+  for at, node in nodes {
+    invariant are_last_positions(found, nodes[..at])
+
+    found[node] = at
+  }
+
   found
 }
 
-fn nodes_of(
-  edit kinds: Numbers<Kind>,
-  keys: [Int],
-  links: Links,
-  pins: Map<Int, Int>,
-) -> List<Node> {
-  var nodes = List<Node>()
-  for node, key in keys {
-    others = without_loops(links[node], node)
-    kind = Kind {
-      key,
-      loops: loops_of(links[node], node),
-      pin: pins.get(node),
-      links_to_pins: links_to_pins(others, pins),
-    }
+fn Parts.nodes(self, edit kinds: Numbers<Kind>) -> List<Node> {
+  claim kinds.extends(old kinds) and result.size == @keys.size and @give_all(result, kinds)
 
-    nodes.push(Node { kind: kinds.number(kind), is_pinned: pins.has(node), links: others })
+  var nodes = List<Node>()
+  for at in 0..@keys.size {
+    invariant kinds.extends(old kinds) and nodes.size == at and @give_all(nodes, kinds)
+
+    spec earlier = kinds
+    node = @node(at, edit kinds)
+    proof kinds_last(earlier, kinds, self, nodes)
+    nodes.push(node)
   }
 
   nodes
 }
 
-fn loops_of(links: [Link], node: Int) -> Int? { links.first_where(link => link.to == node)?.label }
+fn Parts.node(self, at: Int, edit kinds: Numbers<Kind>) -> Node {
+  claim kinds.extends(old kinds) and @give(result, at, kinds)
 
-fn without_loops(links: [Link], node: Int) -> List<Link> { links.filter(link => link.to != node) }
+  links = @links[at].filter(link => link.to != at)
+  kind = Kind {
+    key: @keys[at],
+    loops: @links[at].first_where(link => link.to == at)?.label,
+    pin: @pins.get(at),
+    links_to_pins: links_to_pins(links, @pins),
+  }
+
+  prove @describe(kind, at, links)
+  Node { kind: kinds.number(kind), is_pinned: @pins.has(at), links }
+}
 
 fn links_to_pins(links: [Link], pins: Map<Int, Int>) -> List<(Int, Int)> {
-  links.filter_map(link => (try pins.get(link.to), link.label)).sorted()
+  claim are_links_to_pins(result, links, pins)
+
+  links.filter_map(link => to_pin(link, pins)).sorted()
 }
+
+fn to_pin(link: Link, pins: Map<Int, Int>) -> (Int, Int)? { (try pins.get(link.to), link.label) }

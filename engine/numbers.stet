@@ -15,6 +15,21 @@ pub fn Numbers.number(edit self, value: T) -> Int {
   @given.get_or_insert(value, next)
 }
 
+pub fn Numbers.number_each(edit self, values: [T]) -> List<Int> {
+  claim result.size == values.size and @extends(old self)
+  claim every at, value in values { @given.get(value) == result[at] }
+
+  var found = List<Int>()
+  for at, value in values {
+    invariant found.size == at and @extends(old self)
+    invariant every i in 0..at { @given.get(values[i]) == found[i] }
+
+    found.push(@number(value))
+  }
+
+  found
+}
+
 pub spec fn Numbers.extends(self, earlier: Numbers<T>) -> Bool {
   every value, number in earlier.given { @given.get(value) == number }
 }
