@@ -2,7 +2,7 @@
 
 import ../rules/graphs { Graph }
 import ../rules/mappings { Pair }
-import ./numbering { Node }
+import ./numbering { Node, is_well_formed }
 import ./surroundings { Surroundings, recurring, survey }
 import ./twins
 
@@ -48,6 +48,8 @@ pub fn prepare<N: Key + Copy + Owned, E: Key + Copy + Owned>(
 // come first, since they're likely to be in the shared core. Then it prefers those with the most
 // neighbors, since pairing them rules out the most.
 fn arrange(nodes: [Node], own: [Surroundings], other: [Surroundings]) -> Side {
+  proved require is_well_formed(nodes)
+
   recurs = recurring(own, other)
   family = twins.families(nodes)
   ranks =

@@ -1,30 +1,114 @@
 // Two nodes are twins if swapping them leaves their graph as it was, like the hydrogens of one
 // carbon, or the members of a clique. What the search learns about one holds for the other.
 
-import ./links { Link }
-import ./numbering { Node }
+import ./links { Link, is_in_order, label_to }
+import ./numbering { Node, is_well_formed }
+
+// A node counts as its own twin.
+pub spec fn are_twins(nodes: [Node], a: Int, b: Int) -> Bool {
+  opaque
+  0 <= a < nodes.size
+    and 0 <= b < nodes.size
+    and nodes[a].kind == nodes[b].kind
+    and label_to(nodes[a].links, b) == label_to(nodes[b].links, a)
+    and every c: Int {
+      c == a or c == b or label_to(nodes[a].links, c) == label_to(nodes[b].links, c)
+    }
+}
 
 // Returns the family of each node, which is the first of itself and its twins.
 pub fn families(nodes: [Node]) -> List<Int> {
+  proved require is_well_formed(nodes)
+  claim result.size == nodes.size and every at, first in result { are_twins(nodes, at, first) }
+
   var found = List<Int>(), firsts = Map<Node, Int>()
   for at, node in nodes {
-    neighbor = node.links.first_where(link => link.to < at and are_linked_twins(nodes, at, link.to))
+    invariant found.size == at and every i, first in found { are_twins(nodes, i, first) }
+    invariant every seen, first in firsts { nodes.get(first) == seen }
 
     // Twins that aren't linked to each other have the very same links.
-    found.push(if neighbor is some(link) { link.to } else { firsts.get_or_insert(node, at) })
+    first = linked_twin(nodes, at) else firsts.get_or_insert(node, at)
+    proof equal_nodes_are_twins(nodes, at, first)
+    found.push(first)
   }
 
   found
 }
 
+// The first of a node's earlier twins that it's linked to.
+fn linked_twin(nodes: [Node], at: Int) -> Int? {
+  proved require is_well_formed(nodes)
+  claim if result is some(twin) { are_twins(nodes, at, twin) }
+
+  for link in nodes[at].links {
+    if link.to < at and are_linked_twins(nodes, at, link.to) { return link.to }
+  }
+
+  none
+}
+
 fn are_linked_twins(nodes: [Node], a: Int, b: Int) -> Bool {
-  nodes[a].kind == nodes[b].kind
-    and nodes[a].links.size == nodes[b].links.size
-    and nodes[a].links.all(
-      link => has_link(nodes[b], if link.to == b { Link { ..link, to: a } } else { link })
-    )
+  proved require is_well_formed(nodes)
+  claim if result { are_twins(nodes, a, b) }
+
+  if nodes[a].kind != nodes[b].kind or nodes[a].links.size != nodes[b].links.size { return false }
+  for at, link in nodes[a].links {
+    invariant every done in nodes[a].links[..at] { nodes[b].links.has(mirrored(done, a, b)) }
+
+    if not has_link(nodes[b], mirrored(link, a, b)) { return false }
+  }
+
+  proof mirrored_nodes_are_twins(nodes, a, b)
+  true
+}
+
+// What a link of `a` would be for its twin `b`.
+fn mirrored(link: Link, a: Int, b: Int) -> Link {
+  if link.to == b { Link { ..link, to: a } } else { link }
 }
 
 fn has_link(node: Node, wanted: Link) -> Bool {
+  claim if result { node.links.has(wanted) }
+
   node.links.get(node.links.partition_point(link => link.to < wanted.to)) == wanted
+}
+
+proof fn equal_nodes_are_twins(nodes: [Node], a: Int, b: Int) {
+  require is_well_formed(nodes), 0 <= a < nodes.size
+  claim if nodes.get(b) == nodes[a] { are_twins(nodes, a, b) }
+}
+
+proof fn mirrored_nodes_are_twins(nodes: [Node], a: Int, b: Int) {
+  require is_well_formed(nodes), 0 <= a < nodes.size, 0 <= b < nodes.size
+  require nodes[a].kind == nodes[b].kind, nodes[a].links.size == nodes[b].links.size
+  require every link in nodes[a].links { nodes[b].links.has(mirrored(link, a, b)) }
+  claim are_twins(nodes, a, b)
+
+  (own, other) = (nodes[a].links, nodes[b].links)
+  prove is_in_order(own) and is_in_order(other)
+  prove every link in own { link.to != a and label_to(own, link.to) == link.label }
+  prove every link in other { link.to != b and label_to(other, link.to) == link.label }
+
+  // As they have equally many links, `b` has no others.
+  pigeonhole(own, link => mirrored(link, a, b), other)
+}
+
+pub proof fn twins_of_one_node_are_twins(nodes: [Node], a: Int, b: Int, first: Int) {
+  require is_well_formed(nodes), are_twins(nodes, a, first), are_twins(nodes, b, first)
+  claim are_twins(nodes, a, b)
+}
+
+pub spec fn swapped(node: Int, a: Int, b: Int) -> Int {
+  if node == a { b } else if node == b { a } else { node }
+}
+
+pub proof fn swapping_twins_changes_nothing(nodes: [Node], a: Int, b: Int, x: Int, y: Int) {
+  require is_well_formed(nodes), are_twins(nodes, a, b), 0 <= x < nodes.size, 0 <= y < nodes.size
+  claim nodes.get(swapped(x, a, b)) is some(node)
+    and node.kind == nodes[x].kind
+    and label_to(node.links, swapped(y, a, b)) == label_to(nodes[x].links, y)
+  claim if nodes[x].is_pinned { swapped(x, a, b) == x }
+
+  unfold are_twins(nodes, a, b)
+  prove label_to(nodes[a].links, a) is none and label_to(nodes[b].links, b) is none
 }
