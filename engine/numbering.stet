@@ -56,39 +56,50 @@ pub spec fn have_equal_numbers(left: [Node], right: [Node], pairs: [Pair]) -> Bo
   }
 }
 
+// The numbers rule out no mapping that has the known pairs.
+pub spec fn are_numbers_of<N: Key + Copy + Owned, E: Key + Copy + Owned>(
+  numbered: [List<Node>; 2],
+  left: Graph<N, E>,
+  right: Graph<N, E>,
+  known: [Pair],
+) -> Bool {
+  [lefts, rights] = numbered
+  lefts.size == left.nodes.size
+    and is_well_formed(lefts)
+    and rights.size == right.nodes.size
+    and is_well_formed(rights)
+    and (every at, node in lefts {
+      node.is_pinned == any pair in known { pair.left == at }
+    })
+    and (every at, node in rights {
+      node.is_pinned == any pair in known { pair.right == at }
+    })
+    and (every a in lefts {
+      every b in rights {
+        if a.kind == b.kind { a.is_pinned == b.is_pinned }
+      }
+    })
+    and (every edge in left.edges {
+      edge.from == edge.to
+        or (is_linked(lefts, edge.from, edge.to) and is_linked(lefts, edge.to, edge.from))
+    })
+    and every pairs: List<Pair> {
+      if is_mapping(left, right, pairs) and (every pair in known { pairs.has(pair) }) {
+        have_equal_numbers(lefts, rights, pairs)
+      }
+    }
+}
+
+pub spec fn is_linked(nodes: [Node], from: Int, to: Int) -> Bool {
+  0 <= from < nodes.size and label_to(nodes[from].links, to) is not none
+}
+
 pub fn number<N: Key + Copy + Owned, E: Key + Copy + Owned>(
   left: Graph<N, E>,
   right: Graph<N, E>,
   known: [Pair] = [],
 ) -> [List<Node>; 2] {
-  claim result[0].size == left.nodes.size and is_well_formed(result[0])
-  claim result[1].size == right.nodes.size and is_well_formed(result[1])
-  claim every at, node in result[0] {
-    node.is_pinned == any pair in known { pair.left == at }
-  }
-
-  claim every at, node in result[1] {
-    node.is_pinned == any pair in known { pair.right == at }
-  }
-
-  claim every a in result[0] {
-    every b in result[1] {
-      if a.kind == b.kind { a.is_pinned == b.is_pinned }
-    }
-  }
-
-  claim every edge in left.edges {
-    edge.from == edge.to
-      or (label_to(result[0][edge.from].links, edge.to) is not none
-        and label_to(result[0][edge.to].links, edge.from) is not none)
-  }
-
-  // The numbers rule out no mapping that has the known pairs.
-  claim every pairs: List<Pair> {
-    if is_mapping(left, right, pairs) and (every pair in known { pairs.has(pair) }) {
-      have_equal_numbers(result[0], result[1], pairs)
-    }
-  }
+  claim are_numbers_of(result, left, right, known)
 
   (left_keys, right_keys) = numbered_keys(left.nodes, right.nodes)
   (left_links, right_links) = numbered_links(left, right)

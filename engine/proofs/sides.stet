@@ -1,0 +1,64 @@
+part of sides
+
+proof fn groups_keep_their_nodes(earlier: [Int], members: [Int]) {
+  require earlier.is_prefix_of(members)
+  claim every group: Group {
+    if group.end <= earlier.size { nodes_of(members, group) == nodes_of(earlier, group) }
+  }
+}
+
+proof fn a_grouping_lasts(earlier: [Int], members: [Int], groups: [Group], labeled: [Link]) {
+  require earlier.is_prefix_of(members), is_grouping(earlier, groups, labeled)
+  claim is_grouping(members, groups, labeled)
+
+  groups_keep_their_nodes(earlier, members)
+}
+
+proof fn a_run_is_a_group(labeled: [Link], sorted: [Link], label: Int) {
+  require is_in_order(labeled), is_permutation(sorted, labeled)
+
+  spec run = sorted.filter(link => link.label == label)
+  claim have_label(run.map(link => link.to), label, labeled)
+
+  permutation_distinct(sorted, labeled, link => link.to)
+  permutation_has_same_items(sorted, labeled)
+  filter_is(sorted, link => link.label == label)
+  prove run.all_distinct(link => link.to)
+  prove every link in labeled { label_to(labeled, link.to) == link.label }
+}
+
+proof fn runs_are_groups(labeled: [Link], sorted: [Link], runs: [[Link]]) {
+  require is_in_order(labeled), is_permutation(sorted, labeled)
+  require every j in 0..sorted.size {
+    every i in 0..j { sorted[i].label <= sorted[j].label }
+  }
+
+  require identical(runs, sorted.chunks_by(link => link.label))
+  claim every run in runs {
+    run.size > 0 and have_label(run.map(link => link.to), run[0].label, labeled)
+  }
+
+  claim every j in 0..runs.size {
+    every i in 0..j { runs[i][0].label < runs[j][0].label }
+  }
+
+  claim every link in labeled {
+    any run in runs { run[0].label == link.label }
+  }
+
+  runs_of_sorted(sorted, link => link.label)
+  permutation_has_same_items(sorted, labeled)
+  prove every run in runs { have_label(run.map(link => link.to), run[0].label, labeled) } by {
+    a_run_is_a_group(labeled, sorted, run[0].label)
+  }
+}
+
+pub proof fn labels_are_kinds(nodes: [Node]) {
+  require nodes.size <= 1 << 48
+  claim every node: Int { label_to(kind_labels(nodes), node) == nodes.get(node)?.kind }
+
+  unfold kind_labels(nodes)
+  prove every at in 0..nodes.size {
+    kind_labels(nodes)[at].to == at and label_to(kind_labels(nodes), at) == nodes[at].kind
+  }
+}
