@@ -9,13 +9,18 @@ pub spec fn is_connected<E: Key + Copy + Owned>(edges: [Edge<E>], nodes: [Int]) 
   }
 }
 
-spec fn are_joined<E: Key + Copy + Owned>(edges: [Edge<E>], nodes: [Int], a: Int, b: Int) -> Bool {
-  every part: Set<Int> {
+pub spec fn are_joined<E: Key + Copy + Owned>(
+  edges: [Edge<E>],
+  nodes: [Int],
+  a: Int,
+  b: Int,
+) -> Bool {
+  every part: List<Int> {
     if is_cut_off(edges, nodes, part) { part.has(a) == part.has(b) }
   }
 }
 
-spec fn is_cut_off<E: Key + Copy + Owned>(edges: [Edge<E>], nodes: [Int], part: Set<Int>) -> Bool {
+pub spec fn is_cut_off<E: Key + Copy + Owned>(edges: [Edge<E>], nodes: [Int], part: [Int]) -> Bool {
   every edge in edges {
     if nodes.has(edge.from) and nodes.has(edge.to) { part.has(edge.from) == part.has(edge.to) }
   }
@@ -48,7 +53,7 @@ pub fn is_one_piece<E: Key + Copy + Owned>(edges: [Edge<E>], nodes: [Int]) -> Bo
     }
   }
 
-  prove is_cut_off(edges, nodes, reached)
+  prove is_cut_off(edges, nodes, reached.keys())
   prove every node in nodes {
     if are_joined(edges, nodes, start, node) { reached.has(node) }
   }
