@@ -3,6 +3,8 @@
 //
 // Pairing two nodes only moves their neighbors, and each move is logged so that it can be undone.
 
+part proofs/counts, proofs/undoing
+
 import bitset { BitSet }
 import ../rules/mappings { Pair }
 import ./sides { Group, Sides, left, right }
@@ -36,7 +38,8 @@ pub type Classes {
 data Move { side: Int, node: Int, from: Int }
 
 // A moment that `undo` can return to.
-pub type Mark { move_count: Size, class_count: Size }
+pub type Mark { move_count: Size, class_count: Size, pub readonly classes: ProofOnly<Classes> }
+  claim @move_count == @classes.moves.size and @class_count == @classes.all.size
 
 const no_nodes = Group { label: 0, start: 0, end: 0 }
 
@@ -109,26 +112,53 @@ fn Classes.split(edit self, graphs: Sides, groups: [Group; 2]) {
 pub fn Classes.is_in_play(self, side: Int, node: Int) -> Bool { @live.has(@class_of[side][node]) }
 
 // Takes a node out of play.
-pub fn Classes.remove(edit self, side: Int, node: Int) { @move(side, node, side) }
+pub fn Classes.remove(edit self, side: Int, node: Int) {
+  proved require @is_counted()
+  claim @is_counted() and @has_moved(old self, side, node, side) and @extends(old self)
 
-pub fn Classes.mark(self) -> Mark { Mark { move_count: @moves.size, class_count: @all.size } }
+  @move(side, node, side)
+}
+
+pub fn Classes.mark(self) -> Mark {
+  Mark { move_count: @moves.size, class_count: @all.size, classes: proof_only(self) }
+}
 
 pub fn Classes.undo(edit self, mark: Mark) {
+  proved require @is_counted() and mark.classes.is_counted() and @extends(mark.classes)
+  claim @is_counted() and @extends(mark.classes)
+  claim @class_of == mark.classes.class_of and @all.size == mark.classes.all.size
+  claim if (old self).is_at_rest() { @is_at_rest() }
+
+  spec start = self
   for at in reverse mark.move_count..@moves.size {
+    invariant @is_counted() and @has_classes_of(start) and @moves == start.moves
+    invariant start.rewinds_to(@class_of, at)
+
     Move { side, node, from } = @moves[at]
+    spec before = self
     @place(side, node, from)
+    proof rewinding_one_more(start, before, self, at)
   }
 
+  proof rewinding_has_one_result(start, @class_of, mark.classes.class_of, mark.move_count)
+  spec emptied = self
   @moves.truncate(mark.move_count)
   @all.truncate(mark.class_count)
+  proof empty_classes_can_go(emptied, self)
 }
 
 fn Classes.move(edit self, side: Int, node: Int, to: Int) {
+  proved require @is_counted()
+  claim @is_counted() and @has_moved(old self, side, node, to) and @extends(old self)
+
   @moves.push(Move { side, node, from: @class_of[side][node] })
   @place(side, node, to)
 }
 
 fn Classes.place(edit self, side: Int, node: Int, to: Int) {
+  proved require @is_counted()
+  claim @is_counted() and @has_moved(old self, side, node, to) and @moves == old @moves
+
   from = replace(edit @class_of[side][node], to)
   other = 1 - side
 

@@ -1,0 +1,78 @@
+// The sizes, the live classes and the capacity all agree with `class_of`.
+
+part of classes
+
+pub spec fn Classes.is_counted(self) -> Bool { are_counts(@all, @class_of, @live, @capacity) }
+
+spec fn are_counts(all: [Class], class_of: [List<Int>; 2], live: BitSet, capacity: Int) -> Bool {
+  opaque
+  (every side in 0..2 {
+    (every class in class_of[side] { 0 <= class < all.size })
+      and every at, class in all { class.sizes[side] == class_of[side].count_of(at) }
+  })
+    and capacity == all.sum(smaller_side)
+    and every at: Int {
+      live.has(at) == (0 <= at < all.size and smaller_side(all[at]) > 0)
+    }
+}
+
+spec fn smaller_side(class: Class) -> Int { min(class.sizes[left], class.sizes[right]) }
+
+// Only the sizes of the classes differ.
+pub spec fn Classes.has_classes_of(self, other: Classes) -> Bool {
+  @first_adjacent == other.first_adjacent
+    and @splitting == other.splitting
+    and @all.size == other.all.size
+    and every at, class in other.all {
+      @all[at].groups == class.groups
+        and @all[at].is_pinned == class.is_pinned
+        and @all[at].child == class.child
+    }
+}
+
+pub spec fn Classes.has_moved(self, before: Classes, side: Int, node: Int, to: Int) -> Bool {
+  0 <= side < 2
+    and 0 <= node < before.class_of[side].size
+    and @class_of[side] == before.class_of[side].with_item_at(node, to)
+    and @class_of[1 - side] == before.class_of[1 - side]
+    and @has_classes_of(before)
+}
+
+// No class is being split.
+pub spec fn Classes.is_at_rest(self) -> Bool {
+  @splitting.is_empty() and every class in @all { class.child is none }
+}
+
+pub proof fn live_classes_have_two_sides(classes: Classes) {
+  require classes.is_counted()
+  claim every at: Int {
+    classes.live.has(at) == (classes.class_of[left].has(at) and classes.class_of[right].has(at))
+  }
+}
+
+pub proof fn every_class_exists(classes: Classes) {
+  require classes.is_counted()
+  claim every side in 0..2 {
+    every class in classes.class_of[side] { 0 <= class < classes.all.size }
+  }
+}
+
+proof fn empty_classes_can_go(before: Classes, after: Classes) {
+  require before.is_counted(), after.all.is_prefix_of(before.all)
+  require after.class_of == before.class_of,
+    identical(after.live, before.live),
+    after.capacity == before.capacity
+  require every side in 0..2 {
+    every class in after.class_of[side] { class < after.all.size }
+  }
+
+  claim after.is_counted()
+
+  gone = before.all[after.all.size..]
+  prove every at in after.all.size..before.all.size {
+    before.class_of[left].count_of(at) == 0 and before.class_of[right].count_of(at) == 0
+  }
+
+  prove every class in gone { smaller_side(class) == 0 }
+  sum_join(after.all, gone, smaller_side)
+}
