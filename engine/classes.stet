@@ -3,11 +3,14 @@
 //
 // Pairing two nodes only moves their neighbors, and each move is logged so that it can be undone.
 
-part proofs/counts, proofs/undoing
+part proofs/counts, proofs/splitting, proofs/undoing
 
 import bitset { BitSet }
 import ../rules/mappings { Pair }
-import ./sides { Group, Sides, left, right }
+import ./links { label_to }
+import ./matching { Matching, go_together, no_nodes }
+import ./numbering { is_linked }
+import ./sides { Group, Sides, are_valid, kind_labels, labels_are_kinds, left, nodes_of, right }
 
 pub data Class {
   // The class's nodes on each side are those of this group that `class_of` still gives to it.
@@ -29,7 +32,7 @@ pub type Classes {
   // The most pairs that could still be made, which is the sum of each class's smaller side.
   pub readonly capacity: Int = 0,
   // The classes from this one on were split off by a pair, so their nodes are adjacent to it.
-  pub readonly first_adjacent: Int = 0,
+  pub readonly first_adjacent: Int = 2,
   moves: List<Move> = [],
   // The classes that have a child.
   splitting: List<Int> = [],
@@ -41,70 +44,228 @@ data Move { side: Int, node: Int, from: Int }
 pub type Mark { move_count: Size, class_count: Size, pub readonly classes: ProofOnly<Classes> }
   claim @move_count == @classes.moves.size and @class_count == @classes.all.size
 
-const no_nodes = Group { label: 0, start: 0, end: 0 }
-
 // Starts with a class for each kind.
 pub fn Classes.new(graphs: Sides) -> Classes {
+  proved require are_valid(graphs)
+  claim result.fit(graphs)
+  claim every pair: Pair {
+    if is_of_one_kind(graphs, pair) { result.allow(pair) }
+  }
+
+  var classes = Classes.out_of_play(graphs), matching = Matching()
+  (lefts, rights) = (graphs[left].by_kind[..], graphs[right].by_kind[..])
+  spec kinds = (kind_labels(graphs[left].nodes), kind_labels(graphs[right].nodes))
+  proof labels_are_kinds(graphs[left].nodes)
+  proof labels_are_kinds(graphs[right].nodes)
+  while not matching.is_done(lefts, rights) {
+    invariant classes.fit(graphs) and matching.is_in_step(lefts, rights)
+    invariant every pair: Pair {
+      if is_of_one_kind(graphs, pair) and matching.has_passed(lefts, label_to(kinds.0, pair.left)) {
+        classes.allow(pair)
+      }
+    }
+
+    spec earlier = matching
+    groups = matching.next(lefts, rights)
+    proof go_together(graphs, lefts, kinds.0, rights, kinds.1, earlier, matching, groups)
+    classes.add_kind(graphs, groups)
+  }
+
+  classes
+}
+
+fn Classes.out_of_play(graphs: Sides) -> Classes {
+  proved require are_valid(graphs)
+  claim result.fit(graphs)
+
   (left_count, right_count) = (graphs[left].node_count, graphs[right].node_count)
-  var classes = Classes {
+  classes = Classes {
     all: [Class { sizes: [left_count, 0] }, Class { sizes: [0, right_count] }],
     class_of: [List.filled(left_count, left), List.filled(right_count, right)],
   }
 
-  match_up(graphs[left].by_kind, graphs[right].by_kind, groups => {
-    is_pinned = graphs[left].nodes_in(groups[left]).any(node => graphs[left].is_pinned[node])
-    classes.all.push(Class { groups, is_pinned })
-    for side, group in groups {
-      for node in graphs[side].nodes_in(group) { classes.place(side, node, classes.all.size - 1) }
-    }
-  })
-
-  classes.first_adjacent = classes.all.size
+  prove classes.class_of[left].count_of(left) == left_count
+    and classes.class_of[left].count_of(right) == 0
+  prove classes.class_of[right].count_of(right) == right_count
+    and classes.class_of[right].count_of(left) == 0
+  prove classes.is_counted()
   classes
 }
 
-// Visits each label that's in either list, with its group from each. A missing group is empty.
-fn match_up(lefts: [Group], rights: [Group], visit: fn([Group; 2])) {
-  var l = 0, r = 0
-  while l < lefts.size or r < rights.size {
-    has_left = r == rights.size or (l < lefts.size and lefts[l].label <= rights[r].label)
-    has_right = l == lefts.size or (r < rights.size and rights[r].label <= lefts[l].label)
-    visit([
-      if has_left { lefts[l] } else { no_nodes },
-      if has_right { rights[r] } else { no_nodes },
-    ])
-    l += Int(has_left)
-    r += Int(has_right)
+fn Classes.add_kind(edit self, graphs: Sides, groups: [Group; 2]) {
+  proved require are_valid(graphs) and @fit(graphs) and are_of_one_kind(graphs, groups)
+  claim @fit(graphs) and @have_gathered(old self, graphs, groups)
+  claim every pair: Pair {
+    if is_in(graphs, groups, left, pair.left) == is_in(graphs, groups, right, pair.right)
+        and (is_in(graphs, groups, left, pair.left) or (old self).allow(pair)) {
+      @allow(pair)
+    }
+  }
+
+  is_pinned = graphs[left].nodes_in(groups[left]).any(node => graphs[left].is_pinned[node])
+  class = @add_class(groups, is_pinned)
+  @place_all(left, graphs[left].nodes_in(groups[left]), class)
+  @place_all(right, graphs[right].nodes_in(groups[right]), class)
+  @first_adjacent = @all.size
+  prove @have_gathered(old self, graphs, groups)
+  proof a_kind_fits(old self, self, graphs, groups)
+}
+
+fn Classes.add_class(edit self, groups: [Group; 2], is_pinned: Bool) -> Int {
+  proved require @is_counted()
+  claim @is_counted() and @extends(old self)
+  claim result == old @all.size and @all == old @all + [Class { groups, is_pinned }]
+
+  @all.push(Class { groups, is_pinned })
+  @all.size - 1
+}
+
+fn Classes.place_all(edit self, side: Int, nodes: [Int], to: Int) {
+  proved require @is_counted() and 0 <= side < 2
+  claim @is_counted() and @has_moved_all(old self, side, nodes, to)
+
+  for at, node in nodes {
+    invariant @is_counted() and @has_moved_all(old self, side, nodes[..at], to)
+
+    @place(side, node, to)
   }
 }
 
 // Takes two nodes of one class out of play, and splits each class by its nodes' links to them.
 pub fn Classes.pair(edit self, graphs: Sides, pair: Pair) {
+  proved require are_valid(graphs) and @fit(graphs)
+  claim @fit(graphs) and @extends(old self) and @follow_from(old self, graphs, pair)
+
   @remove(left, pair.left)
+  spec between = self
   @remove(right, pair.right)
-  match_up(
-    graphs[left].by_link[pair.left],
-    graphs[right].by_link[pair.right],
-    groups => @split(graphs, groups),
-  )
+  spec removed = self
+  proof removing_fits(old self, between, graphs, left, pair.left)
+  proof removing_fits(between, removed, graphs, right, pair.right)
+  proof extending_twice(old self, between, removed)
+
+  @split_by_links(graphs, pair)
+  proof extending_twice(old self, removed, self)
+}
+
+fn Classes.split_by_links(edit self, graphs: Sides, pair: Pair) {
+  proved require are_valid(graphs) and @fit(graphs)
+  claim @fit(graphs) and @extends(old self)
+  claim every other: Pair {
+    if (old self).have_made(other) { @have_made(other) }
+  }
+
+  claim every other: Pair {
+    if (old self).allow(other) and goes_with(graphs, pair, other) {
+      @keep(old self, other, is_next_to(graphs, pair, other))
+    }
+  }
+
+  var matching = Matching()
+  (lefts, rights) = (graphs[left].by_link[pair.left][..], graphs[right].by_link[pair.right][..])
+  spec links = (graphs[left].nodes[pair.left].links, graphs[right].nodes[pair.right].links)
+  proof extends_itself(self)
+  while not matching.is_done(lefts, rights) {
+    invariant @fit(graphs) and @extends(old self) and matching.is_in_step(lefts, rights)
+    invariant every other: Pair {
+      if (old self).have_made(other) { @have_made(other) }
+    }
+
+    invariant every other: Pair {
+      if (old self).allow(other) and goes_with(graphs, pair, other) {
+        @keep(old self, other, matching.has_passed(lefts, label_to(links.0, other.left)))
+      }
+    }
+
+    spec (earlier, unsplit) = (matching, self)
+    groups = matching.next(lefts, rights)
+    proof go_together(graphs, lefts, links.0, rights, links.1, earlier, matching, groups)
+    @split(graphs, groups)
+    proof extending_twice(old self, unsplit, self)
+  }
+
+  prove every node: Int {
+    label_to(links.0, node) is none or matching.has_passed(lefts, label_to(links.0, node))
+  }
 }
 
 // Moves the nodes of these groups out of each live class, and into a new class for each.
 fn Classes.split(edit self, graphs: Sides, groups: [Group; 2]) {
-  for side, group in groups {
-    for node in graphs[side].nodes_in(group) {
-      parent = @class_of[side][node]
-      if @all[parent].child is none and @live.has(parent) {
-        @all[parent].child = @all.size
-        @all.push(Class { groups, is_pinned: @all[parent].is_pinned })
-        @splitting.push(parent)
-      }
-
-      if @all[parent].child is some(child) { @move(side, node, child) }
-    }
+  proved require @fit(graphs)
+  proved require every side in 0..2 {
+    nodes_of(graphs[side].members, groups[side]).all_distinct(node => node)
   }
 
-  for parent in @splitting { @all[parent].child = none }
+  claim @fit(graphs) and @extends(old self) and @are_split_from(old self, graphs, groups)
+
+  start: ProofOnly<Classes> = proof_only(self)
+  proof a_split_starts(self, graphs, groups)
+  @split_side(graphs, groups, left, start)
+  @split_side(graphs, groups, right, start)
+
+  spec moved = self
+  @forget_children()
+  proof a_split_ends(start, moved, self, graphs, groups)
+}
+
+fn Classes.split_side(
+  edit self,
+  graphs: Sides,
+  groups: [Group; 2],
+  side: Int,
+  start: ProofOnly<Classes>,
+) {
+  proved require 0 <= side < 2 and start.fit(graphs) and @are_splitting(start, graphs, groups)
+  proved require @class_of[side] == start.class_of[side]
+  proved require nodes_of(graphs[side].members, groups[side]).all_distinct(node => node)
+  claim @are_splitting(start, graphs, groups) and @class_of[1 - side] == old @class_of[1 - side]
+  claim @have_split_off(start, side, nodes_of(graphs[side].members, groups[side]))
+
+  nodes = graphs[side].nodes_in(groups[side])
+  for at, node in nodes {
+    invariant @are_splitting(start, graphs, groups)
+      and @class_of[1 - side] == old @class_of[1 - side]
+    invariant @have_split_off(start, side, nodes[..at])
+
+    parent = @class_of[side][node]
+    prove parent == start.class_of[side][node]
+    spec childless = self
+    if @all[parent].child is none and @live.has(parent) {
+      @add_child(parent, groups)
+      proof a_child_is_added(start, childless, self, graphs, groups, parent)
+    }
+
+    spec unmoved = self
+    if @all[parent].child is some(child) {
+      @move(side, node, child)
+      proof a_node_splits_off(start, unmoved, self, graphs, groups, side, node, child)
+    } else {
+      proof a_childless_class_stays_live(start, self, graphs, groups, parent)
+    }
+  }
+}
+
+fn Classes.add_child(edit self, parent: Int, groups: [Group; 2]) {
+  proved require @is_counted()
+  claim @is_counted() and @extends(old self) and @have_added_child(old self, parent, groups)
+
+  child = @add_class(groups, @all[parent].is_pinned)
+  @all[parent].child = child
+  @splitting.push(parent)
+}
+
+fn Classes.forget_children(edit self) {
+  proved require @is_counted()
+  proved require every at, class in @all { class.child is none or @splitting.has(at) }
+  claim @is_counted() and @extends(old self) and @is_at_rest() and @differ_in_children(old self)
+
+  for at, parent in @splitting {
+    invariant @differ_in_children(old self) and @is_counted()
+    invariant every i, class in @all { class.child is none or @splitting[at..].has(i) }
+
+    @all[parent].child = none
+  }
+
   @splitting.clear()
 }
 

@@ -35,7 +35,11 @@ pub const right = 1
 
 pub type Sides = [Side; 2]
 
-pub fn Side.nodes_in(self, group: Group) -> [Int] { @members[group.start..group.end] }
+pub fn Side.nodes_in(self, group: Group) -> [Int] {
+  claim result == nodes_of(@members, group)
+
+  @members[group.start..group.end]
+}
 
 // The same as `nodes_in`, but for any group.
 pub spec fn nodes_of(members: [Int], group: Group) -> [Int] {

@@ -56,6 +56,8 @@ proof fn rewinding_in_two_parts(first: [Move], all: [Move], at: Int, side: Int, 
   if at < first.size { rewinding_in_two_parts(first, all, at + 1, side, node) }
 }
 
+pub proof fn extends_itself(classes: Classes) { claim classes.extends(classes) }
+
 pub proof fn extending_twice(first: Classes, second: Classes, third: Classes) {
   require second.extends(first), third.extends(second)
   claim third.extends(first)
