@@ -176,6 +176,7 @@ pub proof fn swapping_twins_gives_a_candidate(
 
   spec other = with_swap(pairs, side, a, b)
   claim is_candidate(graphs, connected, other)
+  claim have_same_links(graphs[left].nodes, pairs, other)
 
   nodes = graphs[side].nodes
   unfold is_candidate(graphs, connected, pairs)
@@ -201,17 +202,20 @@ pub proof fn swapping_twins_gives_a_candidate(
   prove have_equal_numbers(graphs[left].nodes, graphs[right].nodes, other)
   prove repeat_no_node(other)
   prove have_all_pins(graphs, other)
+  prove have_same_links(graphs[left].nodes, pairs, other)
   if connected { equal_links_join_alike(graphs[left].nodes, pairs, other) }
 }
 
-proof fn equal_links_join_alike(nodes: [Node], pairs: [Pair], other: [Pair]) {
-  require are_one_piece(nodes, pairs), other.size == pairs.size
-  require every i, a in pairs {
+pub spec fn have_same_links(nodes: [Node], pairs: [Pair], other: [Pair]) -> Bool {
+  other.size == pairs.size and every i, a in pairs {
     every j, b in pairs {
       is_linked(nodes, a.left, b.left) == is_linked(nodes, other[i].left, other[j].left)
     }
   }
+}
 
+proof fn equal_links_join_alike(nodes: [Node], pairs: [Pair], other: [Pair]) {
+  require are_one_piece(nodes, pairs), have_same_links(nodes, pairs, other)
   claim are_one_piece(nodes, other)
 
   prove every part: List<Int> {

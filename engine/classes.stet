@@ -7,6 +7,7 @@ part proofs/counts, proofs/splitting, proofs/undoing
 
 import bitset { BitSet }
 import ../rules/mappings { Pair }
+import ./candidates { repeat_no_node }
 import ./links { label_to }
 import ./matching { Matching, go_together, no_nodes }
 import ./numbering { is_linked }

@@ -76,3 +76,47 @@ proof fn empty_classes_can_go(before: Classes, after: Classes) {
   prove every class in gone { smaller_side(class) == 0 }
   sum_join(after.all, gone, smaller_side)
 }
+
+pub proof fn no_more_pairs_than_capacity(classes: Classes, pairs: [Pair]) {
+  require classes.is_counted(), repeat_no_node(pairs)
+  claim pairs.count(pair => classes.allow(pair)) <= classes.capacity
+
+  first_classes_hold_no_more(classes, pairs, classes.all.size)
+  every_class_exists(classes)
+  count_same(
+    pairs,
+    pair => classes.allow(pair),
+    pair => classes.allow_before(pair, classes.all.size),
+  )
+}
+
+spec fn Classes.allow_before(self, pair: Pair, end: Int) -> Bool {
+  @allow(pair) and @class_of[left][pair.left] < end
+}
+
+proof fn first_classes_hold_no_more(classes: Classes, pairs: [Pair], end: Int) {
+  require classes.is_counted(), repeat_no_node(pairs), 0 <= end <= classes.all.size
+  decreases end
+  claim pairs.count(pair => classes.allow_before(pair, end)) <= classes.all[..end].sum(smaller_side)
+
+  if end == 0 { return }
+  last = end - 1
+  first_classes_hold_no_more(classes, pairs, last)
+  inside = pairs.filter(pair => classes.allow(pair) and classes.class_of[left][pair.left] == last)
+  prove pairs.count(pair => classes.allow_before(pair, end))
+    == pairs.count(pair => classes.allow_before(pair, last)) + inside.size
+  prove repeat_no_node(inside)
+  a_class_holds_no_more(classes.class_of[left], inside.map(pair => pair.left), last)
+  a_class_holds_no_more(classes.class_of[right], inside.map(pair => pair.right), last)
+  prove inside.size <= smaller_side(classes.all[last])
+}
+
+proof fn a_class_holds_no_more(class_of: [Int], nodes: [Int], class: Int) {
+  require nodes.all_distinct(node => node), every node in nodes { class_of.get(node) == class }
+  decreases nodes.size
+  claim nodes.size <= class_of.count_of(class)
+
+  if nodes.last() is some(last) {
+    a_class_holds_no_more(class_of.with_item_at(last, class + 1), nodes[..nodes.size - 1], class)
+  }
+}
