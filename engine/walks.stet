@@ -8,6 +8,7 @@ import ./checkpoints { Checkpoint, Unusable, fingerprint }
 import ./classes { Classes, Mark }
 import ./reach
 import ./sides { Side, Sides, left, right }
+import ./stages { Stage }
 import ./surroundings { likeness, max_likeness }
 
 pub type Walk {
@@ -179,11 +180,15 @@ fn Walk.take_next_branch(edit self) {
 }
 
 fn Walk.remove_unreachable(edit self) {
-  for side, graph in @graphs {
-    for node in reach.unreachable(graph, @classes, side) {
-      if graph.is_pinned[node] { @is_stranded = true } else { @classes.remove(side, node) }
+  for side in [left, right] {
+    if reach.remove_unreachable(@graphs, edit @classes, side, proof_only(@here())) {
+      @is_stranded = true
     }
   }
+}
+
+spec fn Walk.here(self) -> Stage {
+  Stage { graphs: @graphs, connected: @connected, classes: @classes, pair_count: @pairs.size }
 }
 
 fn Choice.is_open(self) -> Bool { not @is_pinned and @branch is not :left_out }
