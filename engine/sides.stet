@@ -84,6 +84,7 @@ pub spec fn Side.is_valid(self) -> Bool {
     and @node_count == @nodes.size
     and @is_pinned.size == @nodes.size
     and @family.size == @nodes.size
+    and @surroundings.size == @nodes.size
     and @by_link.size == @nodes.size
     and is_grouping(@members, @by_kind, kind_labels(@nodes))
     and every at in 0..@nodes.size {
@@ -124,7 +125,7 @@ pub fn prepare<N: Key + Copy + Owned, E: Key + Copy + Owned>(
 }
 
 fn arrange(nodes: [Node], own: [Surroundings], other: [Surroundings]) -> Side {
-  proved require is_well_formed(nodes)
+  proved require is_well_formed(nodes) and own.size == nodes.size
   claim result.nodes == nodes and result.is_valid()
 
   family = twins.families(nodes)

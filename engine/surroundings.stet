@@ -11,6 +11,8 @@ pub const max_likeness = 8
 pub type Surroundings = [u32; max_likeness]
 
 pub fn survey(nodes: [Node]) -> List<Surroundings> {
+  claim result.size == nodes.size
+
   var found = List.filled(nodes.size, [u32(0); max_likeness])
   var hashes = nodes.map(node => mix(u64(node.kind) + 1))
   for radius in 0..max_likeness {
@@ -30,6 +32,8 @@ fn widened(hash: u64, node: Node, hashes: [u64]) -> u64 {
 
 // For how many links around them two nodes look the same.
 pub fn likeness(a: Surroundings, b: Surroundings) -> Int {
+  claim 0 <= result <= max_likeness
+
   var count = 0
   for radius in 0..max_likeness { count += Int(a[radius] == b[radius]) }
   count

@@ -1,15 +1,12 @@
 // Branch and bound, as a depth-first walk that can pause after any step.
-//
-// Each level of the tree decides one left node. It has a branch for each right node in its class,
-// and a last branch that leaves it out. A node of a known pair has only one branch.
 
 import ../rules/mappings { Pair }
 import ./checkpoints { Checkpoint, Unusable, fingerprint }
-import ./classes { Classes, Mark }
+import ./choices { Choice }
+import ./classes { Classes }
 import ./reach
-import ./sides { Side, Sides, left, right }
+import ./sides { Sides, left, right }
 import ./stages { Stage }
-import ./surroundings { likeness, max_likeness }
 
 pub type Walk {
   graphs: Sides,
@@ -25,24 +22,6 @@ pub type Walk {
   is_stranded: Bool = false,
   pub readonly is_finished: Bool = false,
 }
-
-data Choice {
-  node: Int,
-  class: Int,
-  is_pinned: Bool,
-  // How things stood before any branch was taken.
-  mark: Mark,
-  pair_count: Size,
-  // No mapping under this choice is larger.
-  bound: Int,
-  branch: Branch = :not_started,
-  branches_taken: Int = 0,
-}
-
-type Branch = not_started | paired(Partner) | left_out
-
-// Partners are tried from the most alike to the least, and otherwise by position in their group.
-data Partner { node: Int, likeness: Int, position: Int, family: Int }
 
 // The known pairs are those that the graphs were prepared with, and have no conflicts or repeats.
 pub fn Walk.new(take graphs: Sides, known: [Pair], connected: Bool) -> Walk {
@@ -67,12 +46,12 @@ pub fn Walk.step(edit self) {
   require not @is_finished
 
   if not @is_stranded and @bound_here() > @record.size and @next_choice() is some(choice) {
-    @path.push(choice)
+    @take_next_branch(choice)
+  } else if @backtrack() is some(choice) {
+    @take_next_branch(choice)
   } else {
-    @backtrack()
+    @is_finished = true
   }
-
-  if @path.is_empty() { @is_finished = true } else { @take_next_branch() }
 }
 
 pub fn Walk.checkpoint(self) -> Checkpoint {
@@ -96,8 +75,7 @@ pub fn Walk.retraced(self, checkpoint: Checkpoint) -> Walk fails Unusable {
       if not choice.is_open() { fail :damaged }
     }
 
-    walk.path.push(choice)
-    walk.take_next_branch()
+    walk.take_next_branch(choice)
   }
 
   // This has to come last. The path was taken under a smaller record, and with this one,
@@ -125,18 +103,7 @@ fn Walk.bound_here(self) -> Int { @pairs.size + @classes.capacity }
 
 // Takes a pinned node, or else one from the class whose larger side is smallest, as McSplit does.
 fn Walk.next_choice(self) -> Choice? {
-  class = try @next_class()
-  members = @graphs[left].nodes_in(@classes.all[class].groups[left])
-  node = members.first_where(node => @classes.class_of[left][node] == class)
-    else panic("a live class has a left node")
-  Choice {
-    node,
-    class,
-    is_pinned: @classes.all[class].is_pinned,
-    mark: @classes.mark(),
-    pair_count: @pairs.size,
-    bound: @bound_here(),
-  }
+  Choice(@graphs, @classes, try @next_class(), @pairs.size, proof_only(@here()))
 }
 
 fn Walk.next_class(self) -> Int? {
@@ -152,26 +119,20 @@ fn Walk.next_class(self) -> Int? {
 }
 
 // Goes back to the latest choice that has another branch, and could still beat the record.
-fn Walk.backtrack(edit self) {
+fn Walk.backtrack(edit self) -> Choice? {
   if @holds_best() { @record = @pairs }
-  while @path.last() is some(choice) and (not choice.is_open() or choice.bound <= @record.size) {
-    _ = @path.pop()
+  while @path.pop() is some(choice) {
+    if choice.is_open() and choice.bound > @record.size { return choice }
   }
+
+  none
 }
 
-fn Walk.take_next_branch(edit self) {
-  edit choice = @path[@path.size - 1]
-  @classes.undo(choice.mark)
+// Adds the choice to the path, on its next branch.
+fn Walk.take_next_branch(edit self, take choice: Choice) {
   @pairs.truncate(choice.pair_count)
-
-  choice.advance(@graphs, @classes)
-  if choice.branch is :paired(partner) {
-    pair = Pair(choice.node, partner.node)
-    @classes.pair(@graphs, pair)
-    @pairs.push(pair)
-  } else {
-    choice.leave_out(@graphs[left], edit @classes)
-  }
+  if choice.take_next_branch(@graphs, edit @classes) is some(pair) { @pairs.push(pair) }
+  @path.push(choice)
 
   // This reads both graphs, so doing it on first branches too would make a descent quadratic.
   @is_stranded = false
@@ -189,51 +150,4 @@ fn Walk.remove_unreachable(edit self) {
 
 spec fn Walk.here(self) -> Stage {
   Stage { graphs: @graphs, connected: @connected, classes: @classes, pair_count: @pairs.size }
-}
-
-fn Choice.is_open(self) -> Bool { not @is_pinned and @branch is not :left_out }
-
-fn Choice.advance(edit self, graphs: Sides, classes: Classes) {
-  @branch = @next_branch(graphs, classes)
-  @branches_taken += 1
-}
-
-fn Choice.next_branch(self, graphs: Sides, classes: Classes) -> Branch {
-  graph = graphs[right]
-  wanted = graphs[left].surroundings[@node]
-  tried: Partner? = if @branch is :paired(partner) { partner } else { none }
-  ceiling = tried?.likeness else max_likeness
-
-  var next = Branch.left_out
-  for position, node in graph.nodes_in(classes.all[@class].groups[right]) {
-    if classes.class_of[right][node] != @class { continue }
-    partner = Partner {
-      node,
-      likeness: likeness(wanted, graph.surroundings[node]),
-      position,
-      family: graph.family[node],
-    }
-
-    if tried is some(last) and not partner.follows(last) { continue }
-    if partner.likeness == ceiling { return :paired(partner) }
-    if next is :paired(rival) and rival.likeness >= partner.likeness { continue }
-    next = :paired(partner)
-  }
-
-  next
-}
-
-// The twins of a partner that has been tried would do no better, so they're skipped.
-fn Partner.follows(self, tried: Partner) -> Bool {
-  @family != tried.family and (-@likeness, @position) > (-tried.likeness, tried.position)
-}
-
-// The node's twins go too. Any mapping that has one of them in its place is as good as one that has
-// been tried.
-fn Choice.leave_out(self, graph: Side, edit classes: Classes) {
-  for node in graph.nodes_in(classes.all[@class].groups[left]) {
-    if classes.class_of[left][node] == @class and graph.family[node] == graph.family[@node] {
-      classes.remove(left, node)
-    }
-  }
 }

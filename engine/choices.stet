@@ -1,0 +1,171 @@
+// One level of the search's tree, which decides one left node. It has a branch for each right node
+// in its class, and a last branch that leaves it out. A node of a known pair has only one branch.
+
+part proofs/choices
+
+import ../rules/mappings { Pair }
+import ./classes {
+  Classes, Mark, extending_twice, extends_itself, is_in, live_classes_have_two_sides, removing_fits,
+}
+import ./sides { Sides, left, nodes_of, right }
+import ./stages {
+  Stage, a_partners_twin_does_no_better, a_pin_has_one_partner, capacity_is_a_bound,
+  leaving_out_loses_nothing, pairing_loses_nothing,
+}
+import ./surroundings { likeness, max_likeness }
+import ./twins { twins_of_one_node_are_twins }
+
+pub type Choice {
+  node: Int,
+  class: Int,
+  is_pinned: Bool,
+  // How things stood before any branch was taken.
+  mark: Mark,
+  pub readonly pair_count: Size,
+  pub readonly stage: ProofOnly<Stage>,
+  // No mapping under this choice is larger.
+  pub readonly bound: Int,
+  branch: Branch = :not_started,
+  pub readonly branches_taken: Int = 0,
+}
+
+type Branch = not_started | paired(Partner) | left_out
+
+// Partners are tried from the most alike to the least, and otherwise by position in their group.
+data Partner { node: Int, likeness: Int, position: Int, family: Int }
+
+// Chooses the first left node of a live class.
+pub fn Choice.new(
+  graphs: Sides,
+  classes: Classes,
+  class: Int,
+  pair_count: Size,
+  stage: ProofOnly<Stage>,
+) -> Choice {
+  proved require identical(stage, Stage { ..stage, graphs, classes, pair_count })
+  proved require stage.is_valid() and classes.live.has(class)
+  claim result.is_valid() and result.is_new() and identical(result.stage, stage)
+
+  proof live_classes_have_two_sides(classes)
+  members = graphs[left].nodes_in(classes.all[class].groups[left])
+  node = members.first_where(node => classes.class_of[left][node] == class)
+    else panic("a live class has a left node")
+  Choice {
+    node,
+    class,
+    is_pinned: classes.all[class].is_pinned,
+    mark: classes.mark(),
+    pair_count,
+    stage,
+    bound: pair_count + classes.capacity,
+  }
+}
+
+// Whether it has another branch.
+pub fn Choice.is_open(self) -> Bool { not @is_pinned and @branch is not :left_out }
+
+// Sets the classes up for the next branch, and returns the pair that it makes, if any.
+pub fn Choice.take_next_branch(edit self, graphs: Sides, edit classes: Classes) -> Pair? {
+  proved require @is_valid() and identical(graphs, @stage.graphs)
+  proved require classes.fit(graphs) and classes.extends(@stage.classes)
+  claim @is_valid() and identical(@stage, old @stage)
+  claim classes.fit(graphs) and classes.extends(@stage.classes)
+  claim every limit: Int {
+    if (old self).may_move_on(limit) and @stage_after(classes, result).is_within(limit) {
+      @covers(limit)
+    }
+  }
+
+  classes.undo(@mark)
+  proof undoing_fits(self, classes)
+  @advance(graphs, classes)
+  spec restored = classes
+  if @branch is :paired(partner) {
+    pair = Pair(@node, partner.node)
+    classes.pair(graphs, pair)
+    proof extending_twice(@stage.classes, restored, classes)
+    proof a_pair_covers_its_branch(self, restored, classes, pair)
+    return pair
+  }
+
+  @leave_out(graphs, edit classes)
+  proof extending_twice(@stage.classes, restored, classes)
+  proof leaving_out_covers_the_rest(self, classes)
+  none
+}
+
+pub fn Choice.advance(edit self, graphs: Sides, classes: Classes) {
+  proved require @is_valid() and @starts_from(graphs, classes)
+  claim @is_valid() and identical(@stage, old @stage) and not @is_new()
+  claim every limit: Int {
+    if (old self).may_move_on(limit) { @covers_earlier_branches(limit) }
+  }
+
+  @branch = @next_branch(graphs, classes)
+  @branches_taken += 1
+  proof only_twins_are_skipped(old self, self)
+}
+
+fn Choice.next_branch(self, graphs: Sides, classes: Classes) -> Branch {
+  proved require @is_valid() and @starts_from(graphs, classes)
+  claim @is_first_untried(result, @members().size)
+
+  graph = graphs[right]
+  wanted = graphs[left].surroundings[@node]
+  tried: Partner? = if @branch is :paired(partner) { partner } else { none }
+  ceiling = tried?.likeness else max_likeness
+
+  var next = Branch.left_out
+  members = graph.nodes_in(classes.all[@class].groups[right])
+  prove members == @members()
+  for position, node in members {
+    invariant @is_first_untried(next, position)
+    invariant if next is :paired(rival) { rival.position < position and rival.likeness < ceiling }
+
+    if classes.class_of[right][node] != @class { continue }
+    partner = Partner {
+      node,
+      likeness: likeness(wanted, graph.surroundings[node]),
+      position,
+      family: graph.family[node],
+    }
+
+    prove @partner_at(position) == partner
+    if tried is some(last) and not partner.follows(last) { continue }
+    if partner.likeness == ceiling { return :paired(partner) }
+    if next is :paired(rival) and rival.likeness >= partner.likeness { continue }
+    next = :paired(partner)
+  }
+
+  next
+}
+
+// The twins of a partner that has been tried would do no better, so they're skipped.
+fn Partner.follows(self, tried: Partner) -> Bool {
+  @family != tried.family and (-@likeness, @position) > (-tried.likeness, tried.position)
+}
+
+// The node's twins go too. Any mapping that has one of them in its place is as good as one that has
+// been tried.
+fn Choice.leave_out(self, graphs: Sides, edit classes: Classes) {
+  proved require @is_valid() and @starts_from(graphs, classes) and classes.fit(graphs)
+  claim classes.fit(graphs)
+    and classes.extends(old classes)
+    and @stage.only_loses_twins(classes, @node)
+
+  graph = graphs[left]
+  proof extends_itself(classes)
+  for node in graph.nodes_in(classes.all[@class].groups[left]) {
+    invariant classes.fit(graphs)
+      and classes.extends(old classes)
+      and @stage.only_loses_twins(classes, @node)
+
+    if classes.class_of[left][node] == @class and graph.family[node] == graph.family[@node] {
+      proof twins_of_one_node_are_twins(graph.nodes, node, @node, graph.family[node])
+      spec earlier = classes
+      classes.remove(left, node)
+      proof removing_fits(earlier, classes, graphs, left, node)
+      proof extending_twice(old classes, earlier, classes)
+    }
+  }
+}
