@@ -1,16 +1,23 @@
 // Branch and bound, as a depth-first walk that can pause after any step.
 
+part proofs/walks
+
 import ../rules/mappings { Pair }
+import ./candidates { is_candidate }
 import ./checkpoints { Checkpoint, Unusable, fingerprint }
-import ./choices { Choice }
-import ./classes { Classes }
+import ./choices { Choice, a_choice_can_be_left }
+import ./classes {
+  Classes, extending_twice, extends_itself, is_of_one_kind, live_classes_have_two_sides,
+}
 import ./reach
-import ./sides { Sides, left, right }
-import ./stages { Stage }
+import ./sides { Sides, are_valid, left, right }
+import ./stages {
+  Stage, a_dead_end_offers_just_its_pairs, capacity_is_a_bound, the_root_offers_all,
+}
 
 pub type Walk {
-  graphs: Sides,
-  connected: Bool,
+  pub readonly graphs: Sides,
+  pub readonly connected: Bool,
   known: List<Pair>,
   classes: Classes,
   // The choices that lead from the root of the tree to here, and the pairs that they've made.
@@ -25,7 +32,13 @@ pub type Walk {
 
 // The known pairs are those that the graphs were prepared with, and have no conflicts or repeats.
 pub fn Walk.new(take graphs: Sides, known: [Pair], connected: Bool) -> Walk {
-  Walk { classes: Classes(graphs), graphs, known, connected }
+  proved require are_valid(graphs) and are_pinned(known, graphs)
+  claim result.is_valid() and result.has_missed_nothing()
+  claim identical(result.graphs, old graphs) and result.connected == connected
+
+  walk = Walk { classes: Classes(graphs), graphs, known, connected }
+  proof nothing_comes_before_the_root(walk.here())
+  walk
 }
 
 // The largest mapping so far, in the order that it grew. It's empty until one has all the known
@@ -37,13 +50,24 @@ pub fn Walk.best(self) -> [Pair] {
 // No mapping is larger than this. All that's left to search lies under the first choice that has
 // another branch.
 pub fn Walk.upper_bound(self) -> Int {
+  claim if @is_valid() and @has_missed_nothing() { is_bound(@graphs, @connected, result) }
+
   if @is_finished { return @record.size }
-  max(@record.size, @path.first_where(choice => choice.is_open())?.bound else @bound_here())
+  bound = max(@record.size, @path.first_where(choice => choice.is_open())?.bound else @bound_here())
+  proof if @is_valid() and @has_missed_nothing() {
+    if @path.all(choice => not choice.is_open()) { capacity_is_a_bound(@here(), bound) }
+    the_first_open_choice_bounds_all(@path, @here(), bound)
+  }
+
+  bound
 }
 
 // Moves to the next node of the tree that's worth a visit.
 pub fn Walk.step(edit self) {
   require not @is_finished
+  proved require @is_valid()
+  claim @is_valid() and @has_tree_of(old self)
+  claim if (old self).has_missed_nothing() { @has_missed_nothing() }
 
   if not @is_stranded and @bound_here() > @record.size and @next_choice() is some(choice) {
     @take_next_branch(choice)
@@ -65,12 +89,19 @@ pub fn Walk.checkpoint(self) -> Checkpoint {
 
 // Returns a new walk of the same tree, which has gone straight to where a checkpoint was made.
 pub fn Walk.retraced(self, checkpoint: Checkpoint) -> Walk fails Unusable {
+  proved require @is_valid()
+  claim if succeeds { result.is_valid() and result.has_tree_of(self) }
+
   if checkpoint.fingerprint != fingerprint(@graphs, @connected) { fail :other_search }
 
   var walk = Walk(@graphs, @known, @connected)
   for branches_taken in checkpoint.path {
+    invariant walk.is_valid() and walk.has_tree_of(self)
+
     var choice = walk.next_choice() else fail :damaged
     for _ in 1..branches_taken {
+      invariant choice.is_valid() and identical(choice.stage, walk.here())
+
       choice.advance(walk.graphs, walk.classes)
       if not choice.is_open() { fail :damaged }
     }
@@ -103,12 +134,24 @@ fn Walk.bound_here(self) -> Int { @pairs.size + @classes.capacity }
 
 // Takes a pinned node, or else one from the class whose larger side is smallest, as McSplit does.
 fn Walk.next_choice(self) -> Choice? {
+  proved require @is_valid()
+  claim if result is some(choice) {
+    @can_take(choice) and choice.is_new() and identical(choice.stage, @here())
+  } else {
+    @here().is_dead_end()
+  }
+
+  proof extends_itself(@classes)
   Choice(@graphs, @classes, try @next_class(), @pairs.size, proof_only(@here()))
 }
 
 fn Walk.next_class(self) -> Int? {
-  var smallest: Int? = none, least = Int.max_value()
-  for at in @classes.live.iter_from(if @must_touch_pairs() { @classes.first_adjacent } else { 0 }) {
+  claim if result is some(class) { @classes.live.has(class) } else { @here().is_dead_end() }
+
+  first =
+    try @classes.live.first_from(if @must_touch_pairs() { @classes.first_adjacent } else { 0 })
+  var smallest = first, least = Int.max_value()
+  for at in @classes.live.iter_from(first) {
     class = @classes.all[at]
     size = max(class.sizes[left], class.sizes[right])
     if class.is_pinned or (size == 1 and @known.is_empty()) { return at }
@@ -120,8 +163,35 @@ fn Walk.next_class(self) -> Int? {
 
 // Goes back to the latest choice that has another branch, and could still beat the record.
 fn Walk.backtrack(edit self) -> Choice? {
+  spec was_thorough = not (old self).is_finished and (old self).has_missed_nothing()
+  proved require @is_valid()
+  proved require @is_stranded
+    or @here().is_dead_end()
+    or @pairs.size + @classes.capacity <= @record.size
+  claim if result is some(choice) { @can_take(choice) } else { @is_valid() }
+  claim if was_thorough and result is some(choice) {
+    is_covered_before(@path, choice, @record.size)
+  }
+
+  claim if was_thorough and result is none {
+    every limit: Int {
+      if limit >= @record.size { is_bound(@graphs, @connected, limit) }
+    }
+  }
+
   if @holds_best() { @record = @pairs }
-  while @path.pop() is some(choice) {
+  proof if not @is_stranded { nothing_here_is_larger(old self, @record.size) }
+  proof extends_itself(@classes)
+
+  spec var end = @here()
+  while @path.last() is some(choice) {
+    invariant is_path_to(@path, end) and is_under(@here(), end)
+    invariant if was_thorough { is_covered_through(@path, end, @record.size) }
+
+    proof extending_twice(choice.stage.classes, end.classes, @classes)
+    proof if was_thorough { going_up(@path, end, @record.size) }
+    spec end = choice.stage
+    _ = @path.pop()
     if choice.is_open() and choice.bound > @record.size { return choice }
   }
 
@@ -130,24 +200,42 @@ fn Walk.backtrack(edit self) -> Choice? {
 
 // Adds the choice to the path, on its next branch.
 fn Walk.take_next_branch(edit self, take choice: Choice) {
+  proved require @can_take(choice)
+  claim @is_valid()
+  claim if not @is_finished and is_covered_before(old @path, old choice, @record.size) {
+    @has_missed_nothing()
+  }
+
   @pairs.truncate(choice.pair_count)
   if choice.take_next_branch(@graphs, edit @classes) is some(pair) { @pairs.push(pair) }
-  @path.push(choice)
+  spec entered = @here()
 
   // This reads both graphs, so doing it on first branches too would make a descent quadratic.
   @is_stranded = false
   is_retry = choice.branches_taken > 1
-  if is_retry and @must_touch_pairs() and @bound_here() > @record.size { @remove_unreachable() }
+  if is_retry and @must_touch_pairs() and @bound_here() > @record.size {
+    @remove_unreachable()
+    proof extending_twice(choice.stage.classes, entered.classes, @classes)
+  }
+
+  prove every limit: Int {
+    if (old choice).may_move_on(limit) and (@is_stranded or @here().is_within(limit)) {
+      choice.covers(limit)
+    }
+  }
+
+  @path.push(choice)
+  prove identical(@path[..@path.size - 1], old @path)
 }
 
 fn Walk.remove_unreachable(edit self) {
-  for side in [left, right] {
-    if reach.remove_unreachable(@graphs, edit @classes, side, proof_only(@here())) {
-      @is_stranded = true
-    }
+  proved require @here().is_valid() and @here().must_touch_pairs()
+  claim @here().is_valid() and @classes.extends(old @classes)
+  claim every limit: Int {
+    if @is_stranded or @here().is_within(limit) { (old self).here().is_within(limit) }
   }
-}
 
-spec fn Walk.here(self) -> Stage {
-  Stage { graphs: @graphs, connected: @connected, classes: @classes, pair_count: @pairs.size }
+  on_left = reach.remove_unreachable(@graphs, edit @classes, left, proof_only(@here()))
+  on_right = reach.remove_unreachable(@graphs, edit @classes, right, proof_only(@here()))
+  @is_stranded = on_left or on_right
 }
