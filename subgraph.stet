@@ -4,8 +4,7 @@
 pub module
 
 import ./engine/checkpoints
-import ./engine/sides
-import ./engine/walks { Walk }
+import ./engine/walks { Walk, its_bounds_hold_for_the_problem }
 import ./rules/graphs
 import ./rules/leftovers { is_leftover, leftover }
 import ./rules/mappings { check_mapping, is_conflict_among, is_mapping }
@@ -54,7 +53,14 @@ pub type Search<N: Key + Copy + Owned, E: Key + Copy + Owned> {
   pub readonly best: List<Pair>?,
   pub readonly upper_bound: Int,
   walk: Walk,
+  // Whether `restore` has skipped part of the search, on the word of the saved bytes.
+  pub readonly trusts_a_save: ProofOnly<Bool> = proof_only(false),
 }
+  // No mapping is larger than the upper bound.
+  claim @trusts_a_save or @problem.is_bounded_by(@upper_bound)
+  claim @trusts_a_save or @walk.has_missed_nothing()
+  claim @walk.is_for(@problem)
+  claim every method except [restore] { @trusts_a_save == old @trusts_a_save }
   claim if @best is some(pairs) {
     @problem.is_solved_by(pairs)
   } else {
@@ -83,10 +89,13 @@ pub fn Search.new(
     identical(result.problem, Problem { left: old left, right: old right, known, connected })
   }
 
+  claim if succeeds { not result.trusts_a_save }
+
   check_mapping(left, right, known)
   pins = in_order(known)
-  walk = Walk(sides.prepare(left, right, pins), pins, connected)
   problem = Problem { left, right, known, connected }
+  walk = Walk.start(problem, pins)
+  proof its_bounds_hold_for_the_problem(walk, problem)
   proof same_pairs_are_connected_alike(problem, known, pins)
   best: List<Pair>? = if problem.is_joined_enough(pins) { pins } else { none }
   Search { problem, best, upper_bound: walk.upper_bound(), walk }
@@ -105,6 +114,8 @@ fn in_order(pairs: [Pair]) -> List<Pair> {
 // Searches to the end. The problem is NP-hard, so on large graphs that may take too long.
 pub fn Search.run(edit self) -> Answer fails Unjoined {
   claim if succeeds { @is_reported_by(result) } else { @best is none }
+  claim if succeeds { result.pairs.size >= result.upper_bound } else { fails :impossible }
+  claim if fails :impossible { @trusts_a_save or @problem.has_no_solution() }
 
   @run_until(() => false)
 }
@@ -112,6 +123,7 @@ pub fn Search.run(edit self) -> Answer fails Unjoined {
 // Takes at most this many steps, and so gives the same answer on any machine.
 pub fn Search.run_steps(edit self, steps: Int) -> Answer fails Unjoined {
   claim if succeeds { @is_reported_by(result) } else { @best is none }
+  claim if fails :impossible { @trusts_a_save or @problem.has_no_solution() }
 
   var taken = 0
   @run_until(() => {
@@ -123,8 +135,14 @@ pub fn Search.run_steps(edit self, steps: Int) -> Answer fails Unjoined {
 // Searches until it's finished or `should_stop` returns true, which it asks before each step.
 pub fn Search.run_until(edit self, should_stop: fn() -> Bool) -> Answer fails Unjoined {
   claim if succeeds { @is_reported_by(result) } else { @best is none }
+  claim if fails :impossible { @trusts_a_save or @problem.has_no_solution() }
 
-  while not @walk.is_finished and not should_stop() { @walk.step() }
+  while not @walk.is_finished and not should_stop() {
+    invariant @walk.is_for(@problem) and (@trusts_a_save or @walk.has_missed_nothing())
+
+    @walk.step()
+  }
+
   @record_progress()
   @answer()
 }
@@ -140,15 +158,18 @@ pub fn Search.restore(edit self, saved: [u8]) fails Unusable {
   walk = @walk.retraced(checkpoints.decode(saved))
   pairs = walk.best().sorted_by(pair => pair.left)
   if not pairs.is_empty() and not @problem.accepts(pairs) { fail :damaged }
-  if walk.is_ahead_of(@walk) { @walk = walk }
+  if walk.is_ahead_of(@walk) { (@walk, @trusts_a_save) = (walk, proof_only(true)) }
   @record_progress()
 }
 
 fn Search.record_progress(edit self) {
+  claim if @walk.is_finished { @upper_bound <= (@best?.size else 0) }
+
+  proof its_bounds_hold_for_the_problem(@walk, @problem)
   @upper_bound = min(@upper_bound, @walk.upper_bound())
   if @walk.best().size <= (@best?.size else 0) { return }
 
-  // The walk isn't proved, so nothing that it finds gets out unchecked.
+  // The walk isn't proved to find only good mappings, so none gets out unchecked.
   pairs = @walk.best().sorted_by(pair => pair.left)
   if not @problem.accepts(pairs) { panic("the walk found a mapping that breaks the rules") }
   @best = pairs

@@ -61,6 +61,16 @@ spec fn has_no_way_out(nodes: [Node], pairs: [Pair], part: [Int]) -> Bool {
   }
 }
 
+pub spec fn stand_for<N: Key + Copy + Owned, E: Key + Copy + Owned>(
+  graphs: Sides,
+  problem: Problem<N, E>,
+) -> Bool {
+  opaque
+  every pairs: List<Pair> {
+    if problem.is_solved_by(pairs) { is_candidate(graphs, problem.connected, pairs) }
+  }
+}
+
 pub proof fn every_solution_is_a_candidate<N: Key + Copy + Owned, E: Key + Copy + Owned>(
   problem: Problem<N, E>,
   known: [Pair],

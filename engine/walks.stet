@@ -3,7 +3,8 @@
 part proofs/walks
 
 import ../rules/mappings { Pair }
-import ./candidates { is_candidate }
+import ../rules/problems { Problem }
+import ./candidates { every_solution_is_a_candidate, is_candidate, stand_for }
 import ./checkpoints { Checkpoint, Unusable, fingerprint }
 import ./choices { Choice, a_choice_can_be_left }
 import ./classes {
@@ -24,14 +25,34 @@ pub type Walk {
   path: List<Choice> = [],
   pairs: List<Pair> = [],
   // The largest mapping at any dead end so far, of those that have all the known pairs.
-  record: List<Pair> = [],
+  pub readonly record: List<Pair> = [],
   // Whether a known pair is out of reach from here, which makes this a dead end.
   is_stranded: Bool = false,
   pub readonly is_finished: Bool = false,
 }
 
-// The known pairs are those that the graphs were prepared with, and have no conflicts or repeats.
-pub fn Walk.new(take graphs: Sides, known: [Pair], connected: Bool) -> Walk {
+// The pins are the problem's known pairs, with no conflicts or repeats.
+pub fn Walk.start<N: Key + Copy + Owned, E: Key + Copy + Owned>(
+  problem: Problem<N, E>,
+  pins: [Pair],
+) -> Walk {
+  proved require every pair in pins {
+    problem.known.has(pair) and 0 <= pair.left < problem.left.nodes.size
+  }
+
+  claim result.is_for(problem) and result.has_missed_nothing()
+
+  graphs = sides.prepare(problem.left, problem.right, pins)
+  prove every pairs: List<Pair> {
+    if problem.is_solved_by(pairs) { is_candidate(graphs, problem.connected, pairs) }
+  } by {
+    every_solution_is_a_candidate(problem, pins, graphs, pairs)
+  }
+
+  Walk(graphs, pins, problem.connected)
+}
+
+fn Walk.new(take graphs: Sides, known: [Pair], connected: Bool) -> Walk {
   proved require are_valid(graphs) and are_pinned(known, graphs)
   claim result.is_valid() and result.has_missed_nothing()
   claim identical(result.graphs, old graphs) and result.connected == connected

@@ -19,6 +19,19 @@ pub spec fn Problem.is_solved_by(self, pairs: [Pair]) -> Bool {
     and (not @connected or @is_connected_by(pairs))
 }
 
+// No mapping that answers it has more pairs than the limit.
+pub spec fn Problem.is_bounded_by(self, limit: Int) -> Bool {
+  opaque
+  every pairs: List<Pair> {
+    if @is_solved_by(pairs) { pairs.size <= limit }
+  }
+}
+
+pub spec fn Problem.has_no_solution(self) -> Bool {
+  opaque
+  every pairs: List<Pair> { not @is_solved_by(pairs) }
+}
+
 pub spec fn Problem.is_connected_by(self, pairs: [Pair]) -> Bool {
   is_connected(@left.edges, pairs.map(pair => pair.left))
     and is_connected(@right.edges, pairs.map(pair => pair.right))

@@ -30,11 +30,28 @@ pub spec fn Walk.has_missed_nothing(self) -> Bool {
   }
 }
 
+pub spec fn Walk.is_for<N: Key + Copy + Owned, E: Key + Copy + Owned>(
+  self,
+  problem: Problem<N, E>,
+) -> Bool {
+  @is_valid() and @connected == problem.connected and stand_for(@graphs, problem)
+}
+
+pub proof fn its_bounds_hold_for_the_problem<N: Key + Copy + Owned, E: Key + Copy + Owned>(
+  walk: Walk,
+  problem: Problem<N, E>,
+) {
+  require walk.is_for(problem)
+  claim every limit: Int {
+    if is_bound(walk.graphs, walk.connected, limit) { problem.is_bounded_by(limit) }
+  }
+}
+
 pub spec fn Walk.has_tree_of(self, other: Walk) -> Bool {
   identical(@graphs, other.graphs) and @connected == other.connected
 }
 
-pub spec fn are_pinned(known: [Pair], graphs: Sides) -> Bool {
+spec fn are_pinned(known: [Pair], graphs: Sides) -> Bool {
   opaque
   every pair in known { graphs[left].nodes.get(pair.left)?.is_pinned == true }
 }
