@@ -62,7 +62,7 @@ pub type Search<N: Key + Copy + Owned, E: Key + Copy + Owned> {
   claim @walk.is_for(@problem)
   claim every method except [restore] { @trusts_a_save == old @trusts_a_save }
   claim if @best is some(pairs) {
-    @problem.is_solved_by(pairs)
+    @problem.is_solved_by(pairs) and pairs.size <= @upper_bound
   } else {
     @problem.connected
       and not @problem.known.is_empty()
@@ -98,6 +98,7 @@ pub fn Search.new(
   proof its_bounds_hold_for_the_problem(walk, problem)
   proof same_pairs_are_connected_alike(problem, known, pins)
   best: List<Pair>? = if problem.is_joined_enough(pins) { pins } else { none }
+  prove if best is some(pairs) { problem.is_solved_by(pairs) }
   Search { problem, best, upper_bound: walk.upper_bound(), walk }
 }
 
@@ -114,7 +115,7 @@ fn in_order(pairs: [Pair]) -> List<Pair> {
 // Searches to the end. The problem is NP-hard, so on large graphs that may take too long.
 pub fn Search.run(edit self) -> Answer fails Unjoined {
   claim if succeeds { @is_reported_by(result) } else { @best is none }
-  claim if succeeds { result.pairs.size >= result.upper_bound } else { fails :impossible }
+  claim if succeeds { result.is_largest() } else { fails :impossible }
   claim if fails :impossible { @trusts_a_save or @problem.has_no_solution() }
 
   @run_until(() => false)
@@ -158,16 +159,30 @@ pub fn Search.restore(edit self, saved: [u8]) fails Unusable {
   walk = @walk.retraced(checkpoints.decode(saved))
   pairs = walk.best().sorted_by(pair => pair.left)
   if not pairs.is_empty() and not @problem.accepts(pairs) { fail :damaged }
-  if walk.is_ahead_of(@walk) { (@walk, @trusts_a_save) = (walk, proof_only(true)) }
+  if not walk.is_ahead_of(@walk) { return }
+  if @contradicts(walk) { fail :damaged }
+
+  (@walk, @trusts_a_save) = (walk, proof_only(true))
   @record_progress()
+}
+
+// A walk that had really got further would have lost no mapping, and neither one's bound would be
+// below a mapping that either has found.
+fn Search.contradicts(self, later: Walk) -> Bool {
+  found = later.best().size
+  found < @walk.best().size
+    or max(found, @best?.size else 0) > min(later.upper_bound(), @upper_bound)
 }
 
 fn Search.record_progress(edit self) {
   claim if @walk.is_finished { @upper_bound <= (@best?.size else 0) }
 
   proof its_bounds_hold_for_the_problem(@walk, @problem)
-  @upper_bound = min(@upper_bound, @walk.upper_bound())
-  if @walk.best().size <= (@best?.size else 0) { return }
+  bound = min(@upper_bound, @walk.upper_bound())
+  size = @best?.size else 0
+  if max(size, @walk.best().size) > bound { panic("a mapping is larger than the upper bound") }
+  @upper_bound = bound
+  if @walk.best().size <= size { return }
 
   // The walk isn't proved to find only good mappings, so none gets out unchecked.
   pairs = @walk.best().sorted_by(pair => pair.left)

@@ -1,7 +1,8 @@
 import random
-import subgraph { Edge, Graph, Pair, Search }
+import subgraph { Conflict, Edge, Graph, Pair, Search }
 import ../bench/plans { floor_plan }
 import ../engine/checkpoints { Checkpoint }
+import ./model
 import ./samples { Sample }
 
 fn outcome(edit search: Search<Int, Int>, steps: Int) -> Text {
@@ -24,6 +25,26 @@ test "a restored search keeps pace with one in memory" (seed: u64, connected: Bo
     expect outcome(edit restored, steps) == outcome(edit in_memory, steps)
     saved = restored.save()
     expect saved == in_memory.save()
+  }
+}
+
+test "a running search takes any real save, and ends up at the later of the two" (seed: u64) {
+  var rng = random.new(seed)
+  (left, right) = (samples.sparse(edit rng, 8), samples.sparse(edit rng, 8))
+  connected = rng.below(2) == 0
+  known = List.filled_by(rng.below(3), node => Pair(2 * node, 2 * node))
+  fresh = Search(left, right, known, connected) catch Conflict(_) {
+    Search(left, right, [], connected)
+  }
+
+  for _ in 0..10 {
+    var search = copy fresh, other = copy fresh, unbroken = copy fresh
+    (own_steps, other_steps) = (rng.below(40), rng.below(40))
+    _ = outcome(edit search, own_steps)
+    _ = outcome(edit other, other_steps)
+    search.restore(other.save())
+    expect outcome(edit search, 0) == outcome(edit unbroken, max(own_steps, other_steps))
+    expect search.save() == unbroken.save()
   }
 }
 
@@ -136,6 +157,40 @@ test "an impossible path or mapping is refused, even with a good checksum" {
 
   var search = Search(path(), path())
   expect search.restore(forged.encode()) fails :damaged
+}
+
+test "a save whose bound is below a mapping that the search has is refused" {
+  var search = Search(path(), path(), each([Pair(0, 0)], [Pair(1, 1)]))
+  _ = search.run_steps(each(0, 2))
+  forged = Checkpoint { ..checkpoints.decode(search.save()), path: [], is_finished: true }
+  expect search.restore(forged.encode()) fails :damaged
+  expect search.run().pairs.size == 3
+}
+
+test "forged saves give no bad mapping, and no bound that's below its mapping" (seed: u64) {
+  var rng = random.new(seed)
+  (left, right) = (samples.sparse(edit rng, 5), samples.sparse(edit rng, 5))
+  mappings = model.all_mappings(left, right, connected: false)
+  for _ in 0..10 {
+    known = some_pairs(edit rng, mappings, 2)
+    var search = Search(left, right, known, connected: rng.below(2) == 0)
+    for _ in 0..10 {
+      forged = Checkpoint {
+        ..checkpoints.decode(search.save()),
+        path: List.filled_by(rng.below(5), _ => rng.below(5) - 1),
+        record: some_pairs(edit rng, mappings, 5),
+        is_finished: rng.below(8) == 0,
+      }
+
+      search.restore(forged.encode()) catch :damaged {}
+      answer = search.run_steps(rng.below(8)) catch :not_yet | :impossible { continue }
+      expect mappings.has(answer.pairs) and answer.pairs.size <= answer.upper_bound
+    }
+  }
+}
+
+fn some_pairs(edit rng: random.Rng, mappings: [List<Pair>], most: Int) -> List<Pair> {
+  mappings[rng.below(mappings.size)].first_items(rng.below(most + 1))
 }
 
 test "restoring older progress loses nothing" {
