@@ -40,13 +40,33 @@ pub fn Graph.new(take nodes: List<N>, take edges: List<Edge<E>>) -> Graph<N, E> 
 // Each edge is its two nodes, in either order, and its key.
 pub fn Graph.undirected(take nodes: List<N>, edges: [(Int, Int, E)]) -> Graph<N, E>
     fails DanglingEdge {
+  claim succeeds == stay_inside(edges, (old nodes).size)
+  claim if succeeds {
+    identical(result.nodes, old nodes) and result.has_edges(edges, false)
+  }
+
   Graph.new(nodes, edges.map(((from, to, key)) => Edge { from, to, key }))
 }
 
 // Each edge is the node that it leaves, the node that it points to, and its key.
 pub fn Graph.directed(take nodes: List<N>, edges: [(Int, Int, E)]) -> Graph<N, E>
     fails DanglingEdge {
+  claim succeeds == stay_inside(edges, (old nodes).size)
+  claim if succeeds {
+    identical(result.nodes, old nodes) and result.has_edges(edges, true)
+  }
+
   Graph.new(nodes, edges.map(((from, to, key)) => Edge { from, to, key, is_directed: true }))
+}
+
+spec fn stay_inside<E: Key + Copy + Owned>(edges: [(Int, Int, E)], node_count: Int) -> Bool {
+  every edge in edges { 0 <= edge.0 < node_count and 0 <= edge.1 < node_count }
+}
+
+spec fn Graph.has_edges(self, given: [(Int, Int, E)], is_directed: Bool) -> Bool {
+  @edges.size == given.size and every at, edge in @edges {
+    (edge.from, edge.to, edge.key) == given[at] and edge.is_directed == is_directed
+  }
 }
 
 // The same graph with other keys, such as looser ones. Nodes and edges keep their positions.

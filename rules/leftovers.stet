@@ -35,12 +35,18 @@ pub spec fn is_leftover<N: Key + Copy + Owned, E: Key + Copy + Owned>(
   graph: Graph<N, E>,
   mapped: [Int],
 ) -> Bool {
-  (every node: Int {
-    rest.nodes.has(node) == (0 <= node < graph.nodes.size and not mapped.has(node))
-  })
+  is_rising(rest.nodes)
+    and is_rising(rest.edges)
+    and (every node: Int {
+      rest.nodes.has(node) == (0 <= node < graph.nodes.size and not mapped.has(node))
+    })
     and every at: Int {
       rest.edges.has(at)
         == (graph.edges.get(at) is some(edge)
           and not (mapped.has(edge.from) and mapped.has(edge.to)))
     }
+}
+
+spec fn is_rising(positions: [Int]) -> Bool {
+  every at in 1..positions.size { positions[at - 1] < positions[at] }
 }
