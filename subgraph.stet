@@ -58,9 +58,7 @@ pub type Search<N: Key + Copy + Owned, E: Key + Copy + Owned> {
 }
   // No mapping is larger than the upper bound.
   claim @trusts_a_save or @problem.is_bounded_by(@upper_bound)
-  claim @trusts_a_save or @walk.has_missed_nothing()
-  claim @walk.is_for(@problem)
-  claim every method except [restore] { @trusts_a_save == old @trusts_a_save }
+  // The best mapping keeps the rules, and there is one unless the known pairs lie apart.
   claim if @best is some(pairs) {
     @problem.is_solved_by(pairs) and pairs.size <= @upper_bound
   } else {
@@ -68,12 +66,16 @@ pub type Search<N: Key + Copy + Owned, E: Key + Copy + Owned> {
       and not @problem.known.is_empty()
       and not @problem.is_connected_by(@problem.known)
   }
+  // Resuming never raises the bound or shrinks the mapping.
   claim every method {
     identical(@problem, old @problem) and @upper_bound <= old @upper_bound
   }
   claim every method {
     if old @best is some(before) { @best is some(after) and after.size >= before.size }
   }
+  claim every method except [restore] { @trusts_a_save == old @trusts_a_save }
+  claim @walk.is_for(@problem)
+  claim @trusts_a_save or @walk.has_missed_nothing()
 
 // Prepares a search for the largest mapping that has all of the `known` pairs. If `connected` is
 // true, its nodes also have to form one piece.
