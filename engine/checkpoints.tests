@@ -9,13 +9,14 @@ import subgraph { Graph, Search }
 import ../bench/plans { floor_plan, remodeled }
 import ../tests/samples { Sample }
 
-type Inputs = small | sparse | unrelated_plans | related_plans
+type Inputs = small | sparse | unrelated_plans | related_plans | chains
 
 table recorded_digest(version: Int, inputs: Inputs) -> Str {
   1 | :small           => "3923141f88312bad"
   1 | :sparse          => "089d2335f076345f"
   1 | :unrelated_plans => "50f4a29b0cc286c5"
   1 | :related_plans   => "7cdab04b5cdead06"
+  1 | :chains          => "698578f97ae54dc9"
   _ | _                => "not recorded"
 }
 
@@ -28,7 +29,15 @@ fn Inputs.draw(self, edit rng: Rng) -> (Sample, Sample) {
       plan = floor_plan(edit rng, 20 + rng.below(100), 1 + rng.below(3))
       (plan, remodeled(edit rng, plan, 1 + rng.below(3)))
     }
+    :chains => (chain(edit rng), chain(edit rng))
   }
+}
+
+// Its nodes differ only in how far they are from an end, which may be further than the search
+// looks.
+fn chain(edit rng: Rng) -> Sample {
+  links = List.filled_by(15 + rng.below(15), node => (Int(node), node + 1, 0))
+  remodeled(edit rng, Graph.undirected(List.filled(links.size + 1, 0), links), 0)
 }
 
 test "this version takes the steps that it always has" {
