@@ -97,7 +97,6 @@ pub fn Search.new(
   pins = in_order(known)
   problem = Problem { left, right, known, connected }
   walk = Walk.start(problem, pins)
-  proof its_bounds_hold_for_the_problem(walk, problem)
   proof same_pairs_are_connected_alike(problem, known, pins)
   best: List<Pair>? = if problem.is_joined_enough(pins) { pins } else { none }
   prove if best is some(pairs) { problem.is_solved_by(pairs) }

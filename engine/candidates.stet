@@ -1,7 +1,7 @@
 // The mappings that the search mustn't overlook, in terms of the numbered graphs. This is all
 // proof.
 
-import ../rules/connectivity { are_joined, is_connected, is_cut_off }
+import ../rules/connectivity { is_connected, is_cut_off }
 import ../rules/graphs { Edge }
 import ../rules/mappings { Pair }
 import ../rules/problems { Problem }
@@ -88,12 +88,10 @@ pub proof fn every_solution_is_a_candidate<N: Key + Copy + Owned, E: Key + Copy 
   claim is_candidate(graphs, problem.connected, pairs)
 
   prove every pair in known { pairs.has(pair) }
-  prove have_equal_numbers(graphs[left].nodes, graphs[right].nodes, pairs)
   prove every j in 0..pairs.size {
     every i in 0..j { pairs[i].left < pairs[j].left }
   }
 
-  prove repeat_no_node(pairs)
   prove have_all_pins(graphs, pairs)
 
   if problem.connected {
@@ -129,11 +127,6 @@ proof fn edges_join_as_links_do<E: Key + Copy + Owned>(
     }
 
     prove is_cut_off(edges, lefts, inside)
-    prove every a in lefts {
-      every b in lefts {
-        are_joined(edges, lefts, a, b) and inside.has(a) == inside.has(b)
-      }
-    }
   }
 }
 
@@ -205,14 +198,10 @@ pub proof fn swapping_twins_gives_a_candidate(
 
   prove every at, node in nodes {
     if node.is_pinned { swapped(at, a, b) == at }
-  } by {
-    swapping_twins_changes_nothing(nodes, a, b, at, at)
   }
 
   prove have_equal_numbers(graphs[left].nodes, graphs[right].nodes, other)
-  prove repeat_no_node(other)
   prove have_all_pins(graphs, other)
-  prove have_same_links(graphs[left].nodes, pairs, other)
   if connected { equal_links_join_alike(graphs[left].nodes, pairs, other) }
 }
 
@@ -227,8 +216,4 @@ pub spec fn have_same_links(nodes: [Node], pairs: [Pair], other: [Pair]) -> Bool
 proof fn equal_links_join_alike(nodes: [Node], pairs: [Pair], other: [Pair]) {
   require are_one_piece(nodes, pairs), have_same_links(nodes, pairs, other)
   claim are_one_piece(nodes, other)
-
-  prove every part: List<Int> {
-    if has_no_way_out(nodes, other, part) { has_no_way_out(nodes, pairs, part) }
-  }
 }

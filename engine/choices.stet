@@ -4,9 +4,7 @@
 part proofs/choices
 
 import ../rules/mappings { Pair }
-import ./classes {
-  Classes, Mark, extending_twice, extends_itself, is_in, live_classes_have_two_sides, removing_fits,
-}
+import ./classes { Classes, Mark, extending_twice }
 import ./sides { Sides, left, nodes_of, right }
 import ./stages {
   Stage, a_partners_twin_does_no_better, a_pin_has_one_partner, capacity_is_a_bound,
@@ -46,7 +44,6 @@ pub fn Choice.new(
   proved require stage.is_valid() and classes.live.has(class)
   claim result.is_valid() and result.is_new() and identical(result.stage, stage)
 
-  proof live_classes_have_two_sides(classes)
   members = graphs[left].nodes_in(classes.all[class].groups[left])
   node = members.first_where(node => classes.class_of[left][node] == class)
     else panic("a live class has a left node")
@@ -77,7 +74,6 @@ pub fn Choice.take_next_branch(edit self, graphs: Sides, edit classes: Classes) 
   }
 
   classes.undo(@mark)
-  proof undoing_fits(self, classes)
   @advance(graphs, classes)
   spec restored = classes
   if @branch is :paired(partner) {
@@ -89,7 +85,6 @@ pub fn Choice.take_next_branch(edit self, graphs: Sides, edit classes: Classes) 
   }
 
   @leave_out(graphs, edit classes)
-  proof extending_twice(@stage.classes, restored, classes)
   proof leaving_out_covers_the_rest(self, classes)
   none
 }
@@ -154,17 +149,11 @@ fn Choice.leave_out(self, graphs: Sides, edit classes: Classes) {
     and @stage.only_loses_twins(classes, @node)
 
   graph = graphs[left]
-  proof extends_itself(classes)
   for node in graph.nodes_in(classes.all[@class].groups[left]) {
-    invariant classes.fit(graphs)
-      and classes.extends(old classes)
-      and @stage.only_loses_twins(classes, @node)
-
     if classes.class_of[left][node] == @class and graph.family[node] == graph.family[@node] {
       proof twins_of_one_node_are_twins(graph.nodes, node, @node, graph.family[node])
       spec earlier = classes
       classes.remove(left, node)
-      proof removing_fits(earlier, classes, graphs, left, node)
       proof extending_twice(old classes, earlier, classes)
     }
   }

@@ -59,7 +59,6 @@ pub fn Classes.new(graphs: Sides) -> Classes {
   proof labels_are_kinds(graphs[left].nodes)
   proof labels_are_kinds(graphs[right].nodes)
   while not matching.is_done(lefts, rights) {
-    invariant classes.fit(graphs) and matching.is_in_step(lefts, rights)
     invariant every pair: Pair {
       if is_of_one_kind(graphs, pair) and matching.has_passed(lefts, label_to(kinds.0, pair.left)) {
         classes.allow(pair)
@@ -89,7 +88,6 @@ fn Classes.out_of_play(graphs: Sides) -> Classes {
     and classes.class_of[left].count_of(right) == 0
   prove classes.class_of[right].count_of(right) == right_count
     and classes.class_of[right].count_of(left) == 0
-  prove classes.is_counted()
   classes
 }
 
@@ -108,8 +106,6 @@ fn Classes.add_kind(edit self, graphs: Sides, groups: [Group; 2]) {
   @place_all(left, graphs[left].nodes_in(groups[left]), class)
   @place_all(right, graphs[right].nodes_in(groups[right]), class)
   @first_adjacent = @all.size
-  prove @have_gathered(old self, graphs, groups)
-  proof a_kind_fits(old self, self, graphs, groups)
 }
 
 fn Classes.add_class(edit self, groups: [Group; 2], is_pinned: Bool) -> Int {
@@ -125,11 +121,7 @@ fn Classes.place_all(edit self, side: Int, nodes: [Int], to: Int) {
   proved require @is_counted() and 0 <= side < 2
   claim @is_counted() and @has_moved_all(old self, side, nodes, to)
 
-  for at, node in nodes {
-    invariant @is_counted() and @has_moved_all(old self, side, nodes[..at], to)
-
-    @place(side, node, to)
-  }
+  for node in nodes { @place(side, node, to) }
 }
 
 // Takes two nodes of one class out of play, and splits each class by its nodes' links to them.
@@ -141,12 +133,9 @@ pub fn Classes.pair(edit self, graphs: Sides, pair: Pair) {
   spec between = self
   @remove(right, pair.right)
   spec removed = self
-  proof removing_fits(old self, between, graphs, left, pair.left)
-  proof removing_fits(between, removed, graphs, right, pair.right)
   proof extending_twice(old self, between, removed)
 
   @split_by_links(graphs, pair)
-  proof extending_twice(old self, removed, self)
 }
 
 fn Classes.split_by_links(edit self, graphs: Sides, pair: Pair) {
@@ -165,13 +154,7 @@ fn Classes.split_by_links(edit self, graphs: Sides, pair: Pair) {
   var matching = Matching()
   (lefts, rights) = (graphs[left].by_link[pair.left][..], graphs[right].by_link[pair.right][..])
   spec links = (graphs[left].nodes[pair.left].links, graphs[right].nodes[pair.right].links)
-  proof extends_itself(self)
   while not matching.is_done(lefts, rights) {
-    invariant @fit(graphs) and @extends(old self) and matching.is_in_step(lefts, rights)
-    invariant every other: Pair {
-      if (old self).have_made(other) { @have_made(other) }
-    }
-
     invariant every other: Pair {
       if (old self).allow(other) and goes_with(graphs, pair, other) {
         @keep(old self, other, matching.has_passed(lefts, label_to(links.0, other.left)))
@@ -200,7 +183,6 @@ fn Classes.split(edit self, graphs: Sides, groups: [Group; 2]) {
   claim @fit(graphs) and @extends(old self) and @are_split_from(old self, graphs, groups)
 
   start: ProofOnly<Classes> = proof_only(self)
-  proof a_split_starts(self, graphs, groups)
   @split_side(graphs, groups, left, start)
   @split_side(graphs, groups, right, start)
 
@@ -224,12 +206,9 @@ fn Classes.split_side(
 
   nodes = graphs[side].nodes_in(groups[side])
   for at, node in nodes {
-    invariant @are_splitting(start, graphs, groups)
-      and @class_of[1 - side] == old @class_of[1 - side]
     invariant @have_split_off(start, side, nodes[..at])
 
     parent = @class_of[side][node]
-    prove parent == start.class_of[side][node]
     spec childless = self
     if @all[parent].child is none and @live.has(parent) {
       @add_child(parent, groups)
@@ -260,13 +239,7 @@ fn Classes.forget_children(edit self) {
   proved require every at, class in @all { class.child is none or @splitting.has(at) }
   claim @is_counted() and @extends(old self) and @is_at_rest() and @differ_in_children(old self)
 
-  for at, parent in @splitting {
-    invariant @differ_in_children(old self) and @is_counted()
-    invariant every i, class in @all { class.child is none or @splitting[at..].has(i) }
-
-    @all[parent].child = none
-  }
-
+  for parent in @splitting { @all[parent].child = none }
   @splitting.clear()
 }
 
@@ -293,13 +266,11 @@ pub fn Classes.undo(edit self, mark: Mark) {
 
   spec start = self
   for at in reverse mark.move_count..@moves.size {
-    invariant @is_counted() and @has_classes_of(start) and @moves == start.moves
+    // Each node is where it was before the moves that have been undone.
     invariant start.rewinds_to(@class_of, at)
 
     Move { side, node, from } = @moves[at]
-    spec before = self
     @place(side, node, from)
-    proof rewinding_one_more(start, before, self, at)
   }
 
   proof rewinding_has_one_result(start, @class_of, mark.classes.class_of, mark.move_count)

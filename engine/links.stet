@@ -89,13 +89,10 @@ pub fn link_up(
   var labels = Labels()
   left_ends = all_ends(left_count, left)
   left_links = all_links(edit labels, left_ends)
-  spec earlier = labels
   right_ends = all_ends(right_count, right)
   right_links = all_links(edit labels, right_ends)
 
-  proof labels_last(earlier, labels, left_ends, left_links)
   proof links_are_two_way(labels, left, left_ends, left_links)
-  proof links_are_two_way(labels, right, right_ends, right_links)
   proof links_cover_edges(labels, left, left_ends, left_links)
   proof alike_links_match(labels, left, left_ends, left_links, right, right_ends, right_links)
   (left_links, right_links)
@@ -106,15 +103,7 @@ fn all_ends(node_count: Size, edges: [Edge<Int>]) -> List<List<End>> {
   claim result.size == node_count and are_all_ends(result, edges)
 
   var ends = unsorted_ends(node_count, edges)
-  for node in 0..node_count {
-    invariant ends.size == node_count
-    invariant every at in 0..node_count { are_ends_at(ends[at], edges, at) }
-    invariant every at in 0..node { is_sorted(ends[at]) }
-
-    spec unsorted = ends[node]
-    sort(edit ends[node])
-    proof order_of_ends_is_ignored(unsorted, ends[node], edges, node)
-  }
+  for node in 0..node_count { sort(edit ends[node]) }
 
   ends
 }
@@ -126,11 +115,6 @@ fn unsorted_ends(node_count: Size, edges: [Edge<Int>]) -> List<List<End>> {
 
   var ends = List.filled(node_count, List<End>())
   for at, edge in edges {
-    invariant ends.size == node_count
-    invariant every done in edges[..at] {
-      0 <= done.from < node_count and 0 <= done.to < node_count
-    }
-
     invariant every node in 0..node_count {
       every end: End {
         ends[node].count_of(end) == end_count(edges[..at], node, end)
@@ -173,12 +157,8 @@ fn all_links(edit labels: Labels, ends: [List<End>]) -> Links {
   claim labels.extends(old labels) and are_all_labeled(result, ends, labels)
 
   var links = Links()
-  for node, own in ends {
-    invariant labels.extends(old labels) and are_all_labeled(links, ends[..node], labels)
-
-    spec earlier = labels
+  for own in ends {
     found = links_of(edit labels, own)
-    proof labels_last(earlier, labels, ends[..node], links)
     links.push(found)
   }
 

@@ -1,7 +1,7 @@
 // Goes through two lists of groups, and brings together those that have the same label.
 
 import ./links { Link, label_to }
-import ./sides { Group, Sides, have_label, is_grouping, left, nodes_of, right }
+import ./sides { Group, Sides, is_grouping, left, nodes_of, right }
 
 pub const no_nodes = Group { label: 0, start: 0, end: 0 }
 
@@ -104,21 +104,6 @@ pub proof fn go_together(
     }
   }
 
-  unfold later.follows(earlier, lefts, rights, groups)
   unfold earlier.is_in_step(lefts, rights)
   unfold is_grouping(graphs[left].members, lefts, left_labels)
-  unfold is_grouping(graphs[right].members, rights, right_labels)
-  prove if later.l == earlier.l {
-    left_nodes.is_empty()
-  } else {
-    have_label(left_nodes, groups[left].label, left_labels)
-  }
-
-  prove if later.r == earlier.r {
-    right_nodes.is_empty()
-  } else {
-    have_label(right_nodes, groups[right].label, right_labels)
-  }
-
-  prove later.is_in_step(lefts, rights)
 }

@@ -129,8 +129,6 @@ pub fn number<N: Key + Copy + Owned, E: Key + Copy + Owned>(
       have_equal_numbers(left_nodes, right_nodes, pairs)
     }
   } by {
-    pins_match(known, left_parts.pins, right_parts.pins, pairs)
-    prove have_equal_parts(left_parts, right_parts, pairs)
     nodes_match(kinds, left_parts, left_nodes, right_parts, right_nodes, pairs)
   }
 
@@ -173,9 +171,7 @@ fn numbered_edges<E: Key + Copy + Owned>(
   claim keys.extends(old keys) and are_numbered(result, edges, keys)
 
   var numbered = List<Edge<Int>>()
-  for at, edge in edges {
-    invariant keys.extends(old keys) and are_numbered(numbered, edges[..at], keys)
-
+  for edge in edges {
     key = keys.number(edge.key)
     numbered.push(Edge { from: edge.from, to: edge.to, key, is_directed: edge.is_directed })
   }
@@ -187,11 +183,7 @@ fn positions(nodes: [Int]) -> Map<Int, Int> {
   claim are_last_positions(result, nodes)
 
   var found = Map<Int, Int>()
-  for at, node in nodes {
-    invariant are_last_positions(found, nodes[..at])
-
-    found[node] = at
-  }
+  for at, node in nodes { found[node] = at }
 
   found
 }

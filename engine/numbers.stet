@@ -20,12 +20,7 @@ pub fn Numbers.number_each(edit self, values: [T]) -> List<Int> {
   claim every at, value in values { @given.get(value) == result[at] }
 
   var found = List<Int>()
-  for at, value in values {
-    invariant found.size == at and @extends(old self)
-    invariant every i in 0..at { @given.get(values[i]) == found[i] }
-
-    found.push(@number(value))
-  }
+  for value in values { found.push(@number(value)) }
 
   found
 }

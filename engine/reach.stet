@@ -4,11 +4,9 @@
 part proofs/reach
 
 import ../rules/mappings { Pair }
-import ./candidates { have_all_pins, have_node, node_of, spreads_to_all }
-import ./classes {
-  Classes, extending_twice, extends_itself, live_classes_have_two_sides, removing_fits,
-}
-import ./numbering { have_equal_numbers, is_linked }
+import ./candidates { have_node, node_of, spreads_to_all }
+import ./classes { Classes, extending_twice, live_classes_have_two_sides }
+import ./numbering { is_linked }
 import ./sides { Side, Sides, left, nodes_of, right }
 import ./stages { Stage, other_nodes_can_go }
 
@@ -29,7 +27,6 @@ pub fn remove_unreachable(
 
   nodes = unreachable(graphs[side], classes, side)
   var is_stranded = false
-  proof extends_itself(classes)
   for node in nodes {
     invariant classes.fit(graphs)
       and classes.extends(old classes)
@@ -43,7 +40,6 @@ pub fn remove_unreachable(
     } else {
       spec earlier = classes
       classes.remove(side, node)
-      proof removing_fits(earlier, classes, graphs, side, node)
       proof extending_twice(old classes, earlier, classes)
     }
   }
@@ -53,7 +49,6 @@ pub fn remove_unreachable(
   } by {
     no_mapping_reaches_them(stage, side, nodes, pairs)
     other_nodes_can_go(stage, classes, pairs)
-    prove have_all_pins(graphs, pairs)
     prove every pin in nodes {
       if graphs[side].is_pinned.get(pin) == true { have_node(pairs, side, pin) }
     }
@@ -74,7 +69,6 @@ fn unreachable(graph: Side, classes: Classes, side: Int) -> List<Int> {
 
   var is_cut_off = List.filled(graph.node_count, false), pending = List<Int>()
   for node, class in classes.class_of[side] {
-    invariant is_cut_off.size == graph.node_count and are_distant(is_cut_off, classes, side)
     invariant every seen in 0..node {
       if classes.live.has(classes.class_of[side][seen]) { is_cut_off[seen] or pending.has(seen) }
     }
@@ -113,11 +107,6 @@ fn explore(graph: Side, node: Int, edit is_cut_off: List<Bool>, edit pending: Li
     and loses_none(old is_cut_off, old pending, is_cut_off, pending)
 
   for at, group in graph.by_link[node] {
-    invariant loses_none(old is_cut_off, old pending, is_cut_off, pending)
-    invariant every done in graph.by_link[node][..at] {
-      are_reached(is_cut_off, nodes_of(graph.members, done))
-    }
-
     neighbors = graph.nodes_in(group)
     for i, next in neighbors {
       invariant loses_none(old is_cut_off, old pending, is_cut_off, pending)

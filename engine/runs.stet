@@ -29,19 +29,14 @@ pub proof fn runs_of_sorted<T: Equal + Exact>(items: [T], key: fn(T) -> Int) {
   prove every item in first { key(item) == key(items[0]) }
   prove every item in rest { key(item) > key(items[0]) }
   runs_of_sorted(rest, key)
-  prove every run in later { key(run[0]) > key(items[0]) } by {
-    filter_is(rest, item => key(item) == key(run[0]))
-  }
 
   prove every run in later {
     identical(run, items.filter(item => key(item) == key(run[0])))
   } by {
-    filter_join(first, rest, item => key(item) == key(run[0]))
     filter_none(first, item => key(item) == key(run[0]))
   }
 
   prove identical(first, items.filter(item => key(item) == key(first[0]))) by {
-    filter_join(first, rest, item => key(item) == key(first[0]))
     filter_all(first, item => key(item) == key(first[0]))
     filter_none(rest, item => key(item) == key(first[0]))
   }

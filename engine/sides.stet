@@ -3,9 +3,9 @@
 part proofs/sides
 
 import ../rules/graphs { Graph }
-import ../rules/mappings { Pair, is_mapping }
+import ../rules/mappings { Pair }
 import ./links { Link, is_in_order, label_to }
-import ./numbering { Node, have_equal_numbers, is_well_formed }
+import ./numbering { Node, is_well_formed }
 import ./runs { runs_of_sorted }
 import ./surroundings { Surroundings, recurring, survey }
 import ./twins { are_twins }
@@ -140,9 +140,6 @@ fn arrange(nodes: [Node], own: [Surroundings], other: [Surroundings]) -> Side {
     spec earlier = members
     groups = add_groups(edit members, node.links, ranks)
     proof a_grouping_lasts(earlier, members, by_kind, kind_labels(nodes))
-    prove every i in 0..at { is_grouping(members, by_link[i], nodes[i].links) } by {
-      a_grouping_lasts(earlier, members, by_link[i], nodes[i].links)
-    }
 
     by_link.push(groups)
   }
@@ -186,9 +183,6 @@ fn add_groups(edit members: List<Int>, labeled: [Link], ranks: [Rank]) -> List<G
   var groups = List<Group>()
   for at, run in runs {
     invariant (old members).is_prefix_of(members) and groups.size == at
-    invariant every i in 0..at {
-      groups[i].label == runs[i][0].label and is_group(members, groups[i], labeled)
-    }
 
     spec earlier = members
     group = add_group(edit members, run)

@@ -3,13 +3,10 @@
 
 import ../rules/mappings { Pair }
 import ./candidates {
-  have_all_pins, have_node, is_candidate, node_of, repeat_no_node, spreads_to_all,
-  swapping_twins_gives_a_candidate, with_swap,
+  have_all_pins, have_node, is_candidate, spreads_to_all, swapping_twins_gives_a_candidate,
+  with_swap,
 }
-import ./classes {
-  Classes, is_next_to, is_of_one_kind, live_classes_have_two_sides, no_more_pairs_than_capacity,
-}
-import ./numbering { have_equal_numbers }
+import ./classes { Classes, is_next_to, no_more_pairs_than_capacity }
 import ./sides { Sides, are_valid, left, right }
 import ./twins { are_twins }
 
@@ -48,20 +45,6 @@ pub spec fn Stage.is_within_given(self, pair: Pair, limit: Int) -> Bool {
   }
 }
 
-pub proof fn the_root_offers_all(root: Stage, pairs: [Pair]) {
-  require root.pair_count == 0, is_candidate(root.graphs, root.connected, pairs)
-  require every pair: Pair {
-    if is_of_one_kind(root.graphs, pair) { root.classes.allow(pair) }
-  }
-
-  claim root.offers(pairs)
-
-  prove every pair in pairs { is_of_one_kind(root.graphs, pair) }
-  prove every pair in pairs {
-    root.classes.allow(pair) and not root.classes.have_made(pair)
-  }
-}
-
 // This is McSplit's bound.
 pub proof fn capacity_is_a_bound(stage: Stage, limit: Int) {
   require stage.is_valid(), stage.pair_count + stage.classes.capacity <= limit
@@ -70,12 +53,7 @@ pub proof fn capacity_is_a_bound(stage: Stage, limit: Int) {
   prove every pairs: List<Pair> {
     if stage.offers(pairs) { pairs.size <= limit }
   } by {
-    unfold stage.offers(pairs)
-    prove repeat_no_node(pairs)
     no_more_pairs_than_capacity(stage.classes, pairs)
-    prove pairs.size
-      == pairs.count(pair => stage.classes.have_made(pair))
-        + pairs.count(pair => stage.classes.allow(pair))
   }
 }
 
@@ -89,38 +67,6 @@ pub proof fn pairing_loses_nothing(before: Stage, classes: Classes, pair: Pair, 
 
   prove every pairs: List<Pair> {
     if before.offers(pairs) and pairs.has(pair) { after.offers(pairs) }
-  } by {
-    pairing_keeps_a_mapping(before, classes, pair, pairs)
-  }
-}
-
-proof fn pairing_keeps_a_mapping(before: Stage, classes: Classes, made: Pair, pairs: [Pair]) {
-  spec after = Stage { ..before, classes, pair_count: before.pair_count + 1 }
-
-  require before.classes.allow(made), classes.follow_from(before.classes, before.graphs, made)
-  require before.offers(pairs), pairs.has(made)
-
-  claim after.offers(pairs)
-
-  unfold before.offers(pairs)
-  unfold classes.follow_from(before.classes, before.graphs, made)
-  prove repeat_no_node(pairs)
-    and have_equal_numbers(before.graphs[left].nodes, before.graphs[right].nodes, pairs)
-  if pairs.find(made) is some(at) {
-    prove every i, pair in pairs {
-      i == at or (pair.left != made.left and pair.right != made.right)
-    }
-
-    prove every i, pair in pairs {
-      i == at or classes.have_made(pair) == before.classes.have_made(pair)
-    }
-
-    count_differs_at(
-      pairs,
-      at,
-      pair => classes.have_made(pair),
-      pair => before.classes.have_made(pair),
-    )
   }
 }
 
@@ -134,8 +80,6 @@ pub proof fn other_nodes_can_go(before: Stage, classes: Classes, pairs: [Pair]) 
   }
 
   claim after.offers(pairs)
-
-  count_same(pairs, pair => classes.have_made(pair), pair => before.classes.have_made(pair))
 }
 
 // Twins that are both in one class.
@@ -153,23 +97,12 @@ proof fn a_swap_is_offered(stage: Stage, pairs: [Pair], side: Int, a: Size, b: S
   spec other = with_swap(pairs, side, a, b)
   claim stage.offers(other)
 
-  unfold stage.offers(pairs)
   swapping_twins_gives_a_candidate(stage.graphs, stage.connected, pairs, side, a, b)
   prove every at, pair in pairs {
     stage.classes.have_made(other[at]) == stage.classes.have_made(pair)
       and stage.classes.allow(other[at]) == stage.classes.allow(pair)
       and stage.classes.allow_next(other[at]) == stage.classes.allow_next(pair)
   }
-
-  counts_agree(pairs, other, pair => stage.classes.have_made(pair))
-}
-
-proof fn counts_agree(a: [Pair], b: [Pair], passes: fn(Pair) -> Bool) {
-  require a.size == b.size, every at in 0..a.size { passes(a[at]) == passes(b[at]) }
-  decreases a.size
-  claim a.count(passes) == b.count(passes)
-
-  if a.size > 0 { counts_agree(a[..a.size - 1], b[..a.size - 1], passes) }
 }
 
 pub proof fn a_partners_twin_does_no_better(stage: Stage, tried: Pair, twin: Size, limit: Int) {
@@ -184,7 +117,6 @@ pub proof fn a_partners_twin_does_no_better(stage: Stage, tried: Pair, twin: Siz
     if stage.offers(pairs) and pairs.has(skipped) { pairs.size <= limit }
   } by {
     a_swap_is_offered(stage, pairs, right, twin, tried.right)
-    prove with_swap(pairs, right, twin, tried.right).has(tried)
   }
 }
 
@@ -215,7 +147,6 @@ pub proof fn leaving_out_loses_nothing(before: Stage, classes: Classes, node: Si
       tried = Pair { ..pair, left: node }
       prove before.classes.allow(pair) and before.is_within_given(tried, limit)
       a_swap_is_offered(before, pairs, left, pair.left, node)
-      prove with_swap(pairs, left, pair.left, node).has(tried)
     } else {
       other_nodes_can_go(before, classes, pairs)
     }
@@ -227,11 +158,9 @@ pub proof fn a_pin_has_one_partner(stage: Stage, pin: Pair, limit: Int) {
   require stage.classes.all.get(stage.classes.class_of[left][pin.left])?.is_pinned == true
   claim stage.is_within(limit)
 
-  prove stage.graphs[left].nodes.get(pin.left)?.is_pinned == true
   prove every pairs: List<Pair> {
     if stage.offers(pairs) { pairs.has(pin) }
   } by {
-    unfold stage.offers(pairs)
     prove have_all_pins(stage.graphs, pairs) and have_node(pairs, left, pin.left)
   }
 }
@@ -251,8 +180,6 @@ pub proof fn a_dead_end_offers_just_its_pairs(stage: Stage, pairs: [Pair]) {
     if node.is_pinned { stage.classes.class_of[left].get(at) == left }
   }
 
-  unfold stage.offers(pairs)
-  live_classes_have_two_sides(stage.classes)
   prove every pair in pairs {
     if stage.classes.allow(pair) {
       stage.classes.live.has(stage.classes.class_of[left][pair.left])
@@ -263,8 +190,6 @@ pub proof fn a_dead_end_offers_just_its_pairs(stage: Stage, pairs: [Pair]) {
     spreads_to_all(stage.graphs, pairs, pair => stage.classes.have_made(pair))
   }
 
-  prove every pair in pairs { stage.classes.have_made(pair) }
-  prove have_all_pins(stage.graphs, pairs)
   prove every at, node in stage.graphs[left].nodes {
     if node.is_pinned { have_node(pairs, left, at) }
   }

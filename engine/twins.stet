@@ -1,7 +1,7 @@
 // Two nodes are twins if swapping them leaves their graph as it was, like the hydrogens of one
 // carbon, or the members of a clique. What the search learns about one holds for the other.
 
-import ./links { Link, is_in_order, label_to }
+import ./links { Link, label_to }
 import ./numbering { Node, is_well_formed }
 
 // A node counts as its own twin.
@@ -28,7 +28,6 @@ pub fn families(nodes: [Node]) -> List<Int> {
 
     // Twins that aren't linked to each other have the very same links.
     first = linked_twin(nodes, at) else firsts.get_or_insert(node, at)
-    proof equal_nodes_are_twins(nodes, at, first)
     found.push(first)
   }
 
@@ -52,9 +51,7 @@ fn are_linked_twins(nodes: [Node], a: Int, b: Int) -> Bool {
   claim if result { are_twins(nodes, a, b) }
 
   if nodes[a].kind != nodes[b].kind or nodes[a].links.size != nodes[b].links.size { return false }
-  for at, link in nodes[a].links {
-    invariant every done in nodes[a].links[..at] { nodes[b].links.has(mirrored(done, a, b)) }
-
+  for link in nodes[a].links {
     if not has_link(nodes[b], mirrored(link, a, b)) { return false }
   }
 
@@ -73,11 +70,6 @@ fn has_link(node: Node, wanted: Link) -> Bool {
   node.links.get(node.links.partition_point(link => link.to < wanted.to)) == wanted
 }
 
-proof fn equal_nodes_are_twins(nodes: [Node], a: Int, b: Int) {
-  require is_well_formed(nodes), 0 <= a < nodes.size
-  claim if nodes.get(b) == nodes[a] { are_twins(nodes, a, b) }
-}
-
 proof fn mirrored_nodes_are_twins(nodes: [Node], a: Int, b: Int) {
   require is_well_formed(nodes), 0 <= a < nodes.size, 0 <= b < nodes.size
   require nodes[a].kind == nodes[b].kind, nodes[a].links.size == nodes[b].links.size
@@ -85,9 +77,6 @@ proof fn mirrored_nodes_are_twins(nodes: [Node], a: Int, b: Int) {
   claim are_twins(nodes, a, b)
 
   (own, other) = (nodes[a].links, nodes[b].links)
-  prove is_in_order(own) and is_in_order(other)
-  prove every link in own { link.to != a and label_to(own, link.to) == link.label }
-  prove every link in other { link.to != b and label_to(other, link.to) == link.label }
 
   // As they have equally many links, `b` has no others.
   pigeonhole(own, link => mirrored(link, a, b), other)
@@ -108,7 +97,4 @@ pub proof fn swapping_twins_changes_nothing(nodes: [Node], a: Int, b: Int, x: In
     and node.kind == nodes[x].kind
     and label_to(node.links, swapped(y, a, b)) == label_to(nodes[x].links, y)
   claim if nodes[x].is_pinned { swapped(x, a, b) == x }
-
-  unfold are_twins(nodes, a, b)
-  prove label_to(nodes[a].links, a) is none and label_to(nodes[b].links, b) is none
 }

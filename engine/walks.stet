@@ -7,14 +7,10 @@ import ../rules/problems { Problem }
 import ./candidates { every_solution_is_a_candidate, is_candidate, stand_for }
 import ./checkpoints { Checkpoint, Unusable, fingerprint }
 import ./choices { Choice, a_choice_can_be_left }
-import ./classes {
-  Classes, extending_twice, extends_itself, is_of_one_kind, live_classes_have_two_sides,
-}
+import ./classes { Classes, extending_twice, is_of_one_kind, live_classes_have_two_sides }
 import ./reach
 import ./sides { Sides, are_valid, left, right }
-import ./stages {
-  Stage, a_dead_end_offers_just_its_pairs, capacity_is_a_bound, the_root_offers_all,
-}
+import ./stages { Stage, a_dead_end_offers_just_its_pairs, capacity_is_a_bound }
 
 pub type Walk {
   pub readonly graphs: Sides,
@@ -117,12 +113,8 @@ pub fn Walk.retraced(self, checkpoint: Checkpoint) -> Walk fails Unusable {
 
   var walk = Walk(@graphs, @known, @connected)
   for branches_taken in checkpoint.path {
-    invariant walk.is_valid() and walk.has_tree_of(self)
-
     var choice = walk.next_choice() else fail :damaged
     for _ in 1..branches_taken {
-      invariant choice.is_valid() and identical(choice.stage, walk.here())
-
       choice.advance(walk.graphs, walk.classes)
       if not choice.is_open() { fail :damaged }
     }
@@ -162,13 +154,13 @@ fn Walk.next_choice(self) -> Choice? {
     @here().is_dead_end()
   }
 
-  proof extends_itself(@classes)
   Choice(@graphs, @classes, try @next_class(), @pairs.size, proof_only(@here()))
 }
 
 fn Walk.next_class(self) -> Int? {
   claim if result is some(class) { @classes.live.has(class) } else { @here().is_dead_end() }
 
+  // A proof doesn't know that the loop visits every live class, so the first is found before it.
   first =
     try @classes.live.first_from(if @must_touch_pairs() { @classes.first_adjacent } else { 0 })
   var smallest = first, least = Int.max_value()
@@ -202,11 +194,12 @@ fn Walk.backtrack(edit self) -> Choice? {
 
   if @holds_best() { @record = @pairs }
   proof if not @is_stranded { nothing_here_is_larger(old self, @record.size) }
-  proof extends_itself(@classes)
 
   spec var end = @here()
   while @path.last() is some(choice) {
     invariant is_path_to(@path, end) and is_under(@here(), end)
+
+    // Nothing under the choices that have been left is larger than the record.
     invariant if was_thorough { is_covered_through(@path, end, @record.size) }
 
     proof extending_twice(choice.stage.classes, end.classes, @classes)
@@ -239,14 +232,7 @@ fn Walk.take_next_branch(edit self, take choice: Choice) {
     proof extending_twice(choice.stage.classes, entered.classes, @classes)
   }
 
-  prove every limit: Int {
-    if (old choice).may_move_on(limit) and (@is_stranded or @here().is_within(limit)) {
-      choice.covers(limit)
-    }
-  }
-
   @path.push(choice)
-  prove identical(@path[..@path.size - 1], old @path)
 }
 
 fn Walk.remove_unreachable(edit self) {

@@ -106,14 +106,6 @@ spec fn Choice.is_first_untried(self, next: Branch, end: Int) -> Bool {
     }
 }
 
-proof fn undoing_fits(choice: Choice, classes: Classes) {
-  require choice.is_valid(), choice.starts_from(choice.stage.graphs, classes)
-  require classes.is_counted(), classes.is_at_rest()
-  claim classes.fit(choice.stage.graphs)
-
-  unfold classes.extends(choice.stage.classes)
-}
-
 proof fn only_twins_are_skipped(before: Choice, after: Choice) {
   require before.is_valid(), before.is_first_untried(after.branch, before.members().size)
   require identical(after.stage, before.stage),
@@ -141,7 +133,6 @@ proof fn a_twin_is_ruled_out(choice: Choice, tried: Partner, twin: Partner, limi
   require choice.partner_at(tried.position) == tried, choice.partner_at(twin.position) == twin
   claim choice.rules_out(twin, limit)
 
-  twins_of_one_node_are_twins(choice.stage.graphs[right].nodes, twin.node, tried.node, twin.family)
   a_partners_twin_does_no_better(
     choice.stage,
     Pair { left: choice.node, right: tried.node },
@@ -161,7 +152,6 @@ proof fn a_pair_covers_its_branch(choice: Choice, before: Classes, after: Classe
       choice.covers(limit)
     }
   } by {
-    unfold before.extends(choice.stage.classes)
     pairing_loses_nothing(choice.stage, after, pair, limit)
   }
 }
@@ -180,12 +170,6 @@ proof fn leaving_out_covers_the_rest(choice: Choice, after: Classes) {
         choice.stage.is_within_given(pair, limit)
       }
     } by {
-      prove is_in(
-        choice.stage.graphs,
-        choice.stage.classes.all[choice.class].groups,
-        right,
-        pair.right,
-      )
       if choice.members().find(pair.right) is some(position) {
         prove choice.partner_at(position)?.node == pair.right
       }

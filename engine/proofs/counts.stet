@@ -50,13 +50,6 @@ pub proof fn live_classes_have_two_sides(classes: Classes) {
   }
 }
 
-pub proof fn every_class_exists(classes: Classes) {
-  require classes.is_counted()
-  claim every side in 0..2 {
-    every class in classes.class_of[side] { 0 <= class < classes.all.size }
-  }
-}
-
 proof fn empty_classes_can_go(before: Classes, after: Classes) {
   require before.is_counted(), after.all.is_prefix_of(before.all)
   require after.class_of == before.class_of,
@@ -69,12 +62,8 @@ proof fn empty_classes_can_go(before: Classes, after: Classes) {
   claim after.is_counted()
 
   gone = before.all[after.all.size..]
-  prove every at in after.all.size..before.all.size {
-    before.class_of[left].count_of(at) == 0 and before.class_of[right].count_of(at) == 0
-  }
 
   prove every class in gone { smaller_side(class) == 0 }
-  sum_join(after.all, gone, smaller_side)
 }
 
 pub proof fn no_more_pairs_than_capacity(classes: Classes, pairs: [Pair]) {
@@ -82,12 +71,6 @@ pub proof fn no_more_pairs_than_capacity(classes: Classes, pairs: [Pair]) {
   claim pairs.count(pair => classes.allow(pair)) <= classes.capacity
 
   first_classes_hold_no_more(classes, pairs, classes.all.size)
-  every_class_exists(classes)
-  count_same(
-    pairs,
-    pair => classes.allow(pair),
-    pair => classes.allow_before(pair, classes.all.size),
-  )
 }
 
 spec fn Classes.allow_before(self, pair: Pair, end: Int) -> Bool {
@@ -108,7 +91,6 @@ proof fn first_classes_hold_no_more(classes: Classes, pairs: [Pair], end: Int) {
   prove repeat_no_node(inside)
   a_class_holds_no_more(classes.class_of[left], inside.map(pair => pair.left), last)
   a_class_holds_no_more(classes.class_of[right], inside.map(pair => pair.right), last)
-  prove inside.size <= smaller_side(classes.all[last])
 }
 
 proof fn a_class_holds_no_more(class_of: [Int], nodes: [Int], class: Int) {

@@ -68,15 +68,6 @@ proof fn one_more_edge(edges: [Edge<Int>], at: Int) {
   }
 }
 
-proof fn order_of_ends_is_ignored(ends: [End], sorted: [End], edges: [Edge<Int>], node: Int) {
-  require are_ends_at(ends, edges, node), is_permutation(sorted, ends)
-  claim are_ends_at(sorted, edges, node)
-
-  prove every end: End { sorted.count_of(end) == ends.count_of(end) } by {
-    permutation_count_of(sorted, ends, end)
-  }
-}
-
 proof fn runs_are_bundles(ends: [End], runs: [[End]]) {
   require is_sorted(ends), identical(runs, ends.chunks_by(end => end.neighbor))
   claim every run in runs {
@@ -92,11 +83,6 @@ proof fn runs_are_bundles(ends: [End], runs: [[End]]) {
   }
 
   runs_of_sorted(ends, end => end.neighbor)
-}
-
-proof fn labels_last(earlier: Labels, labels: Labels, ends: [List<End>], links: Links) {
-  require are_all_labeled(links, ends, earlier), labels.extends(earlier)
-  claim are_all_labeled(links, ends, labels)
 }
 
 proof fn bundle_counts(ends: [End], to: Int, key: Int, direction: Direction) {
@@ -153,16 +139,10 @@ proof fn bundles_match(
     }
   } by {
     bundle_counts(left_ends, b.left, key, direction)
-    bundle_counts(right_ends, b.right, key, direction)
   }
 
   if have_same_ends(left, right, a, b) {
-    prove every item in own + other {
-      own.count_of((item.0, item.1)) == other.count_of((item.0, item.1))
-    }
-
     bundle_is_sorted(left_ends, b.left)
-    bundle_is_sorted(right_ends, b.right)
     permutation_sorted(own, other, comes_before)
   }
 }
@@ -210,14 +190,6 @@ proof fn alike_links_match(
   } by {
     ends_match(left, right, a, b)
     bundles_match(left, left_ends[a.left], right, right_ends[a.right], a, b)
-    labels_match(
-      labels,
-      left_ends[a.left],
-      left_links[a.left],
-      right_ends[a.right],
-      right_links[a.right],
-      b,
-    )
   }
 }
 
@@ -251,7 +223,6 @@ proof fn ends_match_both_ways(edges: [Edge<Int>], a: Pair, b: Pair) {
     }
   } by {
     an_end_has_another(edges, b.left, a.left, key, direction)
-    an_end_has_another(edges, b.right, a.right, key, direction)
   }
 }
 
@@ -268,8 +239,6 @@ proof fn links_stay_inside(
   prove every end in ends[node] {
     ends[node].count_of(end) > 0 and end_count(edges, node, end) > 0
   }
-
-  prove every end in ends[node] { 0 <= end.neighbor < links.size }
 }
 
 proof fn links_are_two_way(labels: Labels, edges: [Edge<Int>], ends: [List<End>], links: Links) {
@@ -294,17 +263,9 @@ proof fn links_are_two_way(labels: Labels, edges: [Edge<Int>], ends: [List<End>]
     near = Pair { left: a, right: b }
     far = Pair { left: c, right: c }
     labels_match(labels, ends[a], links[a], ends[b], links[b], far)
-    bundles_match(edges, ends[a], edges, ends[b], near, far)
     ends_match_both_ways(edges, near, far)
     bundles_match(edges, ends[c], edges, ends[c], far, near)
-    labels_match(labels, ends[c], links[c], ends[c], links[c], near)
   }
-}
-
-proof fn an_edge_has_two_ends(edges: [Edge<Int>], edge: Edge<Int>) {
-  require edges.has(edge)
-  claim end_count(edges, edge.from, leaving(edge)) > 0
-    and end_count(edges, edge.to, arriving(edge)) > 0
 }
 
 proof fn links_cover_edges(labels: Labels, edges: [Edge<Int>], ends: [List<End>], links: Links) {
@@ -313,7 +274,5 @@ proof fn links_cover_edges(labels: Labels, edges: [Edge<Int>], ends: [List<End>]
 
   prove every edge in edges {
     ends[edge.from].count_of(leaving(edge)) > 0 and ends[edge.to].count_of(arriving(edge)) > 0
-  } by {
-    an_edge_has_two_ends(edges, edge)
   }
 }

@@ -81,20 +81,6 @@ spec fn are_last_positions(pins: Map<Int, Int>, nodes: [Int]) -> Bool {
     and every at, node in nodes { pins.get(node) is some(last) and last >= at }
 }
 
-proof fn pins_match(known: [Pair], left: Map<Int, Int>, right: Map<Int, Int>, pairs: [Pair]) {
-  require are_last_positions(left, known.map(pair => pair.left))
-  require are_last_positions(right, known.map(pair => pair.right))
-  require every a in known {
-    every b in pairs { (a.left == b.left) == (a.right == b.right) }
-  }
-
-  claim every pair in pairs { left.get(pair.left) == right.get(pair.right) }
-
-  prove every at, pair in known {
-    (left.get(pair.left) else -1) >= at and (right.get(pair.right) else -1) >= at
-  }
-}
-
 spec fn are_links_to_pins(found: [(Int, Int)], links: [Link], pins: Map<Int, Int>) -> Bool {
   opaque
   is_permutation(found, links.filter_map(link => to_pin(link, pins))) and every j in 0..found.size {
@@ -130,8 +116,6 @@ proof fn links_to_pins_are_exact(found: [(Int, Int)], links: [Link], pins: Map<I
   unsorted = links.filter_map(link => to_pin(link, pins))
   no_pin_repeats(links, pins)
   permutation_distinct(found, unsorted, item => item.0)
-  permutation_has_same_items(found, unsorted)
-  prove every link in links { label_to(links, link.to) == link.label }
 }
 
 spec fn Parts.are_valid(self) -> Bool {
@@ -172,10 +156,6 @@ proof fn only_loops_go(kinds: Numbers<Kind>, parts: Parts, node: Node, at: Int) 
   claim every to: Int {
     to == at or label_to(node.links, to) == label_to(parts.links[at], to)
   }
-
-  prove is_in_order(parts.links[at])
-
-  filter_is(parts.links[at], link => link.to != at)
 }
 
 proof fn kinds_decide_pins(
@@ -205,7 +185,6 @@ proof fn nodes_are_well_formed(kinds: Numbers<Kind>, parts: Parts, nodes: [Node]
     }
   }
 
-  kinds_decide_pins(kinds, parts, nodes, parts, nodes)
   prove every at, node in nodes {
     is_in_order(node.links)
       and node.is_pinned == parts.pins.has(at)
@@ -271,7 +250,6 @@ proof fn kinds_match(
   links_to_pins_are_exact(b.links_to_pins, b_links, right.pins)
   prove every item in a.links_to_pins { b.links_to_pins.has(item) }
   prove every item in b.links_to_pins { a.links_to_pins.has(item) }
-  same_members_sorted(a.links_to_pins, b.links_to_pins, (x, y) => x < y)
 }
 
 proof fn nodes_match(
@@ -309,8 +287,5 @@ proof fn nodes_match(
     } by {
       kinds_match(left, a, own.links, right, b, other.links, pairs)
     }
-
-    unfold left.give(own, pair.left, kinds)
-    unfold right.give(other, pair.right, kinds)
   }
 }

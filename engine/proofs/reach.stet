@@ -63,14 +63,9 @@ proof fn no_mapping_reaches_them(stage: Stage, side: Int, nodes: [Int], pairs: [
   claim every pair in pairs { not nodes.has(node_of(pair, side)) }
 
   Stage { graphs, classes, .. } = stage
-  unfold stage.offers(pairs)
   unfold are_cut_off(nodes, graphs[side], classes, side)
   live_classes_have_two_sides(classes)
   prove not classes.live.has(left) and not classes.live.has(right)
-  prove have_equal_numbers(graphs[left].nodes, graphs[right].nodes, pairs)
-  prove every pair in pairs {
-    if classes.allow(pair) { classes.live.has(classes.class_of[left][pair.left]) }
-  }
 
   prove every pair in pairs {
     if classes.have_made(pair) or classes.allow_next(pair) { not nodes.has(node_of(pair, side)) }

@@ -10,8 +10,6 @@ proof fn groups_keep_their_nodes(earlier: [Int], members: [Int]) {
 proof fn a_grouping_lasts(earlier: [Int], members: [Int], groups: [Group], labeled: [Link]) {
   require earlier.is_prefix_of(members), is_grouping(earlier, groups, labeled)
   claim is_grouping(members, groups, labeled)
-
-  groups_keep_their_nodes(earlier, members)
 }
 
 proof fn a_run_is_a_group(labeled: [Link], sorted: [Link], label: Int) {
@@ -21,10 +19,6 @@ proof fn a_run_is_a_group(labeled: [Link], sorted: [Link], label: Int) {
   claim have_label(run.map(link => link.to), label, labeled)
 
   permutation_distinct(sorted, labeled, link => link.to)
-  permutation_has_same_items(sorted, labeled)
-  filter_is(sorted, link => link.label == label)
-  prove run.all_distinct(link => link.to)
-  prove every link in labeled { label_to(labeled, link.to) == link.label }
 }
 
 proof fn runs_are_groups(labeled: [Link], sorted: [Link], runs: [[Link]]) {
@@ -47,7 +41,6 @@ proof fn runs_are_groups(labeled: [Link], sorted: [Link], runs: [[Link]]) {
   }
 
   runs_of_sorted(sorted, link => link.label)
-  permutation_has_same_items(sorted, labeled)
   prove every run in runs { have_label(run.map(link => link.to), run[0].label, labeled) } by {
     a_run_is_a_group(labeled, sorted, run[0].label)
   }
@@ -56,9 +49,4 @@ proof fn runs_are_groups(labeled: [Link], sorted: [Link], runs: [[Link]]) {
 pub proof fn labels_are_kinds(nodes: [Node]) {
   require nodes.size <= 1 << 48
   claim every node: Int { label_to(kind_labels(nodes), node) == nodes.get(node)?.kind }
-
-  unfold kind_labels(nodes)
-  prove every at in 0..nodes.size {
-    kind_labels(nodes)[at].to == at and label_to(kind_labels(nodes), at) == nodes[at].kind
-  }
 }

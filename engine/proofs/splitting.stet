@@ -118,45 +118,6 @@ spec fn Classes.have_gathered(self, before: Classes, graphs: Sides, groups: [Gro
   }
 }
 
-proof fn a_kind_fits(before: Classes, after: Classes, graphs: Sides, groups: [Group; 2]) {
-  require are_valid(graphs), before.fit(graphs), are_of_one_kind(graphs, groups)
-  require after.is_counted(), after.is_at_rest(), after.have_gathered(before, graphs, groups)
-  require after.first_adjacent == after.all.size, after.all.size == before.all.size + 1
-  require every at, class in before.all {
-    after.all[at].groups == class.groups and after.all[at].is_pinned == class.is_pinned
-  }
-
-  spec added = after.all[before.all.size]
-
-  require added.groups == groups
-  require not added.is_pinned or any node in nodes_of(graphs[left].members, groups[left]) {
-    graphs[left].is_pinned.get(node) == true
-  }
-
-  claim after.fit(graphs)
-
-  if added.is_pinned {
-    prove any node in nodes_of(graphs[left].members, groups[left]) {
-      graphs[left].nodes[node].is_pinned
-    }
-
-    prove every node in nodes_of(graphs[left].members, groups[left]) {
-      graphs[left].nodes[node].is_pinned
-    }
-
-    rights = nodes_of(graphs[right].members, groups[right])
-    prove every node in rights { graphs[right].nodes[node].is_pinned }
-    prove every a in rights {
-      every b in rights { a == b }
-    }
-  }
-}
-
-pub proof fn removing_fits(before: Classes, after: Classes, graphs: Sides, side: Int, node: Int) {
-  require before.fit(graphs), after.is_counted(), after.has_moved(before, side, node, side)
-  claim after.fit(graphs)
-}
-
 // Each node is where it started, or else is in one of the groups and has gone to its class's child.
 spec fn Classes.are_splitting(self, start: Classes, graphs: Sides, groups: [Group; 2]) -> Bool {
   @is_counted()
@@ -240,13 +201,6 @@ spec fn Classes.are_split_from(self, before: Classes, graphs: Sides, groups: [Gr
     }
 }
 
-proof fn a_split_starts(start: Classes, graphs: Sides, groups: [Group; 2]) {
-  require start.fit(graphs)
-  claim start.are_splitting(start, graphs, groups)
-
-  extends_itself(start)
-}
-
 proof fn a_child_is_added(
   start: Classes,
   before: Classes,
@@ -263,9 +217,6 @@ proof fn a_child_is_added(
   extending_twice(start, before, after)
   live_classes_have_two_sides(before)
   prove every class in before.class_of[left] { class != right }
-  prove every class in before.class_of[right] { class != left }
-  prove parent >= 2
-  prove after.have_new_children(start, groups)
 }
 
 proof fn a_node_splits_off(
@@ -285,7 +236,6 @@ proof fn a_node_splits_off(
   claim after.are_splitting(start, graphs, groups) and start.class_of[side].get(node) != child
 
   extending_twice(start, before, after)
-  every_class_exists(start)
 }
 
 proof fn a_childless_class_stays_live(
@@ -301,8 +251,6 @@ proof fn a_childless_class_stays_live(
 
   live_classes_have_two_sides(start)
   live_classes_have_two_sides(now)
-  prove if start.class_of[left].has(class) { now.class_of[left].has(class) }
-  prove if start.class_of[right].has(class) { now.class_of[right].has(class) }
 }
 
 proof fn a_split_ends(
@@ -325,12 +273,5 @@ proof fn a_split_ends(
     end.all[at].groups == class.groups and end.all[at].is_pinned == class.is_pinned
   }
 
-  unfold moved.have_new_children(start, groups)
   unfold moved.only_move_to_children(start, graphs, groups)
-  prove every pair: Pair {
-    if start.allow(pair) { start.live.has(start.class_of[left][pair.left]) }
-  }
-
-  prove end.are_split_from(start, graphs, groups)
-  unfold start.fit(graphs)
 }

@@ -34,17 +34,9 @@ spec fn class_before(moves: [Move], at: Int, side: Int, node: Int) -> Int? {
   }
 }
 
-proof fn rewinding_one_more(start: Classes, before: Classes, after: Classes, at: Int) {
-  require 0 <= at < start.moves.size, start.rewinds_to(before.class_of, at + 1)
-  require after.has_moved(before, start.moves[at].side, start.moves[at].node, start.moves[at].from)
-  claim start.rewinds_to(after.class_of, at)
-}
-
 proof fn rewinding_has_one_result(start: Classes, a: [List<Int>; 2], b: [List<Int>; 2], at: Int) {
   require start.rewinds_to(a, at), start.rewinds_to(b, at)
   claim a == b
-
-  prove a[left] == b[left] and a[right] == b[right]
 }
 
 proof fn rewinding_in_two_parts(first: [Move], all: [Move], at: Int, side: Int, node: Int) {
@@ -55,8 +47,6 @@ proof fn rewinding_in_two_parts(first: [Move], all: [Move], at: Int, side: Int, 
 
   if at < first.size { rewinding_in_two_parts(first, all, at + 1, side, node) }
 }
-
-pub proof fn extends_itself(classes: Classes) { claim classes.extends(classes) }
 
 pub proof fn extending_twice(first: Classes, second: Classes, third: Classes) {
   require second.extends(first), third.extends(second)

@@ -123,12 +123,6 @@ proof fn nothing_comes_before_the_root(root: Stage) {
   claim every limit: Int {
     if root.is_within(limit) { is_bound(root.graphs, root.connected, limit) }
   }
-
-  prove every pairs: List<Pair> {
-    if is_candidate(root.graphs, root.connected, pairs) { root.offers(pairs) }
-  } by {
-    the_root_offers_all(root, pairs)
-  }
 }
 
 proof fn the_first_open_choice_bounds_all(path: [Choice], stage: Stage, limit: Int) {
@@ -165,7 +159,6 @@ proof fn nothing_here_is_larger(walk: Walk, record: Int) {
       capacity_is_a_bound(here, limit)
     } else if here.is_dead_end() {
       live_classes_have_two_sides(walk.classes)
-      prove not walk.classes.live.has(left)
       prove every pairs: List<Pair> {
         if here.offers(pairs) { pairs.size <= limit }
       } by {
