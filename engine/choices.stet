@@ -33,7 +33,7 @@ type Branch = not_started | paired(Partner) | left_out
 data Partner { node: Int, likeness: Int, position: Int, family: Int }
 
 // Chooses the first left node of a live class.
-pub fn Choice.new(
+internal fn Choice.new(
   graphs: Sides,
   classes: Classes,
   class: Int,
@@ -62,7 +62,7 @@ pub fn Choice.new(
 pub fn Choice.is_open(self) -> Bool { not @is_pinned and @branch is not :left_out }
 
 // Sets the classes up for the next branch, and returns the pair that it makes, if any.
-pub fn Choice.take_next_branch(edit self, graphs: Sides, edit classes: Classes) -> Pair? {
+internal fn Choice.take_next_branch(edit self, graphs: Sides, edit classes: Classes) -> Pair? {
   proved require @is_valid() and identical(graphs, @stage.graphs)
   proved require classes.fit(graphs) and classes.extends(@stage.classes)
   claim @is_valid() and identical(@stage, old @stage)
@@ -89,7 +89,7 @@ pub fn Choice.take_next_branch(edit self, graphs: Sides, edit classes: Classes) 
   none
 }
 
-pub fn Choice.advance(edit self, graphs: Sides, classes: Classes) {
+internal fn Choice.advance(edit self, graphs: Sides, classes: Classes) {
   proved require @is_valid() and @starts_from(graphs, classes)
   claim @is_valid() and identical(@stage, old @stage) and not @is_new()
   claim every limit: Int {

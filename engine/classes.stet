@@ -46,7 +46,7 @@ pub type Mark { move_count: Size, class_count: Size, pub readonly classes: Proof
   claim @move_count == @classes.moves.size and @class_count == @classes.all.size
 
 // Starts with a class for each kind.
-pub fn Classes.new(graphs: Sides) -> Classes {
+internal fn Classes.new(graphs: Sides) -> Classes {
   proved require are_valid(graphs)
   claim result.fit(graphs)
   claim every pair: Pair {
@@ -125,7 +125,7 @@ fn Classes.place_all(edit self, side: Int, nodes: [Int], to: Int) {
 }
 
 // Takes two nodes of one class out of play, and splits each class by its nodes' links to them.
-pub fn Classes.pair(edit self, graphs: Sides, pair: Pair) {
+internal fn Classes.pair(edit self, graphs: Sides, pair: Pair) {
   proved require are_valid(graphs) and @fit(graphs)
   claim @fit(graphs) and @extends(old self) and @follow_from(old self, graphs, pair)
 
@@ -247,7 +247,7 @@ fn Classes.forget_children(edit self) {
 pub fn Classes.is_in_play(self, side: Int, node: Int) -> Bool { @live.has(@class_of[side][node]) }
 
 // Takes a node out of play.
-pub fn Classes.remove(edit self, side: Int, node: Int) {
+internal fn Classes.remove(edit self, side: Int, node: Int) {
   proved require @is_counted()
   claim @is_counted() and @has_moved(old self, side, node, side) and @extends(old self)
 
@@ -258,7 +258,7 @@ pub fn Classes.mark(self) -> Mark {
   Mark { move_count: @moves.size, class_count: @all.size, classes: proof_only(self) }
 }
 
-pub fn Classes.undo(edit self, mark: Mark) {
+internal fn Classes.undo(edit self, mark: Mark) {
   proved require @is_counted() and mark.classes.is_counted() and @extends(mark.classes)
   claim @is_counted() and @extends(mark.classes)
   claim @class_of == mark.classes.class_of and @all.size == mark.classes.all.size

@@ -12,7 +12,7 @@ import ./stages { Stage, other_nodes_can_go }
 
 // Takes the unreachable nodes of one side out of play. Returns true if one is in a known pair, so
 // that no mapping is left.
-pub fn remove_unreachable(
+internal fn remove_unreachable(
   graphs: Sides,
   edit classes: Classes,
   side: Int,

@@ -17,7 +17,7 @@ pub spec fn are_twins(nodes: [Node], a: Int, b: Int) -> Bool {
 }
 
 // Returns the family of each node, which is the first of itself and its twins.
-pub fn families(nodes: [Node]) -> List<Int> {
+internal fn families(nodes: [Node]) -> List<Int> {
   proved require is_well_formed(nodes)
   claim result.size == nodes.size and every at, first in result { are_twins(nodes, at, first) }
 
@@ -70,7 +70,7 @@ fn has_link(node: Node, wanted: Link) -> Bool {
   node.links.get(node.links.partition_point(link => link.to < wanted.to)) == wanted
 }
 
-proof fn mirrored_nodes_are_twins(nodes: [Node], a: Int, b: Int) {
+proof fn mirrored_nodes_are_twins(nodes: [Node], a: Size, b: Size) {
   require is_well_formed(nodes), 0 <= a < nodes.size, 0 <= b < nodes.size
   require nodes[a].kind == nodes[b].kind, nodes[a].links.size == nodes[b].links.size
   require every link in nodes[a].links { nodes[b].links.has(mirrored(link, a, b)) }

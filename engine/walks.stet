@@ -26,21 +26,22 @@ pub type Walk {
   is_stranded: Bool = false,
   pub readonly is_finished: Bool = false,
 }
+  claim @is_valid()
 
 // The pins are the problem's known pairs, with no conflicts or repeats.
 pub fn Walk.start<N: Key + Copy + Owned, E: Key + Copy + Owned>(
   problem: Problem<N, E>,
   pins: [Pair],
 ) -> Walk {
-  proved require every pair in pins {
-    problem.known.has(pair) and 0 <= pair.left < problem.left.nodes.size
-  }
-
-  claim result.is_for(problem) and result.has_missed_nothing()
+  require every pair in pins { 0 <= pair.left < problem.left.nodes.size }
+  claim result.has_missed_nothing()
+  claim if every pair in pins { problem.known.has(pair) } { result.is_for(problem) }
 
   graphs = sides.prepare(problem.left, problem.right, pins)
   prove every pairs: List<Pair> {
-    if problem.is_solved_by(pairs) { is_candidate(graphs, problem.connected, pairs) }
+    if problem.is_solved_by(pairs) and (every pair in pins { problem.known.has(pair) }) {
+      is_candidate(graphs, problem.connected, pairs)
+    }
   } by {
     every_solution_is_a_candidate(problem, pins, graphs, pairs)
   }
@@ -50,7 +51,7 @@ pub fn Walk.start<N: Key + Copy + Owned, E: Key + Copy + Owned>(
 
 fn Walk.new(take graphs: Sides, known: [Pair], connected: Bool) -> Walk {
   proved require are_valid(graphs) and are_pinned(known, graphs)
-  claim result.is_valid() and result.has_missed_nothing()
+  claim result.has_missed_nothing()
   claim identical(result.graphs, old graphs) and result.connected == connected
 
   walk = Walk { classes: Classes(graphs), graphs, known, connected }
@@ -67,11 +68,11 @@ pub fn Walk.best(self) -> [Pair] {
 // No mapping is larger than this. All that's left to search lies under the first choice that has
 // another branch.
 pub fn Walk.upper_bound(self) -> Int {
-  claim if @is_valid() and @has_missed_nothing() { is_bound(@graphs, @connected, result) }
+  claim if @has_missed_nothing() { is_bound(@graphs, @connected, result) }
 
   if @is_finished { return @record.size }
   bound = max(@record.size, @path.first_where(choice => choice.is_open())?.bound else @bound_here())
-  proof if @is_valid() and @has_missed_nothing() {
+  proof if @has_missed_nothing() {
     if @path.all(choice => not choice.is_open()) { capacity_is_a_bound(@here(), bound) }
     the_first_open_choice_bounds_all(@path, @here(), bound)
   }
@@ -82,8 +83,7 @@ pub fn Walk.upper_bound(self) -> Int {
 // Moves to the next node of the tree that's worth a visit.
 pub fn Walk.step(edit self) {
   require not @is_finished
-  proved require @is_valid()
-  claim @is_valid() and @has_tree_of(old self)
+  claim @has_tree_of(old self)
   claim if (old self).has_missed_nothing() { @has_missed_nothing() }
 
   if not @is_stranded and @bound_here() > @record.size and @next_choice() is some(choice) {
@@ -106,8 +106,7 @@ pub fn Walk.checkpoint(self) -> Checkpoint {
 
 // Returns a new walk of the same tree, which has gone straight to where a checkpoint was made.
 pub fn Walk.retraced(self, checkpoint: Checkpoint) -> Walk fails Unusable {
-  proved require @is_valid()
-  claim if succeeds { result.is_valid() and result.has_tree_of(self) }
+  claim if succeeds { result.has_tree_of(self) }
 
   if checkpoint.fingerprint != fingerprint(@graphs, @connected) { fail :other_search }
 
@@ -147,7 +146,6 @@ fn Walk.bound_here(self) -> Int { @pairs.size + @classes.capacity }
 
 // Takes a pinned node, or else one from the class whose larger side is smallest, as McSplit does.
 fn Walk.next_choice(self) -> Choice? {
-  proved require @is_valid()
   claim if result is some(choice) {
     @can_take(choice) and choice.is_new() and identical(choice.stage, @here())
   } else {
@@ -177,11 +175,10 @@ fn Walk.next_class(self) -> Int? {
 // Goes back to the latest choice that has another branch, and could still beat the record.
 fn Walk.backtrack(edit self) -> Choice? {
   spec was_thorough = not (old self).is_finished and (old self).has_missed_nothing()
-  proved require @is_valid()
   proved require @is_stranded
     or @here().is_dead_end()
     or @pairs.size + @classes.capacity <= @record.size
-  claim if result is some(choice) { @can_take(choice) } else { @is_valid() }
+  claim if result is some(choice) { @can_take(choice) }
   claim if was_thorough and result is some(choice) {
     is_covered_before(@path, choice, @record.size)
   }
@@ -206,6 +203,7 @@ fn Walk.backtrack(edit self) -> Choice? {
     proof if was_thorough { going_up(@path, end, @record.size) }
     spec end = choice.stage
     _ = @path.pop()
+    proof a_path_leads_on(@path, end, @here())
     if choice.is_open() and choice.bound > @record.size { return choice }
   }
 
@@ -215,7 +213,6 @@ fn Walk.backtrack(edit self) -> Choice? {
 // Adds the choice to the path, on its next branch.
 fn Walk.take_next_branch(edit self, take choice: Choice) {
   proved require @can_take(choice)
-  claim @is_valid()
   claim if not @is_finished and is_covered_before(old @path, old choice, @record.size) {
     @has_missed_nothing()
   }
@@ -223,6 +220,7 @@ fn Walk.take_next_branch(edit self, take choice: Choice) {
   @pairs.truncate(choice.pair_count)
   if choice.take_next_branch(@graphs, edit @classes) is some(pair) { @pairs.push(pair) }
   spec entered = @here()
+  proof a_path_leads_on(@path, choice.stage, entered)
 
   // This reads both graphs, so doing it on first branches too would make a descent quadratic.
   @is_stranded = false
@@ -243,6 +241,9 @@ fn Walk.remove_unreachable(edit self) {
   }
 
   on_left = reach.remove_unreachable(@graphs, edit @classes, left, proof_only(@here()))
+  spec between = @classes
   on_right = reach.remove_unreachable(@graphs, edit @classes, right, proof_only(@here()))
   @is_stranded = on_left or on_right
+  proof extending_twice(old @classes, between, @classes)
+  proof a_path_leads_on(@path, (old self).here(), @here())
 }

@@ -85,10 +85,18 @@ proof fn runs_are_bundles(ends: [End], runs: [[End]]) {
   runs_of_sorted(ends, end => end.neighbor)
 }
 
-proof fn bundle_counts(ends: [End], to: Int, key: Int, direction: Direction) {
+proof fn bundle_counts(ends: [End], end: End) {
   decreases ends.size
-  claim bundle(ends, to).count_of((key, direction))
-    == ends.count_of(End { neighbor: to, key, direction })
+  claim bundle(ends, end.neighbor).count_of((end.key, end.direction)) == ends.count_of(end)
+
+  // An importer's proof has to find this again, and doesn't without these steps.
+  if ends.last() is some(last) {
+    rest = ends[..ends.size - 1]
+    bundle_counts(rest, end)
+    prove bundle(ends, end.neighbor)
+      == bundle(rest, end.neighbor)
+        + if last.neighbor == end.neighbor { [(last.key, last.direction)] } else { [] }
+  }
 }
 
 proof fn bundle_is_sorted(ends: [End], to: Int) {
@@ -138,7 +146,7 @@ proof fn bundles_match(
           == end_count(right, a.right, End { neighbor: b.right, key, direction })
     }
   } by {
-    bundle_counts(left_ends, b.left, key, direction)
+    bundle_counts(left_ends, End { neighbor: b.left, key, direction })
   }
 
   if have_same_ends(left, right, a, b) {
@@ -242,7 +250,7 @@ proof fn links_stay_inside(
 }
 
 proof fn links_are_two_way(labels: Labels, edges: [Edge<Int>], ends: [List<End>], links: Links) {
-  require are_all_ends(ends, edges), are_all_labeled(links, ends, labels)
+  require are_all_ends(ends, edges), are_all_labeled(links, ends, labels), links.size <= 1 << 48
   claim are_two_way(links)
 
   prove every node in 0..links.size {
@@ -260,12 +268,52 @@ proof fn links_are_two_way(labels: Labels, edges: [Edge<Int>], ends: [List<End>]
       }
     }
   } by {
-    near = Pair { left: a, right: b }
-    far = Pair { left: c, right: c }
-    labels_match(labels, ends[a], links[a], ends[b], links[b], far)
-    ends_match_both_ways(edges, near, far)
-    bundles_match(edges, ends[c], edges, ends[c], far, near)
+    labels_match_both_ways(
+      labels,
+      edges,
+      ends,
+      links,
+      Pair { left: a, right: b },
+      Pair { left: c, right: c },
+    )
   }
+}
+
+proof fn labels_match_both_ways(
+  labels: Labels,
+  edges: [Edge<Int>],
+  ends: [List<End>],
+  links: Links,
+  near: Pair,
+  far: Pair,
+) {
+  require are_all_ends(ends, edges), are_all_labeled(links, ends, labels)
+  require 0 <= near.left < links.size, 0 <= near.right < links.size
+  require 0 <= far.left < links.size, 0 <= far.right < links.size
+  require label_to(links[near.left], far.left) == label_to(links[near.right], far.right)
+  claim label_to(links[far.left], near.left) == label_to(links[far.right], near.right)
+
+  // Equal labels mean alike edges, which are alike from their other ends too.
+  labels_mean_ends(labels, edges, ends, links, near, far)
+  ends_match_both_ways(edges, near, far)
+  labels_mean_ends(labels, edges, ends, links, far, near)
+}
+
+proof fn labels_mean_ends(
+  labels: Labels,
+  edges: [Edge<Int>],
+  ends: [List<End>],
+  links: Links,
+  a: Pair,
+  b: Pair,
+) {
+  require are_all_ends(ends, edges), are_all_labeled(links, ends, labels)
+  require 0 <= a.left < links.size, 0 <= a.right < links.size
+  claim (label_to(links[a.left], b.left) == label_to(links[a.right], b.right))
+    == have_same_ends(edges, edges, a, b)
+
+  labels_match(labels, ends[a.left], links[a.left], ends[a.right], links[a.right], b)
+  bundles_match(edges, ends[a.left], edges, ends[a.right], a, b)
 }
 
 proof fn links_cover_edges(labels: Labels, edges: [Edge<Int>], ends: [List<End>], links: Links) {

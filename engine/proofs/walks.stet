@@ -11,7 +11,7 @@ pub spec fn is_bound(graphs: Sides, connected: Bool, limit: Int) -> Bool {
 }
 
 // The walk's parts agree with each other. That's so even if it was retraced.
-pub spec fn Walk.is_valid(self) -> Bool {
+spec fn Walk.is_valid(self) -> Bool {
   opaque
   @here().is_valid() and is_path_to(@path, @here()) and are_pinned(@known, @graphs)
 }
@@ -34,7 +34,7 @@ pub spec fn Walk.is_for<N: Key + Copy + Owned, E: Key + Copy + Owned>(
   self,
   problem: Problem<N, E>,
 ) -> Bool {
-  @is_valid() and @connected == problem.connected and stand_for(@graphs, problem)
+  @connected == problem.connected and stand_for(@graphs, problem)
 }
 
 pub proof fn its_bounds_hold_for_the_problem<N: Key + Copy + Owned, E: Key + Copy + Owned>(
@@ -114,6 +114,15 @@ spec fn is_covered_through(path: [Choice], stage: Stage, record: Int) -> Bool {
   }
 }
 
+proof fn a_path_leads_on(path: [Choice], stage: Stage, deeper: Stage) {
+  require is_path_to(path, stage), is_under(deeper, stage)
+  claim is_path_to(path, deeper)
+
+  if path.last() is some(last) {
+    extending_twice(last.stage.classes, stage.classes, deeper.classes)
+  }
+}
+
 proof fn nothing_comes_before_the_root(root: Stage) {
   require root.pair_count == 0
   require every pair: Pair {
@@ -146,7 +155,7 @@ proof fn the_first_open_choice_bounds_all(path: [Choice], stage: Stage, limit: I
 proof fn nothing_here_is_larger(walk: Walk, record: Int) {
   spec here = walk.here()
 
-  require walk.is_valid(), record >= walk.record.size
+  require record >= walk.record.size
   require here.is_dead_end() or walk.pairs.size + walk.classes.capacity <= record
   require walk.pairs.size <= record or any pair in walk.known {
     walk.classes.class_of[left].get(pair.left) is some(class) and walk.classes.live.has(class)
