@@ -8,9 +8,9 @@
 ## Rules that must always hold
 1. No node has two partners.
 2. Partners are alike, and two mapped nodes are linked in one graph exactly when their partners are linked alike in the other.
-3. My known pairs are all in the mapping, or else they're refused, and they're refused only if they're inconsistent.
+3. My known pairs are all in the mapping, or else they're refused, and they're refused only if they're inconsistent. A refusal names only pairs that I gave.
 4. If I ask for a connected piece, I never get several.
-5. No mapping is larger than the upper bound, and a search that finishes has found a largest one.
+5. No mapping is larger than the upper bound, and a search that finishes has found a largest one. That still holds after I restore a save.
 6. Resuming never shrinks the best mapping or raises the upper bound.
 7. What's left over is exactly what the mapping doesn't cover.
 
@@ -21,6 +21,6 @@
 - The empty mapping counts as connected.
 - A limit of zero steps or fewer takes no step, and returns the answer so far.
 - Once known pairs are found impossible to join, the upper bound is 0.
-- Saved progress fits a search with the same options, and the same nodes and edges in the same order. A version that searches in another order refuses it.
+- Saved progress fits a search with the same options, and the same nodes and edges in the same order. Keys may be renamed, if the same ones are alike. A version that searches in another order refuses it.
 - Restoring progress that a search has already passed changes nothing.
-- Saved bytes are protected against damage, and not against forgery, which could give a false bound but not an invalid mapping.
+- Saved bytes are protected against damage, and not against forgery, which could give a false bound but not an invalid mapping, or a bound that's below its own mapping. A save that's further on but contradicts what a search already knows is refused as damaged.

@@ -57,14 +57,36 @@ The problem is NP-hard, so give a run a limit unless your graphs are small. Find
 The search is McSplit's branch and bound (engine/). It also skips interchangeable nodes, drops those that a connected mapping can no longer reach, and tries the most similar partner first.
 
 ## What's proved
-The proofs are checked for graphs with Int keys, and for the ways of stopping that this package itself uses.
+The proofs are checked for graphs with Int keys, and for the ways of stopping that this package itself uses. They're about calls that return, so they don't say that a search ends, or that it never panics.
+- **No mapping that meets your options is larger than the upper bound.** So if `is_largest()` is true, the mapping is a largest one. `run()` always gives such an answer, or fails with `impossible`. Known pairs are called impossible only if no connected mapping has them all. This covers the real search with all of its shortcuts, however it's paused. **It stops at `restore`,** which believes what the bytes say has been searched already.
 - `Search` refuses known pairs exactly when they aren't a valid mapping. In a valid mapping, no node has two partners, partners have equal keys, and any two mapped nodes have as many edges of each key and direction between them as their partners do.
+- A refusal's `Conflict` names only pairs that you gave, and they have the fault that it says.
+- A run never fails unless you asked for a connected mapping and your known pairs lie apart.
 - No run or restore shrinks a search's best mapping, or raises its upper bound. A restore that fails changes nothing.
-- What's left over is exactly the nodes that aren't mapped, and the edges that touch them.
+- What's left over is exactly the nodes that aren't mapped, and the edges that touch them, each once and in order.
+- `Graph`, `Graph.undirected` and `Graph.directed` keep just the nodes and edges that you gave, and fail exactly when an edge names a missing node.
 
-**Checked at run time:** every mapping that you get is valid, has all your known pairs, and is connected if you asked for that. The search itself isn't proved, so each mapping that it finds is checked before it's returned, and a bad one would panic. That check is proved to let no bad mapping through.
+**Checked at run time,** where a failure would panic:
+- Every mapping that you get is valid, has all your known pairs, and is connected if you asked for that. The check is proved to pass exactly the good mappings.
+- No mapping is larger than the bound that comes with it, even after a restore.
 
-**Only tested,** mostly against a model that lists every mapping of small graphs:
-- The upper bound is true, and a finished search has a largest mapping.
-- Known pairs are called impossible to join only if they are.
+**Only tested:**
+- A search ends, and those checks never fail. The tests compare it with two plain models on graphs of up to 16 nodes, and with a search of the same graphs swapped and renumbered, up to 80.
+- After a restore, the bound is still true, a finished search has a largest mapping, and `impossible` is right.
 - A search that's paused, or saved and restored into a new one, gives the same answers as an unbroken run.
+- A save is refused if it's damaged, or comes from other graphs or options. Both rest on 64-bit hashes.
+- The order of the search is the one that existing saves rely on.
+- `keyed_by`, and the wording of failures.
+
+### How the bound is proved
+Each file in engine/ proves one step, and the longer ones keep their lemmas in engine/proofs/.
+
+| Files | What they prove |
+|-|-|
+| links, numbering, sides | Numbering the keys and grouping the nodes rules out no valid mapping. |
+| twins, candidates | Every mapping that meets the options is a *candidate*, and swapping two twins in a candidate gives another. |
+| classes, matching | Nodes that could still pair up share a class, the counts are exact, and undoing restores them. |
+| stages | No candidate under a node of the tree has more than that node's pairs plus its classes' capacity. |
+| reach | No connected candidate has a node that's dropped as unreachable. |
+| choices | A choice's branches skip a candidate only if they've covered one as large. |
+| walks | After every step, no candidate is larger than the upper bound. |
