@@ -88,9 +88,6 @@ pub proof fn every_solution_is_a_candidate<N: Key + Copy + Owned, E: Key + Copy 
   claim is_candidate(graphs, problem.connected, pairs)
 
   prove every pair in known { pairs.has(pair) }
-  prove every j in 0..pairs.size {
-    every i in 0..j { pairs[i].left < pairs[j].left }
-  }
 
   prove have_all_pins(graphs, pairs)
 
@@ -183,7 +180,6 @@ pub proof fn swapping_twins_gives_a_candidate(
 
   nodes = graphs[side].nodes
   unfold is_candidate(graphs, connected, pairs)
-  prove is_well_formed(nodes)
   prove every pair in pairs { 0 <= node_of(pair, side) < nodes.size }
   prove every i in 0..pairs.size {
     every j in 0..pairs.size {

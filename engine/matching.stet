@@ -104,6 +104,5 @@ pub proof fn go_together(
     }
   }
 
-  unfold earlier.is_in_step(lefts, rights)
   unfold is_grouping(graphs[left].members, lefts, left_labels)
 }

@@ -203,7 +203,6 @@ fn Walk.backtrack(edit self) -> Choice? {
     proof if was_thorough { going_up(@path, end, @record.size) }
     spec end = choice.stage
     _ = @path.pop()
-    proof a_path_leads_on(@path, end, @here())
     if choice.is_open() and choice.bound > @record.size { return choice }
   }
 
@@ -245,5 +244,4 @@ fn Walk.remove_unreachable(edit self) {
   on_right = reach.remove_unreachable(@graphs, edit @classes, right, proof_only(@here()))
   @is_stranded = on_left or on_right
   proof extending_twice(old @classes, between, @classes)
-  proof a_path_leads_on(@path, (old self).here(), @here())
 }

@@ -293,8 +293,9 @@ proof fn labels_match_both_ways(
   require label_to(links[near.left], far.left) == label_to(links[near.right], far.right)
   claim label_to(links[far.left], near.left) == label_to(links[far.right], near.right)
 
-  // Equal labels mean alike edges, which are alike from their other ends too.
   labels_mean_ends(labels, edges, ends, links, near, far)
+
+  // Alike edges are alike from their other ends too.
   ends_match_both_ways(edges, near, far)
   labels_mean_ends(labels, edges, ends, links, far, near)
 }
@@ -312,6 +313,7 @@ proof fn labels_mean_ends(
   claim (label_to(links[a.left], b.left) == label_to(links[a.right], b.right))
     == have_same_ends(edges, edges, a, b)
 
+  // A label stands for one bundle, and a bundle for how many ends there are of each sort.
   labels_match(labels, ends[a.left], links[a.left], ends[a.right], links[a.right], b)
   bundles_match(edges, ends[a.left], edges, ends[a.right], a, b)
 }

@@ -65,7 +65,6 @@ proof fn no_mapping_reaches_them(stage: Stage, side: Int, nodes: [Int], pairs: [
   Stage { graphs, classes, .. } = stage
   unfold are_cut_off(nodes, graphs[side], classes, side)
   live_classes_have_two_sides(classes)
-  prove not classes.live.has(left) and not classes.live.has(right)
 
   prove every pair in pairs {
     if classes.have_made(pair) or classes.allow_next(pair) { not nodes.has(node_of(pair, side)) }

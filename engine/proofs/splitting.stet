@@ -268,10 +268,6 @@ proof fn a_split_ends(
 
   extending_twice(start, moved, end)
   live_classes_have_two_sides(start)
-  prove end.first_adjacent == start.first_adjacent and 2 <= start.first_adjacent <= start.all.size
-  prove start.all.size <= end.all.size and every at, class in start.all {
-    end.all[at].groups == class.groups and end.all[at].is_pinned == class.is_pinned
-  }
 
   unfold moved.only_move_to_children(start, graphs, groups)
 }
