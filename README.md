@@ -79,7 +79,7 @@ The proofs are checked for graphs with Int keys, and for the ways of stopping th
 - `keyed_by`, and the wording of failures.
 
 ### How the bound is proved
-Each file in engine/ proves one step, and the longer ones keep their lemmas in engine/proofs/.
+These files in engine/ each prove one step. The longer ones keep their lemmas in engine/proofs/.
 
 | Files | What they prove |
 |-|-|
