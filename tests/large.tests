@@ -1,5 +1,5 @@
 import random
-import subgraph { Search }
+import subgraph { Graph, Search }
 import ../bench/plans { floor_plan, remodeled }
 
 test "a renumbered copy is found without backtracking, though all its keys are equal" {
@@ -16,4 +16,17 @@ test "a short run finds the core that five changes leave" {
 
   // Leaving out the room that each changed door starts in gives a mapping of this size.
   expect search.run_steps(10_000).pairs.size >= 995
+}
+
+test "a dense graph whose nodes are nearly twins is quick to prepare" {
+  set_time_limit(30s)
+  var edges = List<(Int, Int, Int)>()
+  for a in 0..2000 {
+    for b in 0..a {
+      if a / 2 != b / 2 { edges.push((a, b, 0)) }
+    }
+  }
+
+  dot: Graph<Int, Int> = Graph([0], [])
+  expect Search(Graph.undirected(List.filled(2000, 0), edges), dot).upper_bound == 1
 }
