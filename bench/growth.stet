@@ -1,0 +1,83 @@
+// A search that has no need to backtrack should take time in proportion to its graphs, whatever
+// their shape. This compares each shape with a floor plan, so that the machine's speed cancels out.
+
+import random
+import subgraph { Graph, Search }
+import ./plans { floor_plan }
+
+// How many times as long as a floor plan a graph may take, for each node and edge.
+const slack = 5.0
+
+const sparse_size = 100_000
+const dense_size = 1200
+
+type Shape =
+  | plan
+  | chain
+  | clique
+  | clique_less_a_matching
+  | clique_less_a_path
+  | clique_with_leaves
+
+fn Shape.graph(self) -> Graph<Int, Int> {
+  var rng = random.new(1)
+  match self {
+    :plan => floor_plan(edit rng, sparse_size)
+    :chain => chain(_ => 0)
+    :clique => dense(dense_size, (_, _) => true)
+    :clique_less_a_matching => dense(dense_size, (a, b) => a / 2 != b / 2)
+    :clique_less_a_path => dense(dense_size, (a, b) => a != b + 1)
+    :clique_with_leaves => dense(2 * dense_size, (a, b) => a < dense_size or a == b + dense_size)
+  }
+}
+
+fn chain(key: fn(Int) -> Int) -> Graph<Int, Int> {
+  links = List.filled_by(sparse_size - 1, node => (Int(node), node + 1, 0))
+  Graph.undirected(List.filled_by(sparse_size, node => key(node)), links)
+}
+
+// `are_linked` is given the later of two nodes first.
+fn dense(size: Size, are_linked: fn(Int, Int) -> Bool) -> Graph<Int, Int> {
+  var edges = List<(Int, Int, Int)>()
+  for a in 0..size {
+    for b in 0..a {
+      if are_linked(a, b) { edges.push((a, b, 0)) }
+    }
+  }
+
+  Graph.undirected(List.filled(size, 0), edges)
+}
+
+// The seconds that it takes to map a graph to itself and restore that, for each node and edge.
+fn cost(graph: Graph<Int, Int>) -> F64 {
+  start = Clock.monotonic()
+  var search = Search(graph, graph)
+  var restored = copy search
+  _ = search.run_steps(graph.nodes.size)
+  restored.restore(search.save())
+  if restored.best?.size != graph.nodes.size { panic("the search had to backtrack") }
+
+  (Clock.monotonic() - start).float_seconds() / F64(graph.nodes.size + graph.edges.size)
+}
+
+// A busy machine can slow any one run, so a slow one is tried again.
+fn slowdown(graph: Graph<Int, Int>) -> F64 {
+  plan = Shape.plan.graph()
+  var least = F64.infinity()
+  for _ in 0..3 {
+    if least > slack { least = min(least, cost(graph) / cost(plan)) }
+  }
+
+  least
+}
+
+fn main() -> u8 {
+  var code: u8 = 0
+  for shape in Shape.all {
+    factor = slowdown(shape.graph())
+    Console.print("{shape}: {factor.to_fixed(1)} times a floor plan")
+    if factor > slack { code = 1 }
+  }
+
+  code
+}
