@@ -1,6 +1,7 @@
 // Two nodes are twins if swapping them leaves their graph as it was, like the hydrogens of one
 // carbon, or the members of a clique. What the search learns about one holds for the other.
 
+import splitmix { mix }
 import ./links { Link, label_to }
 import ./numbering { Node, is_well_formed }
 
@@ -21,13 +22,14 @@ internal fn families(nodes: [Node]) -> List<Int> {
   proved require is_well_formed(nodes)
   claim result.size == nodes.size and every at, first in result { are_twins(nodes, at, first) }
 
+  sums = nodes.map(sum_of_links)
   var found = List<Int>(), firsts = Map<Node, Int>()
   for at, node in nodes {
     invariant found.size == at and every i, first in found { are_twins(nodes, i, first) }
     invariant every seen, first in firsts { nodes.get(first) == seen }
 
     // Twins that aren't linked to each other have the very same links.
-    first = linked_twin(nodes, at) else firsts.get_or_insert(node, at)
+    first = linked_twin(nodes, sums, at) else firsts.get_or_insert(node, at)
     found.push(first)
   }
 
@@ -35,16 +37,28 @@ internal fn families(nodes: [Node]) -> List<Int> {
 }
 
 // The first of a node's earlier twins that it's linked to.
-fn linked_twin(nodes: [Node], at: Int) -> Int? {
+fn linked_twin(nodes: [Node], sums: [u64], at: Int) -> Int? {
   proved require is_well_formed(nodes)
   claim if result is some(twin) { are_twins(nodes, at, twin) }
 
   for link in nodes[at].links {
-    if link.to < at and are_linked_twins(nodes, at, link.to) { return link.to }
+    // Comparing a node's links with those of every neighbor would be cubic in a dense graph.
+    twins_sum = sums[at] -% hashed(link) +% hashed(Link { ..link, to: at })
+    if link.to < at and sums[link.to] == twins_sum and are_linked_twins(nodes, at, link.to) {
+      return link.to
+    }
   }
 
   none
 }
+
+fn sum_of_links(node: Node) -> u64 {
+  var sum: u64 = 0
+  for link in node.links { sum = sum +% hashed(link) }
+  sum
+}
+
+fn hashed(link: Link) -> u64 { mix(mix(u64(link.to) + 1) +% u64(link.label)) }
 
 fn are_linked_twins(nodes: [Node], a: Int, b: Int) -> Bool {
   proved require is_well_formed(nodes)
