@@ -1,5 +1,5 @@
 import random
-import subgraph { Graph, Search }
+import subgraph { Graph, Pair, Search }
 import ../bench/plans { floor_plan, remodeled }
 
 test "a renumbered copy is found without backtracking, though all its keys are equal" {
@@ -29,4 +29,15 @@ test "a dense graph whose nodes are nearly twins is quick to prepare" {
 
   dot: Graph<Int, Int> = Graph([0], [])
   expect Search(Graph.undirected(List.filled(2000, 0), edges), dot).upper_bound == 1
+}
+
+test "a known pair doesn't slow a search whose nodes all have their own keys" {
+  set_time_limit(30s)
+  size = 200_000
+  chain = Graph.undirected(
+    List.filled_by(size, node => Int(node)),
+    List.filled_by(size - 1, node => (Int(node), node + 1, 0)),
+  )
+  var search = Search(chain, chain, [Pair(0, 0)])
+  expect search.run().pairs.size == size
 }
