@@ -2,7 +2,7 @@
 // their shape. This compares each shape with a floor plan, so that the machine's speed cancels out.
 
 import random
-import subgraph { Graph, Search }
+import subgraph { Graph, Pair, Search }
 import ./plans { floor_plan }
 
 // How many times as long as a floor plan a graph may take, for each node and edge.
@@ -13,7 +13,9 @@ const dense_size = 1200
 
 type Shape =
   | plan
+  | plan_with_many_keys
   | chain
+  | chain_with_own_keys
   | clique
   | clique_less_a_matching
   | clique_less_a_path
@@ -23,7 +25,9 @@ fn Shape.graph(self) -> Graph<Int, Int> {
   var rng = random.new(1)
   match self {
     :plan => floor_plan(edit rng, sparse_size)
+    :plan_with_many_keys => floor_plan(edit rng, sparse_size, kinds: sparse_size / 4)
     :chain => chain(_ => 0)
+    :chain_with_own_keys => chain(node => node)
     :clique => dense(dense_size, (_, _) => true)
     :clique_less_a_matching => dense(dense_size, (a, b) => a / 2 != b / 2)
     :clique_less_a_path => dense(dense_size, (a, b) => a != b + 1)
@@ -49,9 +53,9 @@ fn dense(size: Size, are_linked: fn(Int, Int) -> Bool) -> Graph<Int, Int> {
 }
 
 // The seconds that it takes to map a graph to itself and restore that, for each node and edge.
-fn cost(graph: Graph<Int, Int>) -> F64 {
+fn cost(graph: Graph<Int, Int>, known: [Pair] = []) -> F64 {
   start = Clock.monotonic()
-  var search = Search(graph, graph)
+  var search = Search(graph, graph, known)
   var restored = copy search
   _ = search.run_steps(graph.nodes.size)
   restored.restore(search.save())
@@ -61,11 +65,11 @@ fn cost(graph: Graph<Int, Int>) -> F64 {
 }
 
 // A busy machine can slow any one run, so a slow one is tried again.
-fn slowdown(graph: Graph<Int, Int>) -> F64 {
+fn slowdown(graph: Graph<Int, Int>, known: [Pair]) -> F64 {
   plan = Shape.plan.graph()
   var least = F64.infinity()
   for _ in 0..3 {
-    if least > slack { least = min(least, cost(graph) / cost(plan)) }
+    if least > slack { least = min(least, cost(graph, known) / cost(plan)) }
   }
 
   least
@@ -74,9 +78,12 @@ fn slowdown(graph: Graph<Int, Int>) -> F64 {
 fn main() -> u8 {
   var code: u8 = 0
   for shape in Shape.all {
-    factor = slowdown(shape.graph())
-    Console.print("{shape}: {factor.to_fixed(1)} times a floor plan")
-    if factor > slack { code = 1 }
+    graph = shape.graph()
+    for count in [0, 1, graph.nodes.size / 4] {
+      factor = slowdown(graph, List.filled_by(count, at => Pair(4 * at, 4 * at)))
+      Console.print("{shape}, {count} known: {factor.to_fixed(1)} times a floor plan")
+      if factor > slack { code = 1 }
+    }
   }
 
   code
