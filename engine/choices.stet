@@ -18,7 +18,7 @@ pub type Choice {
   class: Int,
   is_pinned: Bool,
   // How things stood before any branch was taken.
-  mark: Mark,
+  pub readonly mark: Mark,
   pub readonly pair_count: Size,
   pub readonly stage: ProofOnly<Stage>,
   // No mapping under this choice is larger.

@@ -258,6 +258,12 @@ pub fn Classes.mark(self) -> Mark {
   Mark { move_count: @moves.size, class_count: @all.size, classes: proof_only(self) }
 }
 
+// Visits each class that has been added or has lost a node since the mark, maybe more than once.
+pub fn Classes.each_changed(self, since: Mark, visit: fn(Int)) {
+  for move in @moves[since.move_count..] { visit(move.from) }
+  for class in since.class_count..@all.size { visit(class) }
+}
+
 internal fn Classes.undo(edit self, mark: Mark) {
   proved require @is_counted() and mark.classes.is_counted() and @extends(mark.classes)
   claim @is_counted() and @extends(mark.classes)

@@ -8,15 +8,20 @@ import ./candidates { every_solution_is_a_candidate, is_candidate, stand_for }
 import ./checkpoints { Checkpoint, Unusable, fingerprint }
 import ./choices { Choice, a_choice_can_be_left }
 import ./classes { Classes, extending_twice, is_of_one_kind, live_classes_have_two_sides }
+import ./ranking { Ranking }
 import ./reach
 import ./sides { Sides, are_valid, left, right }
 import ./stages { Stage, a_dead_end_offers_just_its_pairs, capacity_is_a_bound }
+
+// If no more classes than this can be live, looking through them is cheaper than ranking them.
+const max_unranked = 1000
 
 pub type Walk {
   pub readonly graphs: Sides,
   pub readonly connected: Bool,
   known: List<Pair>,
   classes: Classes,
+  ranking: Ranking?,
   // The choices that lead from the root of the tree to here, and the pairs that they've made.
   path: List<Choice> = [],
   pairs: List<Pair> = [],
@@ -54,7 +59,14 @@ fn Walk.new(take graphs: Sides, known: [Pair], connected: Bool) -> Walk {
   claim result.has_missed_nothing()
   claim identical(result.graphs, old graphs) and result.connected == connected
 
-  walk = Walk { classes: Classes(graphs), graphs, known, connected }
+  classes = Classes(graphs)
+  ranking: Ranking? = if classes.capacity > max_unranked {
+    Ranking(classes, connected)
+  } else {
+    none
+  }
+
+  walk = Walk { graphs, connected, known, classes, ranking }
   proof nothing_comes_before_the_root(walk.here())
   walk
 }
@@ -158,9 +170,16 @@ fn Walk.next_choice(self) -> Choice? {
 fn Walk.next_class(self) -> Int? {
   claim if result is some(class) { @classes.live.has(class) } else { @here().is_dead_end() }
 
+  start = if @must_touch_pairs() { @classes.first_adjacent } else { 0 }
+
+  // The ranking proposes the class that the loop below would find. That isn't proved, so the
+  // bound rests only on this check.
+  if @ranking?.first() is some(class) and class >= start and @classes.live.has(class) {
+    return class
+  }
+
   // A proof doesn't know that the loop visits every live class, so the first is found before it.
-  first =
-    try @classes.live.first_from(if @must_touch_pairs() { @classes.first_adjacent } else { 0 })
+  first = try @classes.live.first_from(start)
   var smallest = first, least = Int.max_value()
   for at in @classes.live.iter_from(first) {
     class = @classes.all[at]
@@ -216,6 +235,7 @@ fn Walk.take_next_branch(edit self, take choice: Choice) {
     @has_missed_nothing()
   }
 
+  if edit @ranking is some(ranking) { ranking.note_changes(@classes, choice.mark) }
   @pairs.truncate(choice.pair_count)
   if choice.take_next_branch(@graphs, edit @classes) is some(pair) { @pairs.push(pair) }
   spec entered = @here()
@@ -227,6 +247,11 @@ fn Walk.take_next_branch(edit self, take choice: Choice) {
   if is_retry and @must_touch_pairs() and @bound_here() > @record.size {
     @remove_unreachable()
     proof extending_twice(choice.stage.classes, entered.classes, @classes)
+  }
+
+  if edit @ranking is some(ranking) {
+    ranking.note_changes(@classes, choice.mark)
+    ranking.update(@classes)
   }
 
   @path.push(choice)

@@ -1,0 +1,31 @@
+import random
+import subgraph { Search }
+import ../bench/plans { floor_plan }
+import ../tests/samples
+
+test "a walk takes the same steps with a ranking as without one" (seed: u64, connected: Bool) {
+  var rng = random.new(seed)
+  (a, b) = match rng.below(3) {
+    0 => (samples.small(edit rng, 10), samples.small(edit rng, 10))
+    1 => (samples.sparse(edit rng, 12), samples.sparse(edit rng, 14))
+    else => (floor_plan(edit rng, 40, 8), floor_plan(edit rng, 40, 8))
+  }
+
+  var unpinned = Search(a, b)
+  var known = unpinned.run_steps(30).pairs
+  rng.shuffle(edit known)
+  known.truncate(rng.below(4))
+
+  var plain = Walk.start(Problem { left: a, right: b, known, connected }, known)
+  var ranked = Walk { ..plain, ranking: Ranking(plain.classes, connected) }
+  expect plain.ranking is none
+  for _ in 0..300 {
+    if plain.is_finished { break }
+
+    // A walk would get by without a proposal, only slowly, so this asks the ranking itself.
+    if plain.next_class() is some(class) { expect ranked.ranking?.first() == class }
+    plain.step()
+    ranked.step()
+    expect ranked.position() == plain.position() and ranked.pairs == plain.pairs
+  }
+}
