@@ -8,19 +8,29 @@ pub type Molecule = Graph<Char, Bond>
 
 pub data BadSmiles {}
 
+// A ring's bond may be marked as double at either end.
+data OpenRing { atom: Int, is_double: Bool }
+
 pub fn parse(smiles: Str) -> Molecule {
   var atoms = List<Char>(), bonds = List<(Int, Int, Bond)>()
-  var branches = List<Int?>(), rings = Map<Char, Int>()
+  var branches = List<Int>(), rings = Map<Char, OpenRing>()
   var current: Int? = none, is_double = false
   for symbol in smiles.chars {
     var bonded_to: Int? = none
     match symbol {
-      '=' => is_double = true
-      '(' => branches.push(current)
-      ')' => current = branches.pop() else fail BadSmiles {}
+      '=' if current is not none and not is_double => is_double = true
+      '(' if not is_double => branches.push(current else fail BadSmiles {})
+      ')' if not is_double => current = branches.pop() else fail BadSmiles {}
       '0'..='9' => {
-        bonded_to = rings.swap_remove(symbol)
-        if bonded_to is none { rings[symbol] = current else fail BadSmiles {} }
+        atom = current else fail BadSmiles {}
+        ring = rings.swap_remove(symbol) else {
+          rings[symbol] = OpenRing { atom, is_double: replace(edit is_double, false) }
+          continue
+        }
+
+        if ring.atom == atom { fail BadSmiles {} }
+        bonded_to = ring.atom
+        if ring.is_double { is_double = true }
       }
       'C' | 'N' | 'O' | 'S' | 'F' | 'c' | 'n' => {
         bonded_to = replace(edit current, atoms.size)
@@ -38,5 +48,6 @@ pub fn parse(smiles: Str) -> Molecule {
     }
   }
 
+  if is_double or not branches.is_empty() or not rings.is_empty() { fail BadSmiles {} }
   Graph.undirected(atoms, bonds)
 }
