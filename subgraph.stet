@@ -206,6 +206,7 @@ fn Search.answer(self) -> Answer fails Unjoined {
 pub spec fn Search.is_reported_by(self, answer: Answer) -> Bool {
   @best == answer.pairs
     and @upper_bound == answer.upper_bound
+    and (not answer.is_largest() or @trusts_a_save or @problem.is_bounded_by(answer.pairs.size))
     and is_leftover(answer.left_only, @problem.left, answer.pairs.map(pair => pair.left))
     and is_leftover(answer.right_only, @problem.right, answer.pairs.map(pair => pair.right))
 }
