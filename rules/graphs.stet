@@ -28,6 +28,11 @@ pub fn Graph.new(take nodes: List<N>, take edges: List<Edge<E>>) -> Graph<N, E> 
     identical(result.nodes, old nodes) and identical(result.edges, old edges)
   }
 
+  claim if fails dangling {
+    (old edges).get(dangling.edge) is some(edge)
+      and ((old nodes).get(edge.from) is none or (old nodes).get(edge.to) is none)
+  }
+
   for at, edge in edges {
     if not (0 <= edge.from < nodes.size and 0 <= edge.to < nodes.size) {
       fail DanglingEdge { edge: at }
@@ -41,6 +46,7 @@ pub fn Graph.new(take nodes: List<N>, take edges: List<Edge<E>>) -> Graph<N, E> 
 pub fn Graph.undirected(take nodes: List<N>, edges: [(Int, Int, E)]) -> Graph<N, E>
     fails DanglingEdge {
   claim succeeds == stay_inside(edges, (old nodes).size)
+  claim if fails dangling { goes_outside(edges, dangling.edge, (old nodes).size) }
   claim if succeeds {
     identical(result.nodes, old nodes) and result.has_edges(edges, false)
   }
@@ -52,6 +58,7 @@ pub fn Graph.undirected(take nodes: List<N>, edges: [(Int, Int, E)]) -> Graph<N,
 pub fn Graph.directed(take nodes: List<N>, edges: [(Int, Int, E)]) -> Graph<N, E>
     fails DanglingEdge {
   claim succeeds == stay_inside(edges, (old nodes).size)
+  claim if fails dangling { goes_outside(edges, dangling.edge, (old nodes).size) }
   claim if succeeds {
     identical(result.nodes, old nodes) and result.has_edges(edges, true)
   }
@@ -61,6 +68,14 @@ pub fn Graph.directed(take nodes: List<N>, edges: [(Int, Int, E)]) -> Graph<N, E
 
 spec fn stay_inside<E: Key + Copy + Owned>(edges: [(Int, Int, E)], node_count: Int) -> Bool {
   every edge in edges { 0 <= edge.0 < node_count and 0 <= edge.1 < node_count }
+}
+
+spec fn goes_outside<E: Key + Copy + Owned>(
+  edges: [(Int, Int, E)],
+  at: Int,
+  node_count: Int,
+) -> Bool {
+  edges.get(at) is some(edge) and not stay_inside([edge], node_count)
 }
 
 spec fn Graph.has_edges(self, given: [(Int, Int, E)], is_directed: Bool) -> Bool {
@@ -75,6 +90,12 @@ pub fn Graph.keyed_by<N: Key + Copy + Owned, E: Key + Copy + Owned, NewN: Key + 
   node_key: fn(N) -> NewN,
   edge_key: fn(E) -> NewE,
 ) -> Graph<NewN, NewE> {
+  claim result.nodes.size == @nodes.size and result.edges.size == @edges.size
+  claim every at, edge in result.edges {
+    (edge.from, edge.to, edge.is_directed)
+      == (@edges[at].from, @edges[at].to, @edges[at].is_directed)
+  }
+
   Graph {
     nodes: @nodes.map(node_key),
     edges: @edges.map(edge => Edge {
