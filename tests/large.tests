@@ -41,3 +41,14 @@ test "a known pair doesn't slow a search whose nodes all have their own keys" {
   var search = Search(chain, chain, [Pair(0, 0)])
   expect search.run().pairs.size == size
 }
+
+test "a large search that has backtracked carries on from its save" {
+  var rng = random.new(3)
+  plan = floor_plan(edit rng, 5000)
+  var search = Search(plan, remodeled(edit rng, plan, 5), connected: each(true, false))
+  var restored = copy search
+  expect not search.run_steps(6000).is_largest()
+
+  restored.restore(search.save())
+  expect restored.run_steps(500) == search.run_steps(500) and restored.save() == search.save()
+}
