@@ -37,22 +37,30 @@ demo/main.stet is a longer example, which compares two steroids.
 | `graph.keyed_by(node_key, edge_key)` | Returns the same graph with other keys, to loosen what counts as alike. |
 | `Search(left, right, known: [], connected: false)` | Prepares a search. If the known pairs are inconsistent, it fails with a `Conflict` that names them. |
 | `search.run()`, `run_steps(n)`, `run_until(should_stop)` | Carries on from where the last run stopped, and returns an `Answer`. |
-| `search.save()`, `search.restore(bytes)` | Writes and reads the progress, without the graphs. Restoring fails with `Unusable` if the bytes are damaged, or come from another search. |
+| `search.save()`, `search.restore(bytes)` | Writes and reads the progress, without the graphs. Restoring fails with `Unusable` if the bytes are damaged, or come from another search. Restore only bytes that you trust, since forged ones can give a false bound. |
 
 An `Answer` has the mapping as `pairs`, the nodes and edges that are `left_only` and `right_only`, and an `upper_bound` on the size of any mapping that meets your options. `is_largest()` says whether the mapping has reached that bound.
 
 A run can fail only if you ask for a connected mapping and give known pairs that don't form one piece. It then fails with `Unjoined.not_yet` until it has joined them up, or with `Unjoined.impossible` once it knows that it can't. You can still read `search.upper_bound`.
 
 ## Speed
-The problem is NP-hard, so give a run a limit unless your graphs are small. Finding a good mapping is usually much quicker than ruling out a better one, and the bound may stay loose until near the end. These times are from bench/main.stet, on one core:
+The problem is NP-hard, so give a run a limit unless your graphs are small. Finding a good mapping is usually much quicker than ruling out a better one, and the bound may stay loose until near the end. Times vary widely among graphs of one size. These are for one core, and bench/main.stet has a sample of each kind:
 
 | Graphs | Time |
 |-|-|
-| Related drug molecules of 20 to 120 atoms | Under 10 ms |
-| Floor plans of 200 rooms that differ in 5 doors | Under 1 s |
+| Related drug molecules of 20 to 120 atoms | Usually under 10 ms, but seconds or more if large ones differ in many places |
+| Floor plans of 200 rooms that differ in 5 doors | Usually under 1 s, but about a quarter of connected searches take over 4 s |
 | A plan of 100,000 rooms, and a renumbered copy | About 0.5 s |
-| The same, with 5 doors changed | After 3 s, 99,995 pairs under a bound of 100,000 |
+| The same, with 5 doors changed | After 4 s, 99,950 to 99,995 pairs under a bound of 100,000 |
 | Unrelated dense graphs with no labels | About 0.2 s for 20 nodes, and seconds for 25 |
+
+Some large inputs are slow though they look easy:
+
+| Graphs | Time |
+|-|-|
+| Very many nodes that have one key and no links among them, as in a star | Quadratic, and about 5 s for 100,000. Restoring a save from partway through takes about as long as the run did, and can't be stopped |
+| Known pairs in separate pieces of a graph, if the mapping has to be connected | Quadratic, and about 2 s to find it `impossible` for 10,000 nodes |
+| A large grid or balanced tree with one key, and a renumbered copy | May not finish, since nodes look the same for as far as the search looks |
 
 The search is McSplit's branch and bound (engine/). It also skips interchangeable nodes, drops those that a connected mapping can no longer reach, and tries the most similar partner first.
 
@@ -64,7 +72,8 @@ The proofs are checked for graphs with Int keys, and for the ways of stopping th
 - A run never fails unless you asked for a connected mapping and your known pairs lie apart.
 - No run or restore shrinks a search's best mapping, or raises its upper bound. A restore that fails changes nothing.
 - What's left over is exactly the nodes that aren't mapped, and the edges that touch them, each once and in order.
-- `Graph`, `Graph.undirected` and `Graph.directed` keep just the nodes and edges that you gave, and fail exactly when an edge names a missing node.
+- `Graph`, `Graph.undirected` and `Graph.directed` keep just the nodes and edges that you gave, and fail exactly when an edge names a missing node. The failure names such an edge.
+- `keyed_by` keeps the number of nodes, and each edge's position, ends and direction.
 
 **Checked at run time,** where a failure would panic:
 - Every mapping that you get is valid, has all your known pairs, and is connected if you asked for that. The check is proved to pass exactly the good mappings.
@@ -76,7 +85,8 @@ The proofs are checked for graphs with Int keys, and for the ways of stopping th
 - A search that's paused, or saved and restored into a new one, gives the same answers as an unbroken run.
 - A save is refused if it's damaged, or comes from other graphs or options. Both rest on 64-bit hashes.
 - The order of the search is the one that existing saves rely on.
-- `keyed_by`, and the wording of failures.
+- Preparing, running and restoring take time in proportion to the graphs, for the easy searches in bench/growth.stet.
+- The keys that `keyed_by` gives, and the wording of failures.
 
 ### How the bound is proved
 These files in engine/ each prove one step. The longer ones keep their lemmas in engine/proofs/.

@@ -1,5 +1,5 @@
-// A search that has no need to backtrack should take time in proportion to its graphs, whatever
-// their shape. This compares each shape with a floor plan, so that the machine's speed cancels out.
+// Checks that some easy searches take time in proportion to their graphs. Each is compared with a
+// floor plan, so that the machine's speed cancels out. README.md lists those that are known not to.
 
 import random
 import subgraph { Graph, Pair, Search }
