@@ -64,23 +64,25 @@ fn cost(graph: Graph<Int, Int>, known: [Pair] = []) -> F64 {
   (Clock.monotonic() - start).float_seconds() / F64(graph.nodes.size + graph.edges.size)
 }
 
-// A busy machine can slow any one run, so a slow one is tried again.
-fn slowdown(graph: Graph<Int, Int>, known: [Pair]) -> F64 {
-  plan = Shape.plan.graph()
-  var least = F64.infinity()
-  for _ in 0..3 {
-    if least > slack { least = min(least, cost(graph, known) / cost(plan)) }
+// The machine may have got busy since the plan was timed, so a slow run is tried again beside it.
+fn slowdown(graph: Graph<Int, Int>, known: [Pair], plan_cost: F64) -> F64 {
+  var least = cost(graph, known) / plan_cost
+  for _ in 0..2 {
+    if least > slack {
+      least = min(least, cost(graph, known) / cost(Shape.plan.graph()))
+    }
   }
 
   least
 }
 
 fn main() -> u8 {
+  plan_cost = cost(Shape.plan.graph())
   var code: u8 = 0
   for shape in Shape.all {
     graph = shape.graph()
     for count in [0, 1, graph.nodes.size / 4] {
-      factor = slowdown(graph, List.filled_by(count, at => Pair(4 * at, 4 * at)))
+      factor = slowdown(graph, List.filled_by(count, at => Pair(4 * at, 4 * at)), plan_cost)
       Console.print("{shape}, {count} known: {factor.to_fixed(1)} times a floor plan")
       if factor > slack { code = 1 }
     }
