@@ -8,6 +8,7 @@ import ./engine/walks { Walk, its_bounds_hold_for_the_problem }
 import ./rules/graphs
 import ./rules/leftovers { is_leftover, leftover }
 import ./rules/mappings { check_mapping, is_conflict_among, is_mapping }
+import ./rules/pieces { are_largest_first, are_pieces, both_graphs_have_the_same_pieces, pieces_of }
 import ./rules/problems { same_pairs_are_connected_alike }
 
 pub type Graph<N: Key + Copy + Owned, E: Key + Copy + Owned> = graphs.Graph<N, E>
@@ -22,6 +23,8 @@ pub type Unusable = checkpoints.Unusable
 pub data Answer {
   // The mapping, in order of its left nodes.
   pairs: List<Pair>,
+  // The same pairs, piece by piece. The largest is first, and ties go by their lowest left node.
+  pieces: List<List<Pair>>,
   // What the mapping doesn't cover in each graph.
   left_only: Leftover,
   right_only: Leftover,
@@ -195,8 +198,11 @@ fn Search.answer(self) -> Answer fails Unjoined {
   claim if succeeds { @is_reported_by(result) } else { @best is none }
 
   pairs = @best else fail if @walk.is_finished { Unjoined.impossible } else { Unjoined.not_yet }
+  pieces = pieces_of(@problem.left, pairs)
+  proof both_graphs_have_the_same_pieces(@problem.left, @problem.right, pairs, pieces)
   Answer {
     pairs,
+    pieces,
     left_only: leftover(@problem.left, pairs.map(pair => pair.left)),
     right_only: leftover(@problem.right, pairs.map(pair => pair.right)),
     upper_bound: @upper_bound,
@@ -207,6 +213,9 @@ pub spec fn Search.is_reported_by(self, answer: Answer) -> Bool {
   @best == answer.pairs
     and @upper_bound == answer.upper_bound
     and (not answer.is_largest() or @trusts_a_save or @problem.is_bounded_by(answer.pairs.size))
+    and are_pieces(answer.pieces, @problem.left, answer.pairs, pair => pair.left)
+    and are_pieces(answer.pieces, @problem.right, answer.pairs, pair => pair.right)
+    and are_largest_first(answer.pieces)
     and is_leftover(answer.left_only, @problem.left, answer.pairs.map(pair => pair.left))
     and is_leftover(answer.right_only, @problem.right, answer.pairs.map(pair => pair.right))
 }

@@ -1,6 +1,6 @@
-// Whether some of a graph's nodes form one piece. Edges count in both directions.
+// The pieces that some of a graph's nodes form. Edges count in both directions.
 
-import ./graphs { Edge }
+import ./graphs { Edge, Graph }
 
 // The nodes can't be split into two parts with no edge between them.
 pub spec fn is_connected<E: Key + Copy + Owned>(edges: [Edge<E>], nodes: [Int]) -> Bool {
@@ -26,91 +26,114 @@ pub spec fn is_cut_off<E: Key + Copy + Owned>(edges: [Edge<E>], nodes: [Int], pa
   }
 }
 
-pub fn is_one_piece<E: Key + Copy + Owned>(edges: [Edge<E>], nodes: [Int]) -> Bool {
-  claim result == is_connected(edges, nodes)
+pub fn is_one_piece<N: Key + Copy + Owned, E: Key + Copy + Owned>(
+  graph: Graph<N, E>,
+  nodes: [Int],
+) -> Bool {
+  claim result == is_connected(graph.edges, nodes)
   claim if nodes.is_empty() { result }
 
-  start = nodes.first() else return true
-  neighbors = neighbors_among(edges, nodes)
-  var reached = Set.of([start]), pending: List<Int> = [start]
-  while pending.pop() is some(node) {
-    invariant every seen in reached { are_joined(edges, nodes, start, seen) }
-    invariant every seen in pending { reached.has(seen) }
-    invariant reached.has(start)
-    invariant every seen in reached { pending.has(seen) or is_explored(neighbors, reached, seen) }
-
-    others = neighbors.get(node) else continue
-    for at, next in others {
-      invariant every seen in reached { are_joined(edges, nodes, start, seen) }
-      invariant every seen in pending { reached.has(seen) }
-      invariant reached.has(start) and reached.has(node)
-      invariant every other in others[..at] { reached.has(other) }
-      invariant every seen in reached {
-        seen == node or pending.has(seen) or is_explored(neighbors, reached, seen)
-      }
-
-      if reached.add(next) { pending.push(next) }
-    }
-  }
-
-  prove is_cut_off(edges, nodes, reached.keys())
-  prove every node in nodes {
-    if are_joined(edges, nodes, start, node) { reached.has(node) }
-  }
-
-  nodes.all(node => reached.has(node))
+  leader = leaders(graph, nodes)
+  nodes.all(node => leader[node] == leader[nodes[0]])
 }
 
-spec fn is_explored(neighbors: Map<Int, List<Int>>, reached: Set<Int>, node: Int) -> Bool {
-  if neighbors.get(node) is some(others) {
-    every other in others { reached.has(other) }
-  } else {
-    true
-  }
-}
-
-fn neighbors_among<E: Key + Copy + Owned>(edges: [Edge<E>], nodes: [Int]) -> Map<Int, List<Int>> {
-  claim only_joins(result, edges, nodes) and has_every_edge(result, edges, nodes)
-
-  inside = Set.of(nodes)
-  var neighbors = Map<Int, List<Int>>()
-  for at, edge in edges {
-    invariant only_joins(neighbors, edges, nodes)
-    invariant has_every_edge(neighbors, edges[..at], nodes)
-
-    if inside.has(edge.from) and inside.has(edge.to) {
-      neighbors.get_or_insert(edge.from, []).push(edge.to)
-      neighbors.get_or_insert(edge.to, []).push(edge.from)
-    }
-  }
-
-  neighbors
-}
-
-spec fn only_joins<E: Key + Copy + Owned>(
-  neighbors: Map<Int, List<Int>>,
-  edges: [Edge<E>],
+// Returns the leader of each node in the graph, which is the lowest node of its piece. One that
+// isn't among `nodes` leads only itself.
+pub fn leaders<N: Key + Copy + Owned, E: Key + Copy + Owned>(
+  graph: Graph<N, E>,
   nodes: [Int],
-) -> Bool {
-  every node, others in neighbors {
-    every other in others { are_joined(edges, nodes, node, other) }
-  }
-}
-
-spec fn has_every_edge<E: Key + Copy + Owned>(
-  neighbors: Map<Int, List<Int>>,
-  edges: [Edge<E>],
-  nodes: [Int],
-) -> Bool {
-  every edge in edges {
-    if nodes.has(edge.from) and nodes.has(edge.to) {
-      is_neighbor(neighbors, edge.from, edge.to) and is_neighbor(neighbors, edge.to, edge.from)
+) -> List<Int> {
+  claim result.size == graph.nodes.size and lead_down(result)
+  claim every node in nodes { 0 <= node < result.size }
+  claim every leader in result { result[leader] == leader }
+  claim every a in 0..result.size {
+    every b in 0..result.size {
+      (result[a] == result[b]) == are_joined(graph.edges, nodes, a, b)
     }
   }
+
+  var is_inside = List.filled(graph.nodes.size, false)
+  for at, node in nodes {
+    invariant is_inside.size == graph.nodes.size
+    invariant every other: Int { nodes[..at].has(other) == (is_inside.get(other) == true) }
+
+    is_inside[node] = true
+  }
+
+  var parents = List.filled_by(graph.nodes.size, node => Int(node))
+  for at, edge in graph.edges {
+    invariant parents.size == graph.nodes.size and lead_down(parents)
+    invariant every part: List<Int> {
+      splits_no_tree(parents, part) == is_cut_off(graph.edges[..at], nodes, part)
+    }
+
+    if is_inside[edge.from] and is_inside[edge.to] { unite(edit parents, edge.from, edge.to) }
+  }
+
+  flatten(edit parents)
+  prove every a in 0..parents.size {
+    every b in 0..parents.size {
+      if are_joined(graph.edges, nodes, a, b) { parents[a] == parents[b] }
+    }
+  } by {
+    tree = range_list(0, parents.size).filter(node => parents[node] == parents[a])
+    prove every node, parent in parents { tree.has(node) == (parent == parents[a]) }
+    prove splits_no_tree(parents, tree)
+    prove is_cut_off(graph.edges, nodes, tree)
+  }
+
+  parents
 }
 
-spec fn is_neighbor(neighbors: Map<Int, List<Int>>, node: Int, other: Int) -> Bool {
-  neighbors.get(node) is some(others) and others.has(other)
+// Merges the trees of two nodes, by Rem's union-find, which shortens their paths as it goes.
+fn unite(edit parents: List<Int>, from: Int, to: Int) {
+  proved require lead_down(parents)
+  claim parents.size == old parents.size and lead_down(parents)
+  claim every part: List<Int> {
+    splits_no_tree(parents, part)
+      == (splits_no_tree(old parents, part) and part.has(from) == part.has(to))
+  }
+
+  var a = from, b = to
+  while parents[a] != parents[b] {
+    invariant parents.size == old parents.size and lead_down(parents)
+    invariant every part: List<Int> {
+      (splits_no_tree(parents, part) and part.has(a) == part.has(b))
+        == (splits_no_tree(old parents, part) and part.has(from) == part.has(to))
+    }
+
+    if parents[a] < parents[b] { (a, b) = (b, a) }
+    lower = parents[b]
+    a = replace(edit parents[a], lower)
+  }
+}
+
+// Makes each node's parent the root of its tree.
+fn flatten(edit parents: List<Int>) {
+  proved require lead_down(parents)
+  claim parents.size == old parents.size and lead_down(parents)
+  claim every parent in parents { parents[parent] == parent }
+  claim every part: List<Int> {
+    splits_no_tree(parents, part) == splits_no_tree(old parents, part)
+  }
+
+  for node in 0..parents.size {
+    invariant parents.size == old parents.size and lead_down(parents)
+    invariant every done in 0..node { parents[parents[done]] == parents[done] }
+    invariant every part: List<Int> {
+      splits_no_tree(parents, part) == splits_no_tree(old parents, part)
+    }
+
+    parents[node] = parents[parents[node]]
+  }
+}
+
+spec fn lead_down(parents: [Int]) -> Bool {
+  every node, parent in parents { 0 <= parent <= node }
+}
+
+spec fn splits_no_tree(parents: [Int], part: [Int]) -> Bool {
+  every node, parent in parents { part.has(node) == part.has(parent) }
 }
 
 pub proof fn order_and_repeats_are_ignored<E: Key + Copy + Owned>(

@@ -54,8 +54,8 @@ pub fn Problem.is_joined_enough(self, pairs: [Pair]) -> Bool {
   claim result == (not @connected or @is_connected_by(pairs))
 
   if not @connected { return true }
-  is_one_piece(@left.edges, pairs.map(pair => pair.left))
-    and is_one_piece(@right.edges, pairs.map(pair => pair.right))
+  is_one_piece(@left, pairs.map(pair => pair.left))
+    and is_one_piece(@right, pairs.map(pair => pair.right))
 }
 
 pub proof fn same_pairs_are_connected_alike<N: Key + Copy + Owned, E: Key + Copy + Owned>(

@@ -1,8 +1,5 @@
 import subgraph { Graph, Pair, Search }
-
-fn chain(atoms: Str) -> Graph<Char, Int> {
-  Graph.undirected(atoms.char_list(), List.filled_by(atoms.size - 1, at => (Int(at), at + 1, 1)))
-}
+import ./samples { chain }
 
 test "a connected mapping is only the largest piece" {
   var pieces = Search(chain("CCONNN"), chain("CCSNNN"))

@@ -46,6 +46,18 @@ pub fn is_connected(left: Sample, pairs: [Pair]) -> Bool {
   reached.size == pairs.size
 }
 
+// The pieces of a mapping in one graph, in the order that an answer lists them.
+pub fn pieces(graph: Sample, pairs: [Pair], node: fn(Pair) -> Int) -> List<List<Pair>> {
+  var found = List<List<Pair>>()
+  for pair in pairs {
+    touched = found.filter(piece => piece.any(near => links(graph, node(near), node(pair)) != []))
+    found.retain(piece => not touched.has(piece))
+    found.push((touched.flat_map(piece => piece) + [pair]).sorted_by(member => member.left))
+  }
+
+  found.sorted_by(piece => piece[0].left).sorted_by(piece => -piece.size)
+}
+
 // Every valid mapping, each in order of its left nodes.
 pub fn all_mappings(left: Sample, right: Sample, connected: Bool) -> List<List<Pair>> {
   var found: List<List<Pair>> = [[]]

@@ -5,6 +5,10 @@ import ../rules/graphs { Edge, Graph }
 
 pub type Sample = Graph<Int, Int>
 
+pub fn chain(atoms: Str) -> Graph<Char, Int> {
+  Graph.undirected(atoms.char_list(), List.filled_by(atoms.size - 1, at => (Int(at), at + 1, 1)))
+}
+
 // A graph of up to `max_nodes` nodes. Some are simple and undirected, and others have arrows, loops
 // and parallel edges. They have few keys, so that two of them have much in common.
 pub fn small(edit rng: Rng, max_nodes: Int) -> Sample {
