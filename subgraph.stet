@@ -7,9 +7,12 @@ import ./engine/checkpoints
 import ./engine/walks { Walk, its_bounds_hold_for_the_problem }
 import ./rules/graphs
 import ./rules/leftovers { is_leftover, leftover }
+import ./rules/limits { no_limits }
 import ./rules/mappings { check_mapping, is_conflict_among, is_mapping }
 import ./rules/pieces { are_largest_first, are_pieces, both_graphs_have_the_same_pieces, pieces_of }
-import ./rules/problems { same_pairs_are_connected_alike }
+import ./rules/problems { same_pairs_meet_the_same_limits }
+
+pub type Limits = limits.Limits
 
 pub type Graph<N: Key + Copy + Owned, E: Key + Copy + Owned> = graphs.Graph<N, E>
 pub type Edge<E: Key + Copy + Owned> = graphs.Edge<E>
@@ -65,9 +68,9 @@ pub type Search<N: Key + Copy + Owned, E: Key + Copy + Owned> {
   claim if @best is some(pairs) {
     @problem.is_solved_by(pairs) and pairs.size <= @upper_bound
   } else {
-    @problem.connected
+    @problem.limits() != no_limits
       and not @problem.known.is_empty()
-      and not @problem.is_connected_by(@problem.known)
+      and not @problem.has_limits_met_by(@problem.known)
   }
   // Resuming never raises the bound or shrinks the mapping.
   claim every method {
@@ -100,8 +103,8 @@ pub fn Search.new(
   pins = in_order(known)
   problem = Problem { left, right, known, connected }
   walk = Walk.start(problem, pins)
-  proof same_pairs_are_connected_alike(problem, known, pins)
-  best: List<Pair>? = if problem.is_joined_enough(pins) { pins } else { none }
+  proof same_pairs_meet_the_same_limits(problem, known, pins)
+  best: List<Pair>? = if problem.allows_pieces_of(pins) { pins } else { none }
   prove if best is some(pairs) { problem.is_solved_by(pairs) }
   Search { problem, best, upper_bound: walk.upper_bound(), walk }
 }

@@ -26,17 +26,6 @@ pub spec fn is_cut_off<E: Key + Copy + Owned>(edges: [Edge<E>], nodes: [Int], pa
   }
 }
 
-pub fn is_one_piece<N: Key + Copy + Owned, E: Key + Copy + Owned>(
-  graph: Graph<N, E>,
-  nodes: [Int],
-) -> Bool {
-  claim result == is_connected(graph.edges, nodes)
-  claim if nodes.is_empty() { result }
-
-  leader = leaders(graph, nodes)
-  nodes.all(node => leader[node] == leader[nodes[0]])
-}
-
 // Returns the leader of each node in the graph, which is the lowest node of its piece. One that
 // isn't among `nodes` leads only itself.
 pub fn leaders<N: Key + Copy + Owned, E: Key + Copy + Owned>(
@@ -142,5 +131,9 @@ pub proof fn order_and_repeats_are_ignored<E: Key + Copy + Owned>(
   same: [Int],
 ) {
   require every node in nodes { same.has(node) }, every node in same { nodes.has(node) }
-  claim is_connected(edges, nodes) == is_connected(edges, same)
+  claim every a: Int {
+    every b: Int {
+      are_joined(edges, nodes, a, b) == are_joined(edges, same, a, b)
+    }
+  }
 }

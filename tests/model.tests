@@ -2,6 +2,7 @@
 
 import random
 import subgraph { Pair }
+import ../rules/limits { Limits }
 import ./samples { Sample }
 
 // Describes every edge between two nodes, as the first one sees it.
@@ -56,6 +57,11 @@ pub fn pieces(graph: Sample, pairs: [Pair], node: fn(Pair) -> Int) -> List<List<
   }
 
   found.sorted_by(piece => piece[0].left).sorted_by(piece => -piece.size)
+}
+
+pub fn meets(limits: Limits, left: Sample, pairs: [Pair]) -> Bool {
+  found = pieces(left, pairs, pair => pair.left)
+  found.size <= limits.max_pieces and found.all(piece => piece.size >= limits.min_piece_size)
 }
 
 // Every valid mapping, each in order of its left nodes.

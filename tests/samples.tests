@@ -2,11 +2,19 @@
 
 import random { Rng }
 import ../rules/graphs { Edge, Graph }
+import ../rules/limits { Limits }
 
 pub type Sample = Graph<Int, Int>
 
 pub fn chain(atoms: Str) -> Graph<Char, Int> {
   Graph.undirected(atoms.char_list(), List.filled_by(atoms.size - 1, at => (Int(at), at + 1, 1)))
+}
+
+pub fn any_limits(edit rng: Rng) -> Limits {
+  Limits {
+    max_pieces: [1, 2, 2, 3, 4, Int.max_value()][rng.below(6)],
+    min_piece_size: [1, 1, 2, 2, 3, 5][rng.below(6)],
+  }
 }
 
 // A graph of up to `max_nodes` nodes. Some are simple and undirected, and others have arrows, loops
