@@ -38,7 +38,15 @@ pub data Answer {
 // Whether no mapping is larger. If this is false, running the search again may find one.
 pub fn Answer.is_largest(self) -> Bool { @pairs.size == @upper_bound }
 
-// A connected mapping was asked for, the known pairs lie apart, and the search hasn't joined them.
+// Which limit is below 1.
+pub type BadLimit = max_pieces | min_piece_size
+
+BadLimit is Shown {
+  fn text(self) -> Text { "{@name} has to be at least 1" }
+}
+
+// The known pairs lie in too many pieces, or in one that's too small, and the search hasn't joined
+// or grown them.
 pub type Unjoined =
   | not_yet  // Time ran out first, and the search can be run again.
   | impossible
@@ -46,8 +54,8 @@ pub type Unjoined =
 Unjoined is Shown {
   fn text(self) -> Text {
     match self {
-      :not_yet => "the search stopped before it had joined up the known pairs"
-      :impossible => "no connected mapping has all of the known pairs"
+      :not_yet => "the search stopped before it found a mapping within the limits that has all of the known pairs"
+      :impossible => "no mapping within the limits has all of the known pairs"
     }
   }
 }
@@ -55,7 +63,7 @@ Unjoined is Shown {
 // A search of two graphs, and how far it has got. Each run resumes where the last one stopped.
 pub type Search<N: Key + Copy + Owned, E: Key + Copy + Owned> {
   pub readonly problem: Problem<N, E>,
-  // This is none only while the known pairs are unjoined.
+  // This is none only until the known pairs have been joined or grown to meet the limits.
   pub readonly best: List<Pair>?,
   pub readonly upper_bound: Int,
   walk: Walk,
@@ -64,7 +72,7 @@ pub type Search<N: Key + Copy + Owned, E: Key + Copy + Owned> {
 }
   // No mapping is larger than the upper bound.
   claim @trusts_a_save or @problem.is_bounded_by(@upper_bound)
-  // The best mapping keeps the rules, and there is one unless the known pairs lie apart.
+  // The best mapping keeps the rules, and there is one unless the known pairs break the limits.
   claim if @best is some(pairs) {
     @problem.is_solved_by(pairs) and pairs.size <= @upper_bound
   } else {
@@ -99,11 +107,60 @@ pub fn Search.new(
 
   claim if succeeds { not result.trusts_a_save }
 
-  check_mapping(left, right, known)
-  pins = in_order(known)
-  problem = Problem { left, right, known, connected }
+  Search.start(Problem { left, right, known, connected })
+}
+
+// The same, for a mapping of at most `max_pieces` pieces, each of at least `min_piece_size` pairs.
+// This is a call of its own so that callers of `new` have no `BadLimit` to handle.
+pub fn Search.with_limits(
+  take left: Graph<N, E>,
+  take right: Graph<N, E>,
+  known: [Pair] = [],
+  connected: Bool = false,
+  max_pieces: Int? = none,
+  min_piece_size: Int = 1,
+) -> Search<N, E> fails BadLimit | Conflict {
+  spec has_bad_count = (max_pieces else 1) < 1
+  spec has_bad_size = min_piece_size < 1
+  claim succeeds
+    == (not has_bad_count and not has_bad_size and is_mapping(old left, old right, known))
+  claim (fails BadLimit(:max_pieces)) == has_bad_count
+  claim (fails BadLimit(:min_piece_size)) == (has_bad_size and not has_bad_count)
+  claim if fails Conflict(conflict) { is_conflict_among(conflict, old left, old right, known) }
+  claim if succeeds {
+    identical(result.problem, Problem {
+      left: old left,
+      right: old right,
+      known,
+      connected,
+      max_pieces,
+      min_piece_size,
+    })
+  }
+
+  claim if succeeds { not result.trusts_a_save }
+
+  if max_pieces is some(count) and count < 1 { fail BadLimit.max_pieces }
+  if min_piece_size < 1 { fail BadLimit.min_piece_size }
+  Search.start(Problem { left, right, known, connected, max_pieces, min_piece_size })
+}
+
+fn Search.start(take problem: Problem<N, E>) -> Search<N, E> fails Conflict {
+  spec given = old problem
+  require problem.limits().max_pieces >= 1
+  claim succeeds == is_mapping(given.left, given.right, given.known)
+  claim if fails conflict {
+    is_conflict_among(conflict, given.left, given.right, given.known)
+  }
+
+  claim if succeeds {
+    identical(result.problem, given) and not result.trusts_a_save
+  }
+
+  check_mapping(problem.left, problem.right, problem.known)
+  pins = in_order(problem.known)
   walk = Walk.start(problem, pins)
-  proof same_pairs_meet_the_same_limits(problem, known, pins)
+  proof same_pairs_meet_the_same_limits(problem, problem.known, pins)
   best: List<Pair>? = if problem.allows_pieces_of(pins) { pins } else { none }
   prove if best is some(pairs) { problem.is_solved_by(pairs) }
   Search { problem, best, upper_bound: walk.upper_bound(), walk }

@@ -2,6 +2,7 @@
 
 import bytes { Bytes }
 import xxh { Xxh64, xxh64 }
+import ../rules/limits { Limits, no_limits, one_piece }
 import ../rules/mappings { Pair }
 import ./sides { Group, Side, Sides }
 
@@ -30,8 +31,8 @@ Unusable is Shown {
 }
 
 // A hash of all that decides the shape of the tree.
-pub fn fingerprint(graphs: Sides, connected: Bool) -> u64 {
-  var numbers: List<Int> = [tree_version, Int(connected)]
+pub fn fingerprint(graphs: Sides, limits: Limits) -> u64 {
+  var numbers = [tree_version] + numbers_for(limits)
   for graph in graphs {
     numbers.push(graph.node_count)
     add_groups(edit numbers, graph, graph.by_kind)
@@ -44,6 +45,13 @@ pub fn fingerprint(graphs: Sides, connected: Bool) -> u64 {
   var hash = Xxh64()
   for number in numbers { hash.add(u64(number).le_bytes()) }
   hash.digest()
+}
+
+// The first two are what saves had when a search could only be connected or not.
+fn numbers_for(limits: Limits) -> List<Int> {
+  if limits == no_limits { return [0] }
+  if limits == one_piece { return [1] }
+  [2, limits.max_pieces, limits.min_piece_size]
 }
 
 fn add_groups(edit numbers: List<Int>, graph: Side, groups: [Group]) {

@@ -3,8 +3,10 @@
 
 part proofs/choices
 
+import ../rules/limits { Limits, no_limits }
 import ../rules/mappings { Pair }
 import ./classes { Classes, Mark, extending_twice }
+import ./quotas { Quota }
 import ./sides { Sides, left, nodes_of, right }
 import ./stages {
   Stage, a_partners_twin_does_no_better, a_pin_has_one_partner, capacity_is_a_bound,
@@ -20,7 +22,10 @@ pub type Choice {
   // How things stood before any branch was taken.
   pub readonly mark: Mark,
   pub readonly pair_count: Size,
+  quota: Quota,
   pub readonly stage: ProofOnly<Stage>,
+  // The quota under any branch that makes a pair.
+  paired_quota: Quota,
   // No mapping under this choice is larger.
   pub readonly bound: Int,
   branch: Branch = :not_started,
@@ -35,31 +40,45 @@ data Partner { node: Int, likeness: Int, position: Int, family: Int }
 // Chooses the first left node of a live class.
 internal fn Choice.new(
   graphs: Sides,
+  limits: Limits,
   classes: Classes,
   class: Int,
   pair_count: Size,
+  quota: Quota,
   stage: ProofOnly<Stage>,
 ) -> Choice {
-  proved require identical(stage, Stage { ..stage, graphs, classes, pair_count })
+  proved require identical(stage, Stage { graphs, limits, classes, pair_count, quota })
   proved require stage.is_valid() and classes.live.has(class)
+  proved require limits == no_limits or class >= classes.first_adjacent or stage.is_between_pieces()
   claim result.is_valid() and result.is_new() and identical(result.stage, stage)
 
   members = graphs[left].nodes_in(classes.all[class].groups[left])
   node = members.first_where(node => classes.class_of[left][node] == class)
     else panic("a live class has a left node")
+  starts_a_piece = limits != no_limits and class < classes.first_adjacent
   Choice {
     node,
     class,
     is_pinned: classes.all[class].is_pinned,
     mark: classes.mark(),
     pair_count,
+    quota,
     stage,
+    paired_quota: if starts_a_piece {
+      quota.after_starting_a_piece(limits, pair_count)
+    } else {
+      quota
+    },
     bound: pair_count + classes.capacity,
   }
 }
 
 // Whether it has another branch.
 pub fn Choice.is_open(self) -> Bool { not @is_pinned and @branch is not :left_out }
+
+pub fn Choice.branch_quota(self) -> Quota {
+  if @branch is :paired(_) { @paired_quota } else { @quota }
+}
 
 // Sets the classes up for the next branch, and returns the pair that it makes, if any.
 internal fn Choice.take_next_branch(edit self, graphs: Sides, edit classes: Classes) -> Pair? {

@@ -9,7 +9,7 @@ const not_adjacent = 1 << 60
 const not_live = Int.max_value()
 
 pub type Ranking {
-  connected: Bool,
+  adjacent_first: Bool,
   // A binary tree, in which item i is the lower of items 2i and 2i + 1. Its second half has the
   // rank of each class.
   tree: List<Int> = [],
@@ -17,8 +17,8 @@ pub type Ranking {
   stale: List<Int> = [],
 }
 
-pub fn Ranking.new(classes: Classes, connected: Bool) -> Ranking {
-  var ranking = Ranking { connected }
+pub fn Ranking.new(classes: Classes, adjacent_first: Bool) -> Ranking {
+  var ranking = Ranking { adjacent_first }
   ranking.update(classes)
   ranking
 }
@@ -55,7 +55,7 @@ fn Ranking.rank(self, classes: Classes, at: Int) -> Int {
 
   class = classes.all[at]
   size = if class.is_pinned { 0 } else { max(class.sizes[left], class.sizes[right]) }
-  if @connected and at < classes.first_adjacent { not_adjacent + size } else { size }
+  if @adjacent_first and at < classes.first_adjacent { not_adjacent + size } else { size }
 }
 
 fn Ranking.set(edit self, class: Int, rank: Int) {

@@ -1,10 +1,10 @@
-// A connected mapping can only grow through nodes that are still in play. Once one is gone, all
+// A mapping's last piece can only grow through nodes that are still in play. Once one is gone, all
 // that lies behind it is out of reach, and shouldn't count toward the bound.
 
 part proofs/reach
 
 import ../rules/mappings { Pair }
-import ./candidates { have_node, node_of, spreads_to_all }
+import ./candidates { have_node, node_of }
 import ./classes { Classes, extending_twice, live_classes_have_two_sides }
 import ./numbering { is_linked }
 import ./sides { Side, Sides, left, nodes_of, right }
@@ -19,7 +19,7 @@ internal fn remove_unreachable(
   stage: ProofOnly<Stage>,
 ) -> Bool {
   proved require identical(stage.graphs, graphs) and identical(stage.classes, classes)
-  proved require stage.is_valid() and stage.must_touch_pairs() and 0 <= side < 2
+  proved require stage.is_valid() and stage.quota.spare_pieces == 0 and 0 <= side < 2
   claim classes.fit(graphs) and classes.extends(old classes)
   claim every pairs: List<Pair> {
     if stage.offers(pairs) { not result and Stage { ..stage, classes }.offers(pairs) }

@@ -1,25 +1,34 @@
 // Which mappings lie under one node of the search's tree, and how large they can be. This is all
 // proof.
 
+import ../rules/limits { Limits }
 import ../rules/mappings { Pair }
 import ./candidates {
-  have_all_pins, have_node, is_candidate, spreads_to_all, swapping_twins_gives_a_candidate,
-  with_swap,
+  have_all_pins, have_node, is_candidate, swapping_twins_gives_a_candidate, with_swap,
 }
 import ./classes { Classes, is_next_to, no_more_pairs_than_capacity }
+import ./colorings { Coloring, used }
+import ./quotas { Quota }
 import ./sides { Sides, are_valid, left, right }
 import ./twins { are_twins }
 
-pub spec data Stage { graphs: Sides, connected: Bool, classes: Classes, pair_count: Int }
+pub spec data Stage {
+  graphs: Sides,
+  limits: Limits,
+  classes: Classes,
+  pair_count: Int,
+  quota: Quota,
+}
 
 pub spec fn Stage.is_valid(self) -> Bool { are_valid(@graphs) and @classes.fit(@graphs) }
 
 // The mapping could still be reached from here.
 pub spec fn Stage.offers(self, pairs: [Pair]) -> Bool {
   opaque
-  is_candidate(@graphs, @connected, pairs)
+  is_candidate(@graphs, @limits, pairs)
     and (every pair in pairs { @classes.have_made(pair) or @classes.allow(pair) })
     and pairs.count(pair => @classes.have_made(pair)) == @pair_count
+    and @has_quota_kept_by(pairs)
     and every a in pairs {
       every b in pairs {
         if @classes.have_made(a) and @classes.allow(b) and is_next_to(@graphs, a, b) {
@@ -27,6 +36,39 @@ pub spec fn Stage.offers(self, pairs: [Pair]) -> Bool {
         }
       }
     }
+}
+
+// The pieces that have been started get color 0, and so each other color stands for a new piece.
+pub spec fn Stage.has_quota_kept_by(self, pairs: [Pair]) -> Bool {
+  opaque
+  every coloring: Coloring {
+    if @is_coloring_of(pairs, coloring) {
+      used(coloring.colors, coloring.end) <= @quota.spare_pieces
+        and coloring.colors.count_of(0) >= @quota.pairs_needed
+    }
+  }
+}
+
+pub spec fn Stage.is_coloring_of(self, pairs: [Pair], coloring: Coloring) -> Bool {
+  coloring.splits_no_piece(@graphs[left].nodes, pairs) and every at, pair in pairs {
+    if @classes.have_made(pair) { coloring.colors.get(at) == 0 }
+  }
+}
+
+// No piece that has been started can grow.
+pub spec fn Stage.is_between_pieces(self) -> Bool {
+  every class: Int {
+    if @classes.live.has(class) { class < @classes.first_adjacent }
+  }
+}
+
+// The quota may become this one when a pair is made.
+pub spec fn Stage.may_lead_to(self, next: Quota) -> Bool {
+  opaque
+  next == @quota
+    or (@is_between_pieces()
+      and next.spare_pieces == @quota.spare_pieces - 1
+      and next.pairs_needed == @pair_count + @limits.min_piece_size)
 }
 
 // It offers no mapping that's larger than the limit.
@@ -57,9 +99,16 @@ pub proof fn capacity_is_a_bound(stage: Stage, limit: Int) {
   }
 }
 
-pub proof fn pairing_loses_nothing(before: Stage, classes: Classes, pair: Pair, limit: Int) {
-  spec after = Stage { ..before, classes, pair_count: before.pair_count + 1 }
+pub proof fn pairing_loses_nothing(
+  before: Stage,
+  classes: Classes,
+  quota: Quota,
+  pair: Pair,
+  limit: Int,
+) {
+  spec after = Stage { ..before, classes, pair_count: before.pair_count + 1, quota }
 
+  require before.is_valid(), before.may_lead_to(quota)
   require before.classes.allow(pair), classes.follow_from(before.classes, before.graphs, pair)
   require after.is_within(limit)
 
@@ -97,7 +146,7 @@ proof fn a_swap_is_offered(stage: Stage, pairs: [Pair], side: Int, a: Size, b: S
   spec other = with_swap(pairs, side, a, b)
   claim stage.offers(other)
 
-  swapping_twins_gives_a_candidate(stage.graphs, stage.connected, pairs, side, a, b)
+  swapping_twins_gives_a_candidate(stage.graphs, stage.limits, pairs, side, a, b)
   prove every at, pair in pairs {
     stage.classes.have_made(other[at]) == stage.classes.have_made(pair)
       and stage.classes.allow(other[at]) == stage.classes.allow(pair)
@@ -165,17 +214,18 @@ pub proof fn a_pin_has_one_partner(stage: Stage, pin: Pair, limit: Int) {
   }
 }
 
-pub spec fn Stage.must_touch_pairs(self) -> Bool { @connected and @pair_count > 0 }
-
 pub spec fn Stage.is_dead_end(self) -> Bool {
-  every class: Int {
-    if @classes.live.has(class) { @must_touch_pairs() and class < @classes.first_adjacent }
-  }
+  (every class: Int { not @classes.live.has(class) })
+    or @pair_count + @classes.capacity < @quota.pairs_needed
+    or (@is_between_pieces()
+      and (@quota.spare_pieces <= 0
+        or @pair_count < @quota.pairs_needed
+        or @classes.capacity < @limits.min_piece_size))
 }
 
 pub proof fn a_dead_end_offers_just_its_pairs(stage: Stage, pairs: [Pair]) {
   require stage.is_valid(), stage.is_dead_end(), stage.offers(pairs)
-  claim pairs.size == stage.pair_count
+  claim pairs.size == stage.pair_count and pairs.size >= stage.quota.pairs_needed
   claim every at, node in stage.graphs[left].nodes {
     if node.is_pinned { stage.classes.class_of[left].get(at) == left }
   }
@@ -184,10 +234,6 @@ pub proof fn a_dead_end_offers_just_its_pairs(stage: Stage, pairs: [Pair]) {
     if stage.classes.allow(pair) {
       stage.classes.live.has(stage.classes.class_of[left][pair.left])
     }
-  }
-
-  if stage.must_touch_pairs() {
-    spreads_to_all(stage.graphs, pairs, pair => stage.classes.have_made(pair))
   }
 
   prove every at, node in stage.graphs[left].nodes {

@@ -2,12 +2,14 @@
 
 part proofs/walks
 
+import ../rules/limits { Limits, no_limits }
 import ../rules/mappings { Pair }
 import ../rules/problems { Problem }
 import ./candidates { every_solution_is_a_candidate, is_candidate, stand_for }
 import ./checkpoints { Checkpoint, Unusable, fingerprint }
 import ./choices { Choice, a_choice_can_be_left }
 import ./classes { Classes, extending_twice, is_of_one_kind, live_classes_have_two_sides }
+import ./quotas { Quota }
 import ./ranking { Ranking }
 import ./reach
 import ./sides { Sides, are_valid, left, right }
@@ -18,14 +20,15 @@ const max_unranked = 1000
 
 pub type Walk {
   pub readonly graphs: Sides,
-  pub readonly connected: Bool,
+  pub readonly limits: Limits,
   known: List<Pair>,
   classes: Classes,
   ranking: Ranking?,
   // The choices that lead from the root of the tree to here, and the pairs that they've made.
   path: List<Choice> = [],
   pairs: List<Pair> = [],
-  // The largest mapping at any dead end so far, of those that have all the known pairs.
+  quota: Quota,
+  // The largest mapping at any dead end so far, of those that answer the problem.
   pub readonly record: List<Pair> = [],
   // Whether a known pair is out of reach from here, which makes this a dead end.
   is_stranded: Bool = false,
@@ -45,42 +48,43 @@ pub fn Walk.start<N: Key + Copy + Owned, E: Key + Copy + Owned>(
   graphs = sides.prepare(problem.left, problem.right, pins)
   prove every pairs: List<Pair> {
     if problem.is_solved_by(pairs) and (every pair in pins { problem.known.has(pair) }) {
-      is_candidate(graphs, problem.connected, pairs)
+      is_candidate(graphs, problem.limits(), pairs)
     }
   } by {
     every_solution_is_a_candidate(problem, pins, graphs, pairs)
   }
 
-  Walk(graphs, pins, problem.connected)
+  Walk(graphs, pins, problem.limits())
 }
 
-fn Walk.new(take graphs: Sides, known: [Pair], connected: Bool) -> Walk {
+fn Walk.new(take graphs: Sides, known: [Pair], limits: Limits) -> Walk {
   proved require are_valid(graphs) and are_pinned(known, graphs)
   claim result.has_missed_nothing()
-  claim identical(result.graphs, old graphs) and result.connected == connected
+  claim identical(result.graphs, old graphs) and result.limits == limits
 
   classes = Classes(graphs)
   ranking: Ranking? = if classes.capacity > max_unranked {
-    Ranking(classes, connected)
+    Ranking(classes, limits != no_limits)
   } else {
     none
   }
 
-  walk = Walk { graphs, connected, known, classes, ranking }
+  quota = Quota { spare_pieces: limits.max_pieces }
+  walk = Walk { graphs, limits, known, classes, ranking, quota }
   proof nothing_comes_before_the_root(walk.here())
   walk
 }
 
-// The largest mapping so far, in the order that it grew. It's empty until one has all the known
-// pairs.
+// The largest mapping so far, in the order that it grew. It's empty until one meets the limits
+// and has all the known pairs.
 pub fn Walk.best(self) -> [Pair] {
-  if @holds_best() { @pairs } else { @record }
+  if @holds_best() { @usable_pairs() } else { @record }
 }
 
 // No mapping is larger than this. All that's left to search lies under the first choice that has
 // another branch.
 pub fn Walk.upper_bound(self) -> Int {
-  claim if @has_missed_nothing() { is_bound(@graphs, @connected, result) }
+  claim if @has_missed_nothing() { is_bound(@graphs, @limits, result) }
 
   if @is_finished { return @record.size }
   bound = max(@record.size, @path.first_where(choice => choice.is_open())?.bound else @bound_here())
@@ -109,7 +113,7 @@ pub fn Walk.step(edit self) {
 
 pub fn Walk.checkpoint(self) -> Checkpoint {
   Checkpoint {
-    fingerprint: fingerprint(@graphs, @connected),
+    fingerprint: fingerprint(@graphs, @limits),
     path: @position(),
     record: @record,
     is_finished: @is_finished,
@@ -120,9 +124,9 @@ pub fn Walk.checkpoint(self) -> Checkpoint {
 pub fn Walk.retraced(self, checkpoint: Checkpoint) -> Walk fails Unusable {
   claim if succeeds { result.has_tree_of(self) }
 
-  if checkpoint.fingerprint != fingerprint(@graphs, @connected) { fail :other_search }
+  if checkpoint.fingerprint != fingerprint(@graphs, @limits) { fail :other_search }
 
-  var walk = Walk(@graphs, @known, @connected)
+  var walk = Walk(@graphs, @known, @limits)
   for branches_taken in checkpoint.path {
     var choice = walk.next_choice() else fail :damaged
     for _ in 1..branches_taken {
@@ -147,16 +151,25 @@ pub fn Walk.is_ahead_of(self, other: Walk) -> Bool {
 
 fn Walk.position(self) -> List<Int> { @path.map(choice => choice.branches_taken) }
 
-fn Walk.holds_best(self) -> Bool {
-  // A pinned node is never left out, so if it's out of play, it has been paired.
-  @pairs.size > @record.size and not @known.any(pair => @classes.is_in_play(left, pair.left))
+// The pairs, without the latest piece if that's still too small.
+fn Walk.usable_pairs(self) -> [Pair] {
+  if @pairs.size >= @quota.pairs_needed { return @pairs }
+  @pairs[..@quota.pairs_needed - @limits.min_piece_size]
 }
 
-fn Walk.must_touch_pairs(self) -> Bool { @connected and not @pairs.is_empty() }
+fn Walk.holds_best(self) -> Bool {
+  size = @usable_pairs().size
+  if size <= @record.size { return false }
+
+  // A piece that has any pinned node starts with one.
+  if @pairs.get(size) is some(dropped) and @graphs[left].is_pinned[dropped.left] { return false }
+
+  // A pinned node is never left out, so if it's out of play, it has been paired.
+  not @known.any(pair => @classes.is_in_play(left, pair.left))
+}
 
 fn Walk.bound_here(self) -> Int { @pairs.size + @classes.capacity }
 
-// Takes a pinned node, or else one from the class whose larger side is smallest, as McSplit does.
 fn Walk.next_choice(self) -> Choice? {
   claim if result is some(choice) {
     @can_take(choice) and choice.is_new() and identical(choice.stage, @here())
@@ -164,13 +177,36 @@ fn Walk.next_choice(self) -> Choice? {
     @here().is_dead_end()
   }
 
-  Choice(@graphs, @classes, try @next_class(), @pairs.size, proof_only(@here()))
+  Choice(@graphs, @limits, @classes, try @next_class(), @pairs.size, @quota, proof_only(@here()))
 }
 
 fn Walk.next_class(self) -> Int? {
-  claim if result is some(class) { @classes.live.has(class) } else { @here().is_dead_end() }
+  claim if result is some(class) {
+    @classes.live.has(class)
+      and (@limits == no_limits or class >= @classes.first_adjacent or @here().is_between_pieces())
+  } else {
+    @here().is_dead_end()
+  }
 
-  start = if @must_touch_pairs() { @classes.first_adjacent } else { 0 }
+  if @limits == no_limits { return @smallest_class_from(0) }
+  if @pairs.size + @classes.capacity < @quota.pairs_needed { return none }
+  if @smallest_class_from(@classes.first_adjacent) is some(class) { return class }
+  if @may_start_a_piece() { @smallest_class_from(0) } else { none }
+}
+
+fn Walk.may_start_a_piece(self) -> Bool {
+  @quota.spare_pieces > 0
+    and @pairs.size >= @quota.pairs_needed
+    and @classes.capacity >= @limits.min_piece_size
+}
+
+// Takes a pinned class, or else the one whose larger side is smallest, as McSplit does.
+fn Walk.smallest_class_from(self, start: Int) -> Int? {
+  claim if result is some(class) {
+    class >= start and @classes.live.has(class)
+  } else {
+    every class: Int { class < start or not @classes.live.has(class) }
+  }
 
   // The ranking proposes the class that the loop below would find. That isn't proved, so the
   // bound rests only on this check.
@@ -204,11 +240,11 @@ fn Walk.backtrack(edit self) -> Choice? {
 
   claim if was_thorough and result is none {
     every limit: Int {
-      if limit >= @record.size { is_bound(@graphs, @connected, limit) }
+      if limit >= @record.size { is_bound(@graphs, @limits, limit) }
     }
   }
 
-  if @holds_best() { @record = @pairs }
+  if @holds_best() { @record = @usable_pairs() }
   proof if not @is_stranded { nothing_here_is_larger(old self, @record.size) }
 
   spec var end = @here()
@@ -238,13 +274,14 @@ fn Walk.take_next_branch(edit self, take choice: Choice) {
   if edit @ranking is some(ranking) { ranking.note_changes(@classes, choice.mark) }
   @pairs.truncate(choice.pair_count)
   if choice.take_next_branch(@graphs, edit @classes) is some(pair) { @pairs.push(pair) }
+  @quota = choice.branch_quota()
   spec entered = @here()
   proof a_path_leads_on(@path, choice.stage, entered)
 
   // This reads both graphs, so doing it on first branches too would make a descent quadratic.
   @is_stranded = false
   is_retry = choice.branches_taken > 1
-  if is_retry and @must_touch_pairs() and @bound_here() > @record.size {
+  if is_retry and @quota.spare_pieces == 0 and @bound_here() > @record.size {
     @remove_unreachable()
     proof extending_twice(choice.stage.classes, entered.classes, @classes)
   }
@@ -258,7 +295,7 @@ fn Walk.take_next_branch(edit self, take choice: Choice) {
 }
 
 fn Walk.remove_unreachable(edit self) {
-  proved require @here().is_valid() and @here().must_touch_pairs()
+  proved require @here().is_valid() and @quota.spare_pieces == 0
   claim @here().is_valid() and @classes.extends(old @classes)
   claim every limit: Int {
     if @is_stranded or @here().is_within(limit) { (old self).here().is_within(limit) }

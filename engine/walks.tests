@@ -1,9 +1,10 @@
 import random
 import subgraph { Search }
 import ../bench/plans { floor_plan }
+import ../rules/limits { one_piece }
 import ../tests/samples
 
-test "a walk takes the same steps with a ranking as without one" (seed: u64, connected: Bool) {
+test "a walk takes the same steps with a ranking as without one" (seed: u64) {
   var rng = random.new(seed)
   (a, b) = match rng.below(3) {
     0 => (samples.small(edit rng, 10), samples.small(edit rng, 10))
@@ -16,8 +17,9 @@ test "a walk takes the same steps with a ranking as without one" (seed: u64, con
   rng.shuffle(edit known)
   known.truncate(rng.below(4))
 
-  var plain = Walk.start(Problem { left: a, right: b, known, connected }, known)
-  var ranked = Walk { ..plain, ranking: Ranking(plain.classes, connected) }
+  limits = each(no_limits, one_piece, samples.any_limits(edit rng))
+  var plain = Walk.start(samples.limited(a, b, known, limits).problem, known)
+  var ranked = Walk { ..plain, ranking: Ranking(plain.classes, limits != no_limits) }
   expect plain.ranking is none
   for _ in 0..300 {
     if plain.is_finished { break }

@@ -1,6 +1,7 @@
-// Graphs for the tests to search.
+// Graphs for the tests to search, and limits to search them with.
 
 import random { Rng }
+import subgraph { Pair, Search }
 import ../rules/graphs { Edge, Graph }
 import ../rules/limits { Limits }
 
@@ -15,6 +16,10 @@ pub fn any_limits(edit rng: Rng) -> Limits {
     max_pieces: [1, 2, 2, 3, 4, Int.max_value()][rng.below(6)],
     min_piece_size: [1, 1, 2, 2, 3, 5][rng.below(6)],
   }
+}
+
+pub fn limited(left: Sample, right: Sample, known: [Pair], limits: Limits) -> Search<Int, Int> {
+  Search.with_limits(left, right, known, false, limits.max_pieces, limits.min_piece_size)
 }
 
 // A graph of up to `max_nodes` nodes. Some are simple and undirected, and others have arrows, loops

@@ -23,6 +23,12 @@ test "after every step, the mapping is allowed and the bound is true" (seed: u64
       Search(left, right, known, connected: true),
       allowed.filter(pairs => model.is_connected(left, pairs)),
     )
+
+    limits = samples.any_limits(edit rng)
+    follow(
+      samples.limited(left, right, known, limits),
+      allowed.filter(pairs => model.meets(limits, left, pairs)),
+    )
   }
 }
 

@@ -1,10 +1,15 @@
 // rules/mappings.tests has the wording of each Conflict.
 
-import subgraph { DanglingEdge, Unjoined, Unusable }
+import subgraph { BadLimit, DanglingEdge, Unjoined, Unusable }
 
 expect "{DanglingEdge { edge: 3 }}" == "edge 3 names a node that isn't in the graph"
-expect "{Unjoined.not_yet}" == "the search stopped before it had joined up the known pairs"
-expect "{Unjoined.impossible}" == "no connected mapping has all of the known pairs"
+expect "{BadLimit.max_pieces}" == "max_pieces has to be at least 1"
+expect "{BadLimit.min_piece_size}" == "min_piece_size has to be at least 1"
+
+expect "{Unjoined.not_yet}"
+  == "the search stopped before it found a mapping within the limits that has all of the known pairs"
+
+expect "{Unjoined.impossible}" == "no mapping within the limits has all of the known pairs"
 expect "{Unusable.damaged}" == "the saved search is damaged"
 
 expect "{Unusable.other_search}"

@@ -6,6 +6,8 @@ pub spec fn Choice.is_valid(self) -> Bool {
   @stage.is_valid()
     and identical(@mark.classes, @stage.classes)
     and @pair_count == @stage.pair_count
+    and @quota == @stage.quota
+    and @stage.may_lead_to(@paired_quota)
     and @bound == @pair_count + @stage.classes.capacity
     and 2 <= @class < @stage.classes.all.size
     and @is_pinned == @stage.classes.all[@class].is_pinned
@@ -22,7 +24,12 @@ pub spec fn Choice.starts_from(self, graphs: Sides, classes: Classes) -> Bool {
 }
 
 pub spec fn Choice.stage_after(self, classes: Classes, made: Pair?) -> Stage {
-  Stage { ..@stage, classes, pair_count: @stage.pair_count + Int(made is not none) }
+  Stage {
+    ..@stage,
+    classes,
+    pair_count: @stage.pair_count + Int(made is not none),
+    quota: @branch_quota(),
+  }
 }
 
 // No mapping is larger than the limit under any branch so far, including the current one.
@@ -152,7 +159,7 @@ proof fn a_pair_covers_its_branch(choice: Choice, before: Classes, after: Classe
       choice.covers(limit)
     }
   } by {
-    pairing_loses_nothing(choice.stage, after, pair, limit)
+    pairing_loses_nothing(choice.stage, after, choice.paired_quota, pair, limit)
   }
 }
 

@@ -58,7 +58,7 @@ proof fn each_neighbor_has_a_group(graph: Side, node: Int) {
 }
 
 proof fn no_mapping_reaches_them(stage: Stage, side: Int, nodes: [Int], pairs: [Pair]) {
-  require stage.is_valid(), stage.must_touch_pairs(), stage.offers(pairs)
+  require stage.is_valid(), stage.quota.spare_pieces == 0, stage.offers(pairs)
   require 0 <= side < 2, are_cut_off(nodes, stage.graphs[side], stage.classes, side)
   claim every pair in pairs { not nodes.has(node_of(pair, side)) }
 
@@ -69,8 +69,6 @@ proof fn no_mapping_reaches_them(stage: Stage, side: Int, nodes: [Int], pairs: [
   prove every pair in pairs {
     if classes.have_made(pair) or classes.allow_next(pair) { not nodes.has(node_of(pair, side)) }
   }
-
-  spreads_to_all(graphs, pairs, pair => not nodes.has(node_of(pair, side)))
 }
 
 spec fn only_lose(before: Classes, after: Classes, side: Int, nodes: [Int]) -> Bool {

@@ -3,10 +3,10 @@
 part of walks
 
 // No candidate has more pairs than the limit.
-pub spec fn is_bound(graphs: Sides, connected: Bool, limit: Int) -> Bool {
+pub spec fn is_bound(graphs: Sides, limits: Limits, limit: Int) -> Bool {
   opaque
   every pairs: List<Pair> {
-    if is_candidate(graphs, connected, pairs) { pairs.size <= limit }
+    if is_candidate(graphs, limits, pairs) { pairs.size <= limit }
   }
 }
 
@@ -22,7 +22,7 @@ pub spec fn Walk.has_missed_nothing(self) -> Bool {
   every limit: Int {
     if limit >= @record.size {
       if @is_finished {
-        is_bound(@graphs, @connected, limit)
+        is_bound(@graphs, @limits, limit)
       } else {
         is_covered_up_to(@path, @here(), limit) and (not @is_stranded or ends_covered(@path, limit))
       }
@@ -34,7 +34,7 @@ pub spec fn Walk.is_for<N: Key + Copy + Owned, E: Key + Copy + Owned>(
   self,
   problem: Problem<N, E>,
 ) -> Bool {
-  @connected == problem.connected and stand_for(@graphs, problem)
+  @limits == problem.limits() and stand_for(@graphs, problem)
 }
 
 pub proof fn its_bounds_hold_for_the_problem<N: Key + Copy + Owned, E: Key + Copy + Owned>(
@@ -43,12 +43,12 @@ pub proof fn its_bounds_hold_for_the_problem<N: Key + Copy + Owned, E: Key + Cop
 ) {
   require walk.is_for(problem)
   claim every limit: Int {
-    if is_bound(walk.graphs, walk.connected, limit) { problem.is_bounded_by(limit) }
+    if is_bound(walk.graphs, walk.limits, limit) { problem.is_bounded_by(limit) }
   }
 }
 
 pub spec fn Walk.has_tree_of(self, other: Walk) -> Bool {
-  identical(@graphs, other.graphs) and @connected == other.connected
+  identical(@graphs, other.graphs) and @limits == other.limits
 }
 
 spec fn are_pinned(known: [Pair], graphs: Sides) -> Bool {
@@ -57,12 +57,18 @@ spec fn are_pinned(known: [Pair], graphs: Sides) -> Bool {
 }
 
 spec fn Walk.here(self) -> Stage {
-  Stage { graphs: @graphs, connected: @connected, classes: @classes, pair_count: @pairs.size }
+  Stage {
+    graphs: @graphs,
+    limits: @limits,
+    classes: @classes,
+    pair_count: @pairs.size,
+    quota: @quota,
+  }
 }
 
 spec fn is_under(stage: Stage, above: Stage) -> Bool {
   identical(stage.graphs, above.graphs)
-    and stage.connected == above.connected
+    and stage.limits == above.limits
     and stage.pair_count >= above.pair_count
     and stage.classes.extends(above.classes)
 }
@@ -79,7 +85,7 @@ spec fn is_covered_up_to(path: [Choice], stage: Stage, limit: Int) -> Bool {
   decreases path.size
 
   last = path.last()
-    else return not stage.is_within(limit) or is_bound(stage.graphs, stage.connected, limit)
+    else return not stage.is_within(limit) or is_bound(stage.graphs, stage.limits, limit)
   (not stage.is_within(limit) or last.covers(limit))
     and is_covered_up_to(path[..path.size - 1], last.stage, limit)
 }
@@ -124,13 +130,13 @@ proof fn a_path_leads_on(path: [Choice], stage: Stage, deeper: Stage) {
 }
 
 proof fn nothing_comes_before_the_root(root: Stage) {
-  require root.pair_count == 0
+  require root.pair_count == 0, root.quota == Quota { spare_pieces: root.limits.max_pieces }
   require every pair: Pair {
     if is_of_one_kind(root.graphs, pair) { root.classes.allow(pair) }
   }
 
   claim every limit: Int {
-    if root.is_within(limit) { is_bound(root.graphs, root.connected, limit) }
+    if root.is_within(limit) { is_bound(root.graphs, root.limits, limit) }
   }
 }
 
@@ -143,7 +149,7 @@ proof fn the_first_open_choice_bounds_all(path: [Choice], stage: Stage, limit: I
   }
 
   decreases path.size
-  claim is_bound(stage.graphs, stage.connected, limit)
+  claim is_bound(stage.graphs, stage.limits, limit)
 
   if path.last() is some(last) {
     above = path[..path.size - 1]
