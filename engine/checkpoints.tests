@@ -68,19 +68,22 @@ fn add_steps(edit hash: Xxh64, take search: Search<Int, Int>) {
   }
 }
 
-fn ring_and_star() -> Search<Int, Int> {
+fn ring_and_star(connected: Bool) -> Search<Int, Int> {
   ring = Graph.undirected([0, 0, 0, 0, 0], [(0, 1, 0), (1, 2, 0), (2, 3, 0), (3, 4, 0), (4, 0, 0)])
   star = Graph.undirected([0, 0, 0, 0, 0], [(0, 1, 0), (0, 2, 0), (0, 3, 0), (3, 4, 0)])
-  Search(ring, star, connected: true)
+  Search(ring, star, [], connected)
 }
 
 // What version 1 saved after six steps.
-const first_save =
-  "4649d4333885418d84fc018ca9b1c9f7fea40206553afe0300000104040102004201031f403a07c39613a1d9"
+table first_save(connected: Bool) -> Str {
+  false => "b15cf0b2b0b9cd0484fc018ca9b1c9f7fea40206553afe03000102040400010041021f908d71595909339c"
+  true  => "4649d4333885418d84fc018ca9b1c9f7fea40206553afe0300000104040102004201031f403a07c39613a1d9"
+}
 
 test "a save by version 1 carries on where it stopped, or is refused by a later version" {
-  saved = codec.from_hex(first_save) else panic("it's hex")
-  var search = ring_and_star(), unbroken = ring_and_star()
+  connected = each(true, false)
+  saved = codec.from_hex(first_save(connected)) else panic("it's hex")
+  var search = ring_and_star(connected), unbroken = ring_and_star(connected)
   _ = unbroken.run_steps(6)
   search.restore(saved) catch :other_search {}
   expect (search.save() == unbroken.save()) == (tree_version == 1)

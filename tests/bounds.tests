@@ -3,6 +3,7 @@
 import random { Rng }
 import subgraph { Pair, Search }
 import ../bench/plans { floor_plan, remodeled }
+import ../rules/limits { no_limits, one_piece }
 import ./model
 import ./samples { Sample, small, sparse, with_copies }
 
@@ -52,7 +53,20 @@ test "the bound closes in on the model's size, for up to 16 nodes" (seed: u64, c
   (left, right) = Shape.all[rng.below(Shape.all.size)].draw(edit rng)
   known = some_known_pairs(edit rng, left, right)
   var search = Search(left, right, known, connected)
-  largest = model.largest_size(left, right, known, connected)
+  largest = model.largest_size(left, right, known, if connected { one_piece } else { no_limits })
+
+  expect_to_close_in(search, largest else 0)
+  if largest is none { expect search.run() fails :impossible }
+}
+
+test "with limits too, the bound closes in on the model's size" (seed: u64) {
+  set_time_limit(120s)
+  var rng = random.new(seed)
+  (left, right) = Shape.all[rng.below(Shape.all.size)].draw(edit rng)
+  known = some_known_pairs(edit rng, left, right)
+  limits = samples.any_limits(edit rng)
+  var search = samples.limited(left, right, known, limits)
+  largest = model.largest_size(left, right, known, limits)
 
   expect_to_close_in(search, largest else 0)
   if largest is none { expect search.run() fails :impossible }
@@ -69,4 +83,15 @@ test "swapping and renumbering the graphs changes no size, for up to 80 nodes" (
 
   var swapped = Search(remodeled(edit rng, right, 0), remodeled(edit rng, left, 0), [], connected)
   expect_to_close_in(Search(left, right, [], connected), swapped.run().pairs.size)
+}
+
+test "with limits too, swapping and renumbering changes no size, for up to 30 nodes" (seed: u64) {
+  set_time_limit(120s)
+  var rng = random.new(seed)
+  (size, limits) = (18 + rng.below(13), samples.any_limits(edit rng))
+  (left, right) = (floor_plan(edit rng, size, 8), floor_plan(edit rng, size, 8))
+
+  var swapped =
+    samples.limited(remodeled(edit rng, right, 0), remodeled(edit rng, left, 0), [], limits)
+  expect_to_close_in(samples.limited(left, right, [], limits), swapped.run().pairs.size)
 }

@@ -9,6 +9,18 @@ test "a renumbered copy is found without backtracking, though all its keys are e
   expect search.run_steps(1000).pairs.size == 1000
 }
 
+test "limits don't make a renumbered copy take more steps" {
+  var rng = random.new(1)
+  plan = floor_plan(edit rng, 2000)
+  var search = Search.with_limits(
+    plan,
+    remodeled(edit rng, plan, 0),
+    max_pieces: each(1, 2, 5000),
+    min_piece_size: each(1, 3, 2000),
+  )
+  expect search.run_steps(2000).pairs.size == 2000
+}
+
 test "a short run finds the core that five changes leave" {
   var rng = random.new(2)
   plan = floor_plan(edit rng, 1000)

@@ -2,7 +2,7 @@
 
 import random
 import subgraph { Pair }
-import ../rules/limits { Limits }
+import ../rules/limits { Limits, no_limits, one_piece }
 import ./samples { Sample }
 
 // Describes every edge between two nodes, as the first one sees it.
@@ -81,7 +81,7 @@ pub fn all_mappings(left: Sample, right: Sample, connected: Bool) -> List<List<P
 
 // The size of the largest mapping that has the known pairs, or none if there's no such mapping.
 // This reaches larger graphs than `all_mappings`, since it skips the mappings that can't be larger.
-pub fn largest_size(left: Sample, right: Sample, known: [Pair], connected: Bool) -> Int? {
+pub fn largest_size(left: Sample, right: Sample, known: [Pair], limits: Limits) -> Int? {
   var options = List<Pair>()
   for l in 0..left.nodes.size {
     for r in 0..right.nodes.size {
@@ -90,7 +90,7 @@ pub fn largest_size(left: Sample, right: Sample, known: [Pair], connected: Bool)
     }
   }
 
-  var growth = Growth { graph: left, left: all_links(left), right: all_links(right), connected }
+  var growth = Growth { graph: left, left: all_links(left), right: all_links(right), limits }
   growth.grow(known, options)
   growth.largest
 }
@@ -101,13 +101,11 @@ fn all_links(graph: Sample) -> Links {
   List.filled_by(graph.nodes.size, a => List.filled_by(graph.nodes.size, b => links(graph, a, b)))
 }
 
-type Growth { graph: Sample, left: Links, right: Links, connected: Bool, largest: Int? = none }
+type Growth { graph: Sample, left: Links, right: Links, limits: Limits, largest: Int? = none }
 
 // Each option is a pair that could be added. One at a time, they're tried and then given up.
 fn Growth.grow(edit self, pairs: [Pair], take options: List<Pair>) {
-  if pairs.size > (@largest else -1) and (not @connected or is_connected(@graph, pairs)) {
-    @largest = pairs.size
-  }
+  if pairs.size > (@largest else -1) and meets(@limits, @graph, pairs) { @largest = pairs.size }
 
   while pairs.size + options.chunks_by(pair => pair.left).size > (@largest else -1) {
     added = options.remove(options.find_where(option => @may_come_next(pairs, option)) else return)
@@ -116,7 +114,9 @@ fn Growth.grow(edit self, pairs: [Pair], take options: List<Pair>) {
 }
 
 fn Growth.may_come_next(self, pairs: [Pair], option: Pair) -> Bool {
-  not @connected or pairs.is_empty() or pairs.any(pair => @left[pair.left][option.left] != [])
+  @limits.max_pieces > 1
+    or pairs.is_empty()
+    or pairs.any(pair => @left[pair.left][option.left] != [])
 }
 
 fn Growth.go_together(self, a: Pair, b: Pair) -> Bool {
@@ -128,5 +128,11 @@ test "the two models agree" (seed: u64, connected: Bool) {
   (left, right) = (samples.small(edit rng, 5), samples.small(edit rng, 5))
   known = rng.choice(all_mappings(left, right, false)) else panic("the empty mapping is valid")
   allowed = all_mappings(left, right, connected).filter(pairs => known.all(pair => pairs.has(pair)))
-  expect largest_size(left, right, known, connected) == allowed.map(pairs => Int(pairs.size)).max()
+  expect largest_size(left, right, known, if connected { one_piece } else { no_limits })
+    == allowed.map(pairs => Int(pairs.size)).max()
+
+  limits = samples.any_limits(edit rng)
+  within = all_mappings(left, right, false)
+    .filter(pairs => known.all(pair => pairs.has(pair)) and meets(limits, left, pairs))
+  expect largest_size(left, right, known, limits) == within.map(pairs => Int(pairs.size)).max()
 }

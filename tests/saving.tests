@@ -48,6 +48,28 @@ test "a running search takes any real save, and ends up at the later of the two"
   }
 }
 
+test "with limits, pausing and restoring change no answer" (seed: u64) {
+  var rng = random.new(seed)
+  (left, right) = (samples.sparse(edit rng, 12), samples.sparse(edit rng, 12))
+  limits = samples.any_limits(edit rng)
+  known = List.filled_by(rng.below(4), node => Pair(4 * node, 4 * node))
+  fresh = samples.limited(left, right, known, limits) catch Conflict(_) {
+    samples.limited(left, right, [], limits)
+  }
+
+  var paused = copy fresh, total = 0
+  for _ in 0..25 {
+    var restored = copy fresh, unbroken = copy fresh, behind = copy paused
+    restored.restore(paused.save())
+    steps = rng.below(8)
+    total += steps
+    answer = outcome(edit paused, steps)
+    behind.restore(paused.save())
+    expect outcome(edit restored, steps) == answer and restored.save() == paused.save()
+    expect outcome(edit unbroken, total) == answer and outcome(edit behind, 0) == answer
+  }
+}
+
 fn path() -> Sample { Graph.undirected([0, 0, 0], [(0, 1, 0), (1, 2, 0)]) }
 
 fn after_one_step() -> List<u8> {
