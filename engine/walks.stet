@@ -2,7 +2,7 @@
 
 part proofs/walks
 
-import ../rules/limits { Limits, no_limits }
+import ../rules/limits { Limits, no_limits, one_piece }
 import ../rules/mappings { Pair }
 import ../rules/problems { Problem }
 import ./candidates { every_solution_is_a_candidate, is_candidate, stand_for }
@@ -18,20 +18,23 @@ import ./stages { Stage, a_dead_end_offers_just_its_pairs, capacity_is_a_bound }
 // If no more classes than this can be live, looking through them is cheaper than ranking them.
 const max_unranked = 1000
 
+const no_ceiling = Int.max_value()
+
 pub type Walk {
   pub readonly graphs: Sides,
   pub readonly limits: Limits,
   known: List<Pair>,
   classes: Classes,
-  ranking: Ranking?,
+  ranking: Ranking? = none,
   // The choices that lead from the root of the tree to here, and the pairs that they've made.
   path: List<Choice> = [],
   pairs: List<Pair> = [],
   quota: Quota,
   // The largest mapping at any dead end so far, of those that answer the problem.
   pub readonly record: List<Pair> = [],
-  // Whether a known pair is out of reach from here, which makes this a dead end.
-  is_stranded: Bool = false,
+  // No mapping that's within reach is larger than these, from the root and from here.
+  root_ceiling: Int = no_ceiling,
+  ceiling: Int = no_ceiling,
   pub readonly is_finished: Bool = false,
 }
   claim @is_valid()
@@ -63,15 +66,21 @@ fn Walk.new(take graphs: Sides, known: [Pair], limits: Limits) -> Walk {
   claim identical(result.graphs, old graphs) and result.limits == limits
 
   classes = Classes(graphs)
-  ranking: Ranking? = if classes.capacity > max_unranked {
-    Ranking(classes, limits != no_limits)
-  } else {
-    none
+  var walk = Walk {
+    graphs,
+    limits,
+    known,
+    classes,
+    quota: Quota { spare_pieces: limits.max_pieces },
   }
 
-  quota = Quota { spare_pieces: limits.max_pieces }
-  walk = Walk { graphs, limits, known, classes, ranking, quota }
   proof nothing_comes_before_the_root(walk.here())
+
+  if walk.checks_reach() { walk.root_ceiling = walk.remove_unreachable() }
+  if walk.classes.capacity > max_unranked {
+    walk.ranking = Ranking(walk.classes, limits != no_limits)
+  }
+
   walk
 }
 
@@ -93,7 +102,7 @@ pub fn Walk.upper_bound(self) -> Int {
     the_first_open_choice_bounds_all(@path, @here(), bound)
   }
 
-  bound
+  min(bound, @root_ceiling)
 }
 
 // Moves to the next node of the tree that's worth a visit.
@@ -102,7 +111,7 @@ pub fn Walk.step(edit self) {
   claim @has_tree_of(old self)
   claim if (old self).has_missed_nothing() { @has_missed_nothing() }
 
-  if not @is_stranded and @bound_here() > @record.size and @next_choice() is some(choice) {
+  if min(@ceiling, @bound_here()) > @record.size and @next_choice() is some(choice) {
     @take_next_branch(choice)
   } else if @backtrack() is some(choice) {
     @take_next_branch(choice)
@@ -230,7 +239,7 @@ fn Walk.smallest_class_from(self, start: Int) -> Int? {
 // Goes back to the latest choice that has another branch, and could still beat the record.
 fn Walk.backtrack(edit self) -> Choice? {
   spec was_thorough = not (old self).is_finished and (old self).has_missed_nothing()
-  proved require @is_stranded
+  proved require @ceiling <= @record.size
     or @here().is_dead_end()
     or @pairs.size + @classes.capacity <= @record.size
   claim if result is some(choice) { @can_take(choice) }
@@ -245,7 +254,8 @@ fn Walk.backtrack(edit self) -> Choice? {
   }
 
   if @holds_best() { @record = @usable_pairs() }
-  proof if not @is_stranded { nothing_here_is_larger(old self, @record.size) }
+  if @record.size >= @root_ceiling { return none }
+  proof if @ceiling > old @record.size { nothing_here_is_larger(old self, @record.size) }
 
   spec var end = @here()
   while @path.last() is some(choice) {
@@ -279,10 +289,10 @@ fn Walk.take_next_branch(edit self, take choice: Choice) {
   proof a_path_leads_on(@path, choice.stage, entered)
 
   // This reads both graphs, so doing it on first branches too would make a descent quadratic.
-  @is_stranded = false
+  @ceiling = no_ceiling
   is_retry = choice.branches_taken > 1
-  if is_retry and @quota.spare_pieces == 0 and @bound_here() > @record.size {
-    @remove_unreachable()
+  if is_retry and @checks_reach() and @bound_here() > @record.size {
+    @ceiling = @remove_unreachable()
     proof extending_twice(choice.stage.classes, entered.classes, @classes)
   }
 
@@ -294,16 +304,25 @@ fn Walk.take_next_branch(edit self, take choice: Choice) {
   @path.push(choice)
 }
 
-fn Walk.remove_unreachable(edit self) {
-  proved require @here().is_valid() and @quota.spare_pieces == 0
+// A connected search waits for its first pair, since existing saves rely on the steps that it
+// takes.
+fn Walk.checks_reach(self) -> Bool {
+  @limits != no_limits and (@limits != one_piece or not @pairs.is_empty())
+}
+
+// Returns the most pairs that any mapping from here can have.
+fn Walk.remove_unreachable(edit self) -> Int {
+  proved require @here().is_valid()
   claim @here().is_valid() and @classes.extends(old @classes)
   claim every limit: Int {
-    if @is_stranded or @here().is_within(limit) { (old self).here().is_within(limit) }
+    if result <= limit or @here().is_within(limit) { (old self).here().is_within(limit) }
   }
 
-  on_left = reach.remove_unreachable(@graphs, edit @classes, left, proof_only(@here()))
+  on_left =
+    reach.remove_unreachable(@graphs, @limits, edit @classes, @quota, left, proof_only(@here()))
   spec between = @classes
-  on_right = reach.remove_unreachable(@graphs, edit @classes, right, proof_only(@here()))
-  @is_stranded = on_left or on_right
+  on_right =
+    reach.remove_unreachable(@graphs, @limits, edit @classes, @quota, right, proof_only(@here()))
   proof extending_twice(old @classes, between, @classes)
+  if on_left is some(a) and on_right is some(b) { @pairs.size + min(a, b) } else { 0 }
 }

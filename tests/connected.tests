@@ -51,6 +51,18 @@ test "what lies behind an unlike node isn't hoped for" {
   expect apart.run_steps(1000) fails :impossible
 }
 
+test "known pairs that the limits put out of reach are soon found impossible" {
+  (left, right) = (polymer('S'), polymer('P'))
+  (left_and_ion, right_and_ion) =
+    (Graph(left.nodes + ['K'], left.edges), Graph(right.nodes + ['K'], right.edges))
+  known = [Pair(0, 0), Pair(101, 101)]
+  var search = each(
+    Search.with_limits(left, right, known, min_piece_size: 2),
+    Search.with_limits(left_and_ion, right_and_ion, known + [Pair(102, 102)], max_pieces: 2),
+  )
+  expect search.run_steps(1000) fails :impossible
+}
+
 test "known pairs that are already one piece are an answer at once" {
   size = each(1, 2, 49, 50, 51, 500)
   long = chain("C".repeat(size + 1))

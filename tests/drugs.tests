@@ -14,6 +14,6 @@ test "two pieces get past the first difference between cholesterol and vitamin D
 test "limits cut short the search of simvastatin and erythromycin" {
   (left, right) = (parse(Drug.simvastatin.smiles), parse(erythromycin))
   var search = Search.with_limits(left, right, max_pieces: 2, min_piece_size: 3)
-  answer = search.run_steps(200_000)
+  answer = search.run_steps(50_000)
   expect answer.pairs.size == 24 and answer.is_largest()
 }

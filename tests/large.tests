@@ -21,6 +21,18 @@ test "limits don't make a renumbered copy take more steps" {
   expect search.run_steps(2000).pairs.size == 2000
 }
 
+test "lone rooms that the limits rule out aren't hoped for" {
+  var rng = random.new(1)
+  house = floor_plan(edit rng, 2000)
+  plan = Graph(house.nodes + [0, 1, 2, 3], house.edges)
+  other = remodeled(edit rng, plan, 0)
+  var few = Search.with_limits(plan, other, max_pieces: 2)
+  var large = Search.with_limits(plan, other, min_piece_size: 2)
+  expect few.upper_bound == 2001 and few.run_steps(2001).is_largest()
+  expect large.upper_bound == 2000 and large.run_steps(2000).is_largest()
+  expect Search.with_limits(plan, other, min_piece_size: 2001).upper_bound == 0
+}
+
 test "a short run finds the core that five changes leave" {
   var rng = random.new(2)
   plan = floor_plan(edit rng, 1000)

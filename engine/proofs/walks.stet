@@ -13,7 +13,10 @@ pub spec fn is_bound(graphs: Sides, limits: Limits, limit: Int) -> Bool {
 // The walk's parts agree with each other. That's so even if it was retraced.
 spec fn Walk.is_valid(self) -> Bool {
   opaque
-  @here().is_valid() and is_path_to(@path, @here()) and are_pinned(@known, @graphs)
+  @here().is_valid()
+    and is_path_to(@path, @here())
+    and are_pinned(@known, @graphs)
+    and is_bound(@graphs, @limits, @root_ceiling)
 }
 
 // The part of the tree that it has passed holds nothing larger than its record.
@@ -24,7 +27,8 @@ pub spec fn Walk.has_missed_nothing(self) -> Bool {
       if @is_finished {
         is_bound(@graphs, @limits, limit)
       } else {
-        is_covered_up_to(@path, @here(), limit) and (not @is_stranded or ends_covered(@path, limit))
+        is_covered_up_to(@path, @here(), limit)
+          and (@ceiling > limit or @ceiling == no_ceiling or ends_covered(@path, limit))
       }
     }
   }
