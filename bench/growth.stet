@@ -53,9 +53,14 @@ fn dense(size: Size, are_linked: fn(Int, Int) -> Bool) -> Graph<Int, Int> {
 }
 
 // The seconds that it takes to map a graph to itself and restore that, for each node and edge.
-fn cost(graph: Graph<Int, Int>, known: [Pair] = []) -> F64 {
+fn cost(graph: Graph<Int, Int>, known: [Pair] = [], is_limited: Bool = false) -> F64 {
   start = Clock.monotonic()
-  var search = Search(graph, graph, known)
+  var search = if is_limited {
+    Search.with_limits(graph, graph, known, max_pieces: 2, min_piece_size: 3)
+  } else {
+    Search(graph, graph, known)
+  }
+
   var restored = copy search
   _ = search.run_steps(graph.nodes.size)
   restored.restore(search.save())
@@ -65,11 +70,11 @@ fn cost(graph: Graph<Int, Int>, known: [Pair] = []) -> F64 {
 }
 
 // The machine may have got busy since the plan was timed, so a slow run is tried again beside it.
-fn slowdown(graph: Graph<Int, Int>, known: [Pair], plan_cost: F64) -> F64 {
-  var least = cost(graph, known) / plan_cost
+fn slowdown(graph: Graph<Int, Int>, known: [Pair], is_limited: Bool, plan_cost: F64) -> F64 {
+  var least = cost(graph, known, is_limited) / plan_cost
   for _ in 0..2 {
     if least > slack {
-      least = min(least, cost(graph, known) / cost(Shape.plan.graph()))
+      least = min(least, cost(graph, known, is_limited) / cost(Shape.plan.graph()))
     }
   }
 
@@ -81,9 +86,11 @@ fn main() -> u8 {
   var code: u8 = 0
   for shape in Shape.all {
     graph = shape.graph()
-    for count in [0, 1, graph.nodes.size / 4] {
-      factor = slowdown(graph, List.filled_by(count, at => Pair(4 * at, 4 * at)), plan_cost)
-      Console.print("{shape}, {count} known: {factor.to_fixed(1)} times a floor plan")
+    for (count, is_limited) in [(0, false), (1, false), (graph.nodes.size / 4, false), (0, true)] {
+      known = List.filled_by(count, at => Pair(4 * at, 4 * at))
+      factor = slowdown(graph, known, is_limited, plan_cost)
+      options = if is_limited { "with limits" } else { "{count} known" }
+      Console.print("{shape}, {options}: {factor.to_fixed(1)} times a floor plan")
       if factor > slack { code = 1 }
     }
   }

@@ -1,8 +1,9 @@
 // Times the search on molecules, on dense random graphs, and on large graphs that share a core.
 
 import random { Rng }
-import subgraph { Edge, Graph, Search }
+import subgraph { Answer, Edge, Graph, Search }
 import ../demo/molecules { Molecule }
+import ./drugs { Drug, erythromycin }
 import ./plans { floor_plan, remodeled }
 
 const time_limit = 3s
@@ -12,6 +13,14 @@ table Drugs  | left: Str                                | right: Str {
   steroids   | "CC12CCC3C(C1CCC2O)CCC4=CC(=O)CCC34C"    | "CC(C)CCCC(C)C1CCC2C1(CCC3C2CC=C4C3(CCC(C4)O)C)C"
   taxanes    | "CC1=C2C(C(=O)C3(C(CC4C(C3C(C(C2(C)C)(CC1OC(=O)C(C(c5ccccc5)NC(=O)c6ccccc6)O)O)OC(=O)c7ccccc7)(CO4)OC(=O)C)O)C)OC(=O)C" | "CC1=C2C(C(=O)C3(C(CC4C(C3C(C(C2(C)C)(CC1OC(=O)C(C(c5ccccc5)NC(=O)OC(C)(C)C)O)O)OC(=O)c6ccccc6)(CO4)OC(=O)C)O)C)O"
   macrolides | "CCC1C(C(C(C(=O)C(CC(C(C(C(C(C(=O)O1)C)OC2CC(C(C(O2)C)O)(C)OC)C)OC3C(C(CC(O3)C)N(C)C)O)(C)O)C)C)O)(C)O" | "CCC1C(C(C(N(CC(CC(C(C(C(C(C(=O)O1)C)OC2CC(C(C(O2)C)O)(C)OC)C)OC3C(C(CC(O3)C)N(C)C)O)(C)O)C)C)C)O)(C)O"
+}
+
+table Setting         | max_pieces: Int? | min_piece_size: Int {
+  connected           | 1                | 1
+  no_limits           | none             | 1
+  two_pieces_of_three | 2                | 3
+  three_pieces        | 3                | 1
+  pieces_of_three     | none             | 3
 }
 
 fn with_hydrogens(molecule: Molecule) -> Molecule {
@@ -50,28 +59,58 @@ fn dense(edit rng: Rng, size: Size) -> Graph<Int, Int> {
   Graph.undirected(List.filled(size, 0), edges)
 }
 
+fn timed_run<N: Key + Copy + Owned, E: Key + Copy + Owned>(
+  left: Graph<N, E>,
+  right: Graph<N, E>,
+  setting: Setting,
+) -> (Answer, Duration) {
+  start = Clock.monotonic()
+  var search =
+    Search.with_limits(left, right, [], false, setting.max_pieces, setting.min_piece_size)
+  answer = search.run_until(() => Clock.monotonic() - start > time_limit)
+  (answer, Clock.monotonic() - start)
+}
+
 fn time<N: Key + Copy + Owned, E: Key + Copy + Owned>(
   name: Str,
   left: Graph<N, E>,
   right: Graph<N, E>,
 ) {
   var line = "{name}, {left.nodes.size} and {right.nodes.size} nodes".pad_end(44)
-  for connected in [true, false] {
-    start = Clock.monotonic()
-    var search = Search(left, right, connected: connected)
-    answer = search.run_until(() => Clock.monotonic() - start > time_limit)
-    line += "{answer.pairs.size} <= {answer.upper_bound} in {Clock.monotonic() - start}".pad_end(34)
+  for setting in Setting.all {
+    (answer, taken) = timed_run(left, right, setting)
+    line += "{answer.pairs.size} <= {answer.upper_bound} in {taken}".pad_end(34)
   }
 
   Console.print(line)
 }
 
+fn time_every_two_drugs() {
+  all = Drug.all.map(drug => molecules.parse(drug.smiles))
+  var columns = List<List<Duration>>()
+  for setting in Setting.all {
+    var times = List<Duration>()
+    for at, left in all {
+      for right in all[..at] { times.push(timed_run(left, right, setting).1) }
+    }
+
+    columns.push(times.sorted())
+  }
+
+  for percentile in [50, 90, 100] {
+    cells = columns.map(times => "{times[(times.size - 1) * percentile / 100]}".pad_end(34))
+    Console.print("every two drugs, percentile {percentile}".pad_end(44) + cells.join(""))
+  }
+}
+
 fn main() {
-  Console.print("".pad_end(44) + "connected".pad_end(34) + "in any number of pieces")
-  for drugs in Drugs.all {
-    (left, right) = (molecules.parse(drugs.left), molecules.parse(drugs.right))
-    time(drugs.name, left, right)
-    time("{drugs.name} with H", with_hydrogens(left), with_hydrogens(right))
+  Console.print("".pad_end(44) + Setting.all.map(setting => setting.name.pad_end(34)).join(""))
+  time_every_two_drugs()
+  time("unrelated drugs", molecules.parse(Drug.simvastatin.smiles), molecules.parse(erythromycin))
+  for related in Drugs.all {
+    (left, right) = (molecules.parse(related.left), molecules.parse(related.right))
+    time(related.name, left, right)
+    time("{related.name} with H", with_hydrogens(left), with_hydrogens(right))
   }
 
   var rng = random.new(1)

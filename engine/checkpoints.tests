@@ -59,6 +59,32 @@ test "this version takes the steps that it always has" {
   expect codec.hex(hash.digest().be_bytes()) == recorded_digest(tree_version, inputs)
 }
 
+table recorded_digest_with_limits(version: Int) -> Str {
+  1 => "225ae09704b4dcc2"
+  _ => "not recorded"
+}
+
+test "with limits too, this version takes the steps that it always has" {
+  set_time_limit(120s)
+  var rng = random.new(1), hash = Xxh64()
+  for inputs in Inputs.all {
+    for _ in 0..12 {
+      (left, right) = inputs.draw(edit rng)
+      var unpinned = Search(left, right)
+      var pairs = unpinned.run_steps(30).pairs
+      rng.shuffle(edit pairs)
+      for known_count in [0, 3] {
+        search =
+          samples.limited(left, right, pairs.first_items(known_count), samples.any_limits(edit rng))
+        hash.add(search.save())
+        add_steps(edit hash, search)
+      }
+    }
+  }
+
+  expect codec.hex(hash.digest().be_bytes()) == recorded_digest_with_limits(tree_version)
+}
+
 // A path only counts branches, so the mappings that it leads to go in too.
 fn add_steps(edit hash: Xxh64, take search: Search<Int, Int>) {
   for steps in 0..30 {
