@@ -4,7 +4,7 @@
 import ../rules/limits { Limits }
 import ../rules/mappings { Pair }
 import ../rules/problems { Problem }
-import ./colorings { keep_limits }
+import ./colorings { Coloring, keep_limits, links_keep_the_limits_that_edges_meet }
 import ./links { label_to }
 import ./numbering { Node, are_numbers_of, have_equal_numbers, is_linked, is_well_formed }
 import ./sides { Sides, are_valid, left, right }
@@ -69,6 +69,8 @@ pub proof fn every_solution_is_a_candidate<N: Key + Copy + Owned, E: Key + Copy 
   prove every pair in known { pairs.has(pair) }
 
   prove have_all_pins(graphs, pairs)
+
+  links_keep_the_limits_that_edges_meet(problem.limits(), problem.left, graphs[left].nodes, pairs)
 }
 
 // The same mapping, but with two nodes of one side in each other's place.
@@ -124,6 +126,8 @@ pub proof fn swapping_twins_gives_a_candidate(
 
   prove have_equal_numbers(graphs[left].nodes, graphs[right].nodes, other)
   prove have_all_pins(graphs, other)
+  equal_links_join_alike(graphs[left].nodes, pairs, other)
+  prove keep_limits(graphs[left].nodes, limits, other)
 }
 
 pub spec fn have_same_links(nodes: [Node], pairs: [Pair], other: [Pair]) -> Bool {
@@ -131,5 +135,12 @@ pub spec fn have_same_links(nodes: [Node], pairs: [Pair], other: [Pair]) -> Bool
     every j, b in pairs {
       is_linked(nodes, a.left, b.left) == is_linked(nodes, other[i].left, other[j].left)
     }
+  }
+}
+
+pub proof fn equal_links_join_alike(nodes: [Node], pairs: [Pair], other: [Pair]) {
+  require have_same_links(nodes, pairs, other)
+  claim every coloring: Coloring {
+    if coloring.splits_no_piece(nodes, other) { coloring.splits_no_piece(nodes, pairs) }
   }
 }

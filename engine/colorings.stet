@@ -1,6 +1,13 @@
 // What the limits on pieces mean, in terms of the numbered graphs. This is all proof.
 
-import ../rules/limits { Limits }
+part proofs/colorings
+
+import ../rules/connectivity { are_joined, is_cut_off }
+import ../rules/graphs { Edge, Graph }
+import ../rules/limits {
+  Limits, counting_by_position, each_piece_has_a_lowest_node, is_lowest_of_a_piece, lowest_in_piece,
+  piece_size,
+}
 import ../rules/mappings { Pair }
 import ./numbering { Node, is_linked }
 

@@ -1,5 +1,7 @@
 // Groups the nodes of one side that are still in play, by which are joined through such nodes.
 
+part proofs/islands
+
 import ./classes { Classes }
 import ./numbering { is_linked }
 import ./sides { Side, nodes_of }
@@ -19,6 +21,17 @@ internal fn Islands.new(graph: Side, classes: Classes, side: Int) -> Islands {
 
   var island_of = List.filled(graph.node_count, out_of_play), pending = List<Int>()
   for node, class in classes.class_of[side] {
+    invariant island_of.size == graph.node_count
+    invariant every other, island in island_of {
+      if other < node {
+        is_placed(classes, classes.class_of[side][other], island, 1)
+      } else {
+        island == out_of_play
+      }
+    }
+
+    invariant every other: Int { pending.has(other) == (island_of.get(other) == mainland) }
+
     if not classes.live.has(class) { continue }
     if class >= classes.first_adjacent {
       island_of[node] = mainland
@@ -31,6 +44,14 @@ internal fn Islands.new(graph: Side, classes: Classes, side: Int) -> Islands {
   flood(graph, mainland, edit island_of, edit pending)
   var count = 1
   for node in 0..graph.node_count {
+    invariant island_of.size == graph.node_count and 1 <= count <= node + 1
+    invariant every other, island in island_of {
+      is_placed(classes, classes.class_of[side][other], island, count)
+        and (other >= node or island != not_reached)
+    }
+
+    invariant are_explored(graph, island_of, [])
+
     if island_of[node] != not_reached { continue }
     island_of[node] = count
     pending.push(node)
@@ -44,40 +65,65 @@ internal fn Islands.new(graph: Side, classes: Classes, side: Int) -> Islands {
 
 // Spreads an island from the pending nodes to all that they reach.
 fn flood(graph: Side, island: Int, edit island_of: List<Int>, edit pending: List<Int>) {
+  proved require graph.is_valid() and island >= mainland and are_explored(graph, island_of, pending)
+  proved require every node in pending { island_of.get(node) == island }
+  claim pending.is_empty()
+    and are_explored(graph, island_of, [])
+    and has_spread(old island_of, island_of, island)
+
   while pending.pop() is some(node) {
-    for group in graph.by_link[node] {
-      for next in graph.nodes_in(group) {
-        if island_of[next] > island {
-          island_of[next] = island
-          pending.push(next)
-        }
-      }
-    }
+    invariant are_explored(graph, island_of, pending)
+      and has_spread(old island_of, island_of, island)
+    invariant every other in pending { island_of.get(other) == island }
+
+    spec (earlier, waiting) = (island_of, pending)
+    explore(graph, node, island, edit island_of, edit pending)
+    proof exploring_undoes_nothing(graph, node, island, earlier, waiting, island_of, pending)
   }
 }
 
+// Adds a node's neighbors to its island, and makes them pending, unless they've been reached.
+fn explore(
+  graph: Side,
+  node: Int,
+  island: Int,
+  edit island_of: List<Int>,
+  edit pending: List<Int>,
+) {
+  proved require graph.is_valid()
+  claim leads_no_higher(graph, island_of, node, island)
+    and loses_none(old island_of, old pending, island_of, pending, island)
+
+  for at, group in graph.by_link[node] {
+    neighbors = graph.nodes_in(group)
+    for i, next in neighbors {
+      invariant loses_none(old island_of, old pending, island_of, pending, island)
+      invariant every done in graph.by_link[node][..at] {
+        are_reached(island_of, nodes_of(graph.members, done), island)
+      }
+
+      invariant are_reached(island_of, neighbors[..i], island)
+
+      if island_of[next] > island {
+        island_of[next] = island
+        pending.push(next)
+      }
+    }
+  }
+
+  proof each_neighbor_has_a_group(graph, node)
+}
+
 fn sizes_of(island_of: [Int], count: Size) -> List<Int> {
+  claim result.size == count and every island, size in result { size == island_of.count_of(island) }
+
   var sizes = List.filled(count, 0)
-  for island in island_of {
+  for at, island in island_of {
+    invariant sizes.size == count
+      and every other, size in sizes { size == island_of[..at].count_of(other) }
+
     if island != out_of_play { sizes[island] += 1 }
   }
 
   sizes
-}
-
-pub spec fn Islands.fit(self, graph: Side, classes: Classes, side: Int) -> Bool {
-  0 <= side < 2
-    and @sizes.size >= 1
-    and @island_of.size == classes.class_of[side].size
-    and (every island, size in @sizes { size == @island_of.count_of(island) })
-    and (every node, class in classes.class_of[side] {
-      @island_of[node] < @sizes.size
-        and (@island_of[node] >= mainland) == classes.live.has(class)
-        and (@island_of[node] <= mainland or class < classes.first_adjacent)
-    })
-    and every node, own in @island_of {
-      every other, island in @island_of {
-        if is_linked(graph.nodes, node, other) { island <= own }
-      }
-    }
 }

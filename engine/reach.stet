@@ -1,13 +1,21 @@
 // A piece can only grow through nodes that are still in play. Once one is gone, what lies behind it
 // is an island, which only a new piece can use. So the limits may put it out of reach.
 
+part proofs/reach
+
 import ../rules/limits { Limits }
 import ../rules/mappings { Pair }
-import ./classes { Classes, extending_twice }
+import ./candidates { have_all_pins, have_node, node_of, repeat_no_node }
+import ./classes {
+  Classes, a_class_holds_no_more, extending_twice, live_classes_have_two_sides,
+  no_more_pairs_than_capacity,
+}
+import ./colorings { each_color_counts, used }
 import ./islands { Islands, mainland }
+import ./numbering { is_linked }
 import ./quotas { Quota }
-import ./sides { Side, Sides }
-import ./stages { Stage }
+import ./sides { Sides, left, right }
+import ./stages { Stage, an_offer_has_few_large_colors, other_nodes_can_go }
 
 // Takes the unreachable nodes of one side out of play. Returns the most pairs that could still be
 // made, or none if the known pairs can't all be reached, so that no mapping is left.
@@ -31,11 +39,20 @@ internal fn remove_unreachable(
   }
 
   // This is the usual case in a dense graph.
-  if classes.live.iter().all(class => class >= classes.first_adjacent) { return classes.capacity }
+  if classes.live.iter().all(class => class >= classes.first_adjacent) {
+    proof no_offer_exceeds_the_capacity(stage)
+    return classes.capacity
+  }
 
   islands = Islands(graphs[side], classes, side)
   var pinned_islands = Set<Int>(), is_stranded = false
   for node, island in islands.island_of {
+    invariant classes.fit(graphs)
+      and classes.extends(old classes)
+      and only_lose_unusable(stage, classes, side, islands)
+    invariant every pinned in pinned_islands { has_a_pin(stage, side, islands, pinned) }
+    invariant if is_stranded { are_too_much(stage, islands, pinned_islands.keys()) }
+
     if island <= mainland { continue }
     is_reachable = quota.spare_pieces > 0 and islands.sizes[island] >= limits.min_piece_size
     if graphs[side].is_pinned[node] {
@@ -48,14 +65,25 @@ internal fn remove_unreachable(
     }
   }
 
+  prove every pairs: List<Pair> {
+    if stage.offers(pairs) { not is_stranded and Stage { ..stage, classes }.offers(pairs) }
+  } by {
+    only_usable_islands_are_reached(stage, side, islands, pairs)
+    every_pin_is_reached(stage, side, islands, pairs, pinned_islands.keys())
+    other_nodes_can_go(stage, classes, pairs)
+  }
+
   if is_stranded { return none }
-  islands.sizes[mainland] + room_for(quota.spare_pieces, islands.sizes[1..])
+
+  // This adds up the mainland and the largest islands, with one for each spare piece.
+  cutoff = cutoff_for(quota.spare_pieces, islands.sizes[1..])
+  proof any_cutoff_gives_a_bound(stage, side, islands, cutoff)
+  islands.sizes[mainland]
+    + quota.spare_pieces * cutoff
+    + islands.sizes[1..].sum(size => max(size - cutoff, 0))
 }
 
-// The total size of the largest islands, with one for each piece. It's added up from a cutoff,
-// since that gives a bound whatever the cutoff is.
-fn room_for(pieces: Int, sizes: [Int]) -> Int {
-  if pieces == 0 { return 0 }
-  cutoff = if pieces < sizes.size { sizes.sorted()[sizes.size - pieces] } else { 0 }
-  pieces * cutoff + sizes.sum(size => max(size - cutoff, 0))
+// The size of the largest island that there's no piece for, if they're given out by size.
+fn cutoff_for(pieces: Int, sizes: [Int]) -> Size {
+  if pieces >= sizes.size { 0 } else { sizes.sorted()[sizes.size - 1 - pieces] }
 }

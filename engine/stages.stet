@@ -1,13 +1,17 @@
 // Which mappings lie under one node of the search's tree, and how large they can be. This is all
 // proof.
 
+part proofs/quotas
+
 import ../rules/limits { Limits }
 import ../rules/mappings { Pair }
 import ./candidates {
-  have_all_pins, have_node, is_candidate, swapping_twins_gives_a_candidate, with_swap,
+  equal_links_join_alike, have_all_pins, have_node, is_candidate, swapping_twins_gives_a_candidate,
+  with_swap,
 }
-import ./classes { Classes, is_next_to, no_more_pairs_than_capacity }
-import ./colorings { Coloring, used }
+import ./classes { Classes, is_next_to, live_classes_have_two_sides, no_more_pairs_than_capacity }
+import ./colorings { Coloring, each_color_counts, keep_limits, used }
+import ./numbering { is_linked }
 import ./quotas { Quota }
 import ./sides { Sides, are_valid, left, right }
 import ./twins { are_twins }
@@ -116,6 +120,8 @@ pub proof fn pairing_loses_nothing(
 
   prove every pairs: List<Pair> {
     if before.offers(pairs) and pairs.has(pair) { after.offers(pairs) }
+  } by {
+    pairing_keeps_the_quota(before, after, pairs, pair)
   }
 }
 
@@ -129,6 +135,8 @@ pub proof fn other_nodes_can_go(before: Stage, classes: Classes, pairs: [Pair]) 
   }
 
   claim after.offers(pairs)
+
+  more_pairs_keep_the_quota(before, after, pairs)
 }
 
 // Twins that are both in one class.
@@ -152,6 +160,13 @@ proof fn a_swap_is_offered(stage: Stage, pairs: [Pair], side: Int, a: Size, b: S
       and stage.classes.allow(other[at]) == stage.classes.allow(pair)
       and stage.classes.allow_next(other[at]) == stage.classes.allow_next(pair)
   }
+
+  equal_links_join_alike(stage.graphs[left].nodes, pairs, other)
+  prove every coloring: Coloring {
+    if stage.is_coloring_of(other, coloring) { stage.is_coloring_of(pairs, coloring) }
+  }
+
+  prove stage.has_quota_kept_by(other)
 }
 
 pub proof fn a_partners_twin_does_no_better(stage: Stage, tried: Pair, twin: Size, limit: Int) {
@@ -235,6 +250,10 @@ pub proof fn a_dead_end_offers_just_its_pairs(stage: Stage, pairs: [Pair]) {
       stage.classes.live.has(stage.classes.class_of[left][pair.left])
     }
   }
+
+  no_more_pairs_than_capacity(stage.classes, pairs)
+  enough_pairs_are_offered(stage, pairs)
+  if stage.is_between_pieces() { more_pairs_need_a_new_piece(stage, pairs) }
 
   prove every at, node in stage.graphs[left].nodes {
     if node.is_pinned { have_node(pairs, left, at) }

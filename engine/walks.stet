@@ -227,6 +227,7 @@ fn Walk.smallest_class_from(self, start: Int) -> Int? {
   first = try @classes.live.first_from(start)
   var smallest = first, least = Int.max_value()
   for at in @classes.live.iter_from(first) {
+    if at < start { panic("the loop went back before its first class") }
     class = @classes.all[at]
     size = max(class.sizes[left], class.sizes[right])
     if class.is_pinned or (size == 1 and @known.is_empty()) { return at }

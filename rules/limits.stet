@@ -1,6 +1,10 @@
 // How many pieces a mapping may have, and how small they may be.
 
-import ./connectivity { are_joined, is_connected, leaders, order_and_repeats_are_ignored }
+part proofs/limits
+
+import ./connectivity {
+  are_joined, is_connected, is_cut_off, leaders, order_and_repeats_are_ignored,
+}
 import ./graphs { Graph }
 
 pub data Limits { max_pieces: Int, min_piece_size: Int }
@@ -53,6 +57,13 @@ pub fn Limits.allow<N: Key + Copy + Owned, E: Key + Copy + Owned>(
 
   if self == no_limits { return true }
   sizes = piece_sizes(graph, nodes)
+  proof each_piece_has_a_lowest_node(graph, nodes)
+  prove sizes.count(size => size > 0)
+    == range_list(0, sizes.size).count(node => is_lowest_of_a_piece(graph, nodes, node))
+  proof if @max_pieces == 1 and @are_met_by(graph, nodes) {
+    one_piece_at_most_is_connected(self, graph, nodes)
+  }
+
   sizes.count(size => size > 0) <= @max_pieces
     and sizes.all(size => size == 0 or size >= @min_piece_size)
 }
@@ -62,21 +73,47 @@ fn piece_sizes<N: Key + Copy + Owned, E: Key + Copy + Owned>(
   graph: Graph<N, E>,
   nodes: [Int],
 ) -> List<Int> {
+  claim result.size == graph.nodes.size and every node in nodes { 0 <= node < graph.nodes.size }
+  claim every node, size in result {
+    size
+      == if is_lowest_of_a_piece(graph, nodes, node) { piece_size(graph, nodes, node) } else { 0 }
+  }
+
   leader = leaders(graph, nodes)
   var followers = List.filled(leader.size, 0), sizes = List.filled(leader.size, 0)
-  for lowest in leader { followers[lowest] += 1 }
-  for node in nodes { sizes[node] = followers[node] }
+  for at, lowest in leader {
+    invariant followers.size == leader.size
+      and every node, count in followers { count == leader[..at].count_of(node) }
+
+    followers[lowest] += 1
+  }
+
+  for at, node in nodes {
+    invariant sizes.size == leader.size and every other, size in sizes {
+      size == if nodes[..at].has(other) { followers[other] } else { 0 }
+    }
+
+    sizes[node] = followers[node]
+  }
+
+  prove every node in 0..leader.size {
+    is_lowest_of_a_piece(graph, nodes, node) == (nodes.has(node) and leader[node] == node)
+  }
+
+  prove every node in 0..leader.size {
+    if leader[node] != node { leader.count_of(node) == 0 }
+  }
+
+  prove every node in 0..leader.size {
+    if leader[node] == node { leader.count_of(node) == piece_size(graph, nodes, node) }
+  } by {
+    counting_by_position(leader, node, leader.size)
+    count_same(
+      range_list(0, leader.size),
+      other => leader.get(other) == node,
+      other => are_joined(graph.edges, nodes, node, other),
+    )
+  }
+
   sizes
-}
-
-pub proof fn same_nodes_meet_the_same_limits<N: Key + Copy + Owned, E: Key + Copy + Owned>(
-  limits: Limits,
-  graph: Graph<N, E>,
-  nodes: [Int],
-  same: [Int],
-) {
-  require every node in nodes { same.has(node) }, every node in same { nodes.has(node) }
-  claim limits.are_met_by(graph, nodes) == limits.are_met_by(graph, same)
-
-  order_and_repeats_are_ignored(graph.edges, nodes, same)
 }

@@ -93,7 +93,7 @@ proof fn first_classes_hold_no_more(classes: Classes, pairs: [Pair], end: Int) {
   a_class_holds_no_more(classes.class_of[right], inside.map(pair => pair.right), last)
 }
 
-proof fn a_class_holds_no_more(class_of: [Int], nodes: [Int], class: Int) {
+pub proof fn a_class_holds_no_more(class_of: [Int], nodes: [Int], class: Int) {
   require nodes.all_distinct(node => node), every node in nodes { class_of.get(node) == class }
   decreases nodes.size
   claim nodes.size <= class_of.count_of(class)

@@ -167,9 +167,11 @@ proof fn nothing_here_is_larger(walk: Walk, record: Int) {
 
   require record >= walk.record.size
   require here.is_dead_end() or walk.pairs.size + walk.classes.capacity <= record
-  require walk.pairs.size <= record or any pair in walk.known {
-    walk.classes.class_of[left].get(pair.left) is some(class) and walk.classes.live.has(class)
-  }
+  require walk.pairs.size <= record
+    or walk.pairs.size < walk.quota.pairs_needed
+    or any pair in walk.known {
+      walk.classes.class_of[left].get(pair.left) is some(class) and walk.classes.live.has(class)
+    }
 
   claim every limit: Int {
     if limit >= record { here.is_within(limit) }
