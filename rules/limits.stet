@@ -54,10 +54,12 @@ pub fn Limits.allow<N: Key + Copy + Owned, E: Key + Copy + Owned>(
   claim result == @are_met_by(graph, nodes)
   claim if self == no_limits or (nodes.is_empty() and @max_pieces >= 0) { result }
   claim if result and @max_pieces == 1 { is_connected(graph.edges, nodes) }
+  claim if self == one_piece and is_connected(graph.edges, nodes) { result }
 
   if self == no_limits { return true }
   sizes = piece_sizes(graph, nodes)
   proof each_piece_has_a_lowest_node(graph, nodes)
+  proof if is_connected(graph.edges, nodes) { connected_nodes_are_one_piece(graph, nodes) }
   prove sizes.count(size => size > 0)
     == range_list(0, sizes.size).count(node => is_lowest_of_a_piece(graph, nodes, node))
   proof if @max_pieces == 1 and @are_met_by(graph, nodes) {

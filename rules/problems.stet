@@ -1,5 +1,6 @@
 // What a user asks for, and which mappings answer it.
 
+import ./connectivity { is_connected }
 import ./graphs { Graph }
 import ./limits { Limits, no_limits, same_nodes_meet_the_same_limits }
 import ./mappings { Pair, check_mapping, is_mapping }
@@ -60,6 +61,10 @@ pub fn Problem.accepts(self, pairs: [Pair]) -> Bool {
 
 pub fn Problem.allows_pieces_of(self, pairs: [Pair]) -> Bool {
   claim result == @has_limits_met_by(pairs)
+  claim if result and @connected {
+    is_connected(@left.edges, pairs.map(pair => pair.left))
+      and is_connected(@right.edges, pairs.map(pair => pair.right))
+  }
 
   @limits().allow(@left, pairs.map(pair => pair.left))
     and @limits().allow(@right, pairs.map(pair => pair.right))

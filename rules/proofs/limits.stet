@@ -73,6 +73,23 @@ proof fn one_piece_at_most_is_connected<N: Key + Copy + Owned, E: Key + Copy + O
   }
 }
 
+proof fn connected_nodes_are_one_piece<N: Key + Copy + Owned, E: Key + Copy + Owned>(
+  graph: Graph<N, E>,
+  nodes: [Int],
+) {
+  require is_connected(graph.edges, nodes)
+  claim one_piece.are_met_by(graph, nodes)
+
+  lowest = range_list(0, graph.nodes.size).filter(node => is_lowest_of_a_piece(graph, nodes, node))
+  if lowest.size > 1 {
+    prove 0 <= lowest[0] < lowest[1]
+      and is_lowest_of_a_piece(graph, nodes, lowest[0])
+      and is_lowest_of_a_piece(graph, nodes, lowest[1])
+  }
+
+  prove lowest.size <= 1
+}
+
 pub proof fn same_nodes_meet_the_same_limits<N: Key + Copy + Owned, E: Key + Copy + Owned>(
   limits: Limits,
   graph: Graph<N, E>,
