@@ -1,5 +1,5 @@
 import random
-import subgraph { Graph, Pair, Search }
+import subgraph { Conflict, Graph, Pair, Search }
 import ./model
 import ./samples { Sample }
 
@@ -46,6 +46,13 @@ test "a pair that's given twice counts once" {
   expect search.run_steps(0).pairs == [Pair(0, 2), Pair(2, 0)]
   expect search.run().pairs == [Pair(0, 2), Pair(1, 1), Pair(2, 0)]
 }
+
+// This wouldn't compile if a search with no limits could fail in another way.
+fn prepared(graph: Sample, known: [Pair]) -> Search<Int, Int> fails Conflict {
+  Search(graph, graph, known)
+}
+
+expect prepared(path(), [Pair(0, 3)]) fails :no_such_node(_)
 
 test "a refusal names the pairs that conflict" {
   known = [Pair(0, 0), Pair(1, 2)]

@@ -193,9 +193,14 @@ test "forged saves give no bad mapping, and no bound that's below its mapping" (
   var rng = random.new(seed)
   (left, right) = (samples.sparse(edit rng, 5), samples.sparse(edit rng, 5))
   mappings = model.all_mappings(left, right, connected: false)
-  for _ in 0..10 {
+  for round in 0..20 {
     known = some_pairs(edit rng, mappings, 2)
-    var search = Search(left, right, known, connected: rng.below(2) == 0)
+    var search = if round < 10 {
+      Search(left, right, known, connected: rng.below(2) == 0)
+    } else {
+      samples.limited(left, right, known, samples.any_limits(edit rng))
+    }
+
     for _ in 0..10 {
       forged = Checkpoint {
         ..checkpoints.decode(search.save()),
@@ -207,6 +212,7 @@ test "forged saves give no bad mapping, and no bound that's below its mapping" (
       search.restore(forged.encode()) catch :damaged {}
       answer = search.run_steps(rng.below(8)) catch :not_yet | :impossible { continue }
       expect mappings.has(answer.pairs) and answer.pairs.size <= answer.upper_bound
+      expect model.meets(search.problem.limits(), left, answer.pairs)
     }
   }
 }
