@@ -241,6 +241,7 @@ fn Search.contradicts(self, later: Walk) -> Bool {
 fn Search.record_progress(edit self) {
   claim if @walk.is_finished { @upper_bound <= (@best?.size else 0) }
 
+  // The walk's bound is on candidates, and every solution is one.
   proof its_bounds_hold_for_the_problem(@walk, @problem)
   bound = min(@upper_bound, @walk.upper_bound())
   size = @best?.size else 0

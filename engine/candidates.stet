@@ -138,7 +138,7 @@ pub spec fn have_same_links(nodes: [Node], pairs: [Pair], other: [Pair]) -> Bool
   }
 }
 
-pub proof fn equal_links_join_alike(nodes: [Node], pairs: [Pair], other: [Pair]) {
+proof fn equal_links_join_alike(nodes: [Node], pairs: [Pair], other: [Pair]) {
   require have_same_links(nodes, pairs, other)
   claim every coloring: Coloring {
     if coloring.splits_no_piece(nodes, other) { coloring.splits_no_piece(nodes, pairs) }

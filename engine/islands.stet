@@ -21,15 +21,6 @@ internal fn Islands.new(graph: Side, classes: Classes, side: Int) -> Islands {
 
   var island_of = List.filled(graph.node_count, out_of_play), pending = List<Int>()
   for node, class in classes.class_of[side] {
-    invariant island_of.size == graph.node_count
-    invariant every other, island in island_of {
-      if other < node {
-        is_placed(classes, classes.class_of[side][other], island, 1)
-      } else {
-        island == out_of_play
-      }
-    }
-
     invariant every other: Int { pending.has(other) == (island_of.get(other) == mainland) }
 
     if not classes.live.has(class) { continue }
@@ -44,13 +35,10 @@ internal fn Islands.new(graph: Side, classes: Classes, side: Int) -> Islands {
   flood(graph, mainland, edit island_of, edit pending)
   var count = 1
   for node in 0..graph.node_count {
-    invariant island_of.size == graph.node_count and 1 <= count <= node + 1
     invariant every other, island in island_of {
       is_placed(classes, classes.class_of[side][other], island, count)
         and (other >= node or island != not_reached)
     }
-
-    invariant are_explored(graph, island_of, [])
 
     if island_of[node] != not_reached { continue }
     island_of[node] = count
@@ -74,11 +62,8 @@ fn flood(graph: Side, island: Int, edit island_of: List<Int>, edit pending: List
   while pending.pop() is some(node) {
     invariant are_explored(graph, island_of, pending)
       and has_spread(old island_of, island_of, island)
-    invariant every other in pending { island_of.get(other) == island }
 
-    spec (earlier, waiting) = (island_of, pending)
     explore(graph, node, island, edit island_of, edit pending)
-    proof exploring_undoes_nothing(graph, node, island, earlier, waiting, island_of, pending)
   }
 }
 
@@ -118,10 +103,7 @@ fn sizes_of(island_of: [Int], count: Size) -> List<Int> {
   claim result.size == count and every island, size in result { size == island_of.count_of(island) }
 
   var sizes = List.filled(count, 0)
-  for at, island in island_of {
-    invariant sizes.size == count
-      and every other, size in sizes { size == island_of[..at].count_of(other) }
-
+  for island in island_of {
     if island != out_of_play { sizes[island] += 1 }
   }
 

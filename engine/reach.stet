@@ -5,7 +5,7 @@ part proofs/reach
 
 import ../rules/limits { Limits }
 import ../rules/mappings { Pair }
-import ./candidates { have_all_pins, have_node, node_of, repeat_no_node }
+import ./candidates { have_node, node_of, repeat_no_node }
 import ./classes {
   Classes, a_class_holds_no_more, extending_twice, live_classes_have_two_sides,
   no_more_pairs_than_capacity,
@@ -14,7 +14,7 @@ import ./colorings { each_color_counts, used }
 import ./islands { Islands, mainland }
 import ./numbering { is_linked }
 import ./quotas { Quota }
-import ./sides { Sides, left, right }
+import ./sides { Sides, left }
 import ./stages { Stage, an_offer_has_few_large_colors, other_nodes_can_go }
 
 // Takes the unreachable nodes of one side out of play. Returns the most pairs that could still be
@@ -50,7 +50,6 @@ internal fn remove_unreachable(
     invariant classes.fit(graphs)
       and classes.extends(old classes)
       and only_lose_unusable(stage, classes, side, islands)
-    invariant every pinned in pinned_islands { has_a_pin(stage, side, islands, pinned) }
     invariant if is_stranded { are_too_much(stage, islands, pinned_islands.keys()) }
 
     if island <= mainland { continue }

@@ -6,11 +6,10 @@ part proofs/quotas
 import ../rules/limits { Limits }
 import ../rules/mappings { Pair }
 import ./candidates {
-  equal_links_join_alike, have_all_pins, have_node, is_candidate, swapping_twins_gives_a_candidate,
-  with_swap,
+  have_all_pins, have_node, is_candidate, swapping_twins_gives_a_candidate, with_swap,
 }
 import ./classes { Classes, is_next_to, live_classes_have_two_sides, no_more_pairs_than_capacity }
-import ./colorings { Coloring, each_color_counts, keep_limits, used }
+import ./colorings { Coloring, used }
 import ./numbering { is_linked }
 import ./quotas { Quota }
 import ./sides { Sides, are_valid, left, right }
@@ -161,12 +160,9 @@ proof fn a_swap_is_offered(stage: Stage, pairs: [Pair], side: Int, a: Size, b: S
       and stage.classes.allow_next(other[at]) == stage.classes.allow_next(pair)
   }
 
-  equal_links_join_alike(stage.graphs[left].nodes, pairs, other)
   prove every coloring: Coloring {
     if stage.is_coloring_of(other, coloring) { stage.is_coloring_of(pairs, coloring) }
   }
-
-  prove stage.has_quota_kept_by(other)
 }
 
 pub proof fn a_partners_twin_does_no_better(stage: Stage, tried: Pair, twin: Size, limit: Int) {
@@ -243,12 +239,6 @@ pub proof fn a_dead_end_offers_just_its_pairs(stage: Stage, pairs: [Pair]) {
   claim pairs.size == stage.pair_count and pairs.size >= stage.quota.pairs_needed
   claim every at, node in stage.graphs[left].nodes {
     if node.is_pinned { stage.classes.class_of[left].get(at) == left }
-  }
-
-  prove every pair in pairs {
-    if stage.classes.allow(pair) {
-      stage.classes.live.has(stage.classes.class_of[left][pair.left])
-    }
   }
 
   no_more_pairs_than_capacity(stage.classes, pairs)

@@ -43,7 +43,6 @@ pub fn leaders<N: Key + Copy + Owned, E: Key + Copy + Owned>(
 
   var is_inside = List.filled(graph.nodes.size, false)
   for at, node in nodes {
-    invariant is_inside.size == graph.nodes.size
     invariant every other: Int { nodes[..at].has(other) == (is_inside.get(other) == true) }
 
     is_inside[node] = true
@@ -51,7 +50,6 @@ pub fn leaders<N: Key + Copy + Owned, E: Key + Copy + Owned>(
 
   var parents = List.filled_by(graph.nodes.size, node => Int(node))
   for at, edge in graph.edges {
-    invariant parents.size == graph.nodes.size and lead_down(parents)
     invariant every part: List<Int> {
       splits_no_tree(parents, part) == is_cut_off(graph.edges[..at], nodes, part)
     }
@@ -67,7 +65,8 @@ pub fn leaders<N: Key + Copy + Owned, E: Key + Copy + Owned>(
   } by {
     tree = range_list(0, parents.size).filter(node => parents[node] == parents[a])
     prove every node, parent in parents { tree.has(node) == (parent == parents[a]) }
-    prove splits_no_tree(parents, tree)
+
+    // No edge leaves a tree, so nodes that are joined are in the same one.
     prove is_cut_off(graph.edges, nodes, tree)
   }
 
@@ -85,7 +84,6 @@ fn unite(edit parents: List<Int>, from: Int, to: Int) {
 
   var a = from, b = to
   while parents[a] != parents[b] {
-    invariant parents.size == old parents.size and lead_down(parents)
     invariant every part: List<Int> {
       (splits_no_tree(parents, part) and part.has(a) == part.has(b))
         == (splits_no_tree(old parents, part) and part.has(from) == part.has(to))
@@ -106,15 +104,7 @@ fn flatten(edit parents: List<Int>) {
     splits_no_tree(parents, part) == splits_no_tree(old parents, part)
   }
 
-  for node in 0..parents.size {
-    invariant parents.size == old parents.size and lead_down(parents)
-    invariant every done in 0..node { parents[parents[done]] == parents[done] }
-    invariant every part: List<Int> {
-      splits_no_tree(parents, part) == splits_no_tree(old parents, part)
-    }
-
-    parents[node] = parents[parents[node]]
-  }
+  for node in 0..parents.size { parents[node] = parents[parents[node]] }
 }
 
 spec fn lead_down(parents: [Int]) -> Bool {

@@ -103,18 +103,7 @@ fn piece_sizes<N: Key + Copy + Owned, E: Key + Copy + Owned>(
   }
 
   prove every node in 0..leader.size {
-    if leader[node] != node { leader.count_of(node) == 0 }
-  }
-
-  prove every node in 0..leader.size {
     if leader[node] == node { leader.count_of(node) == piece_size(graph, nodes, node) }
-  } by {
-    counting_by_position(leader, node, leader.size)
-    count_same(
-      range_list(0, leader.size),
-      other => leader.get(other) == node,
-      other => are_joined(graph.edges, nodes, node, other),
-    )
   }
 
   sizes

@@ -19,7 +19,6 @@ pub fn pieces_of<N: Key + Copy + Owned, E: Key + Copy + Owned>(
   prove every piece in pieces {
     piece == pairs.filter(pair => are_joined(left.edges, nodes, piece[0].left, pair.left))
   } by {
-    prove piece == pairs.filter(pair => leader[pair.left] == leader[piece[0].left])
     filter_same(
       pairs,
       pair => leader[pair.left] == leader[piece[0].left],

@@ -1,4 +1,4 @@
-import subgraph { Answer, BadLimit, Conflict, Graph, Pair, Search }
+import subgraph { BadLimit, Conflict, Graph, Pair, Search }
 import ./samples { chain }
 
 fn chains(

@@ -50,7 +50,6 @@ pub proof fn links_keep_the_limits_that_edges_meet<N: Key + Copy + Owned, E: Key
       }
     }
   } by {
-    unfold coloring.splits_no_piece(nodes, pairs)
     a_piece_has_one_color(graph.edges, lefts, coloring.colors)
     no_more_colors_than_pieces(graph, lefts, coloring.colors, coloring.end)
     prove every at in 0..lefts.size {
@@ -96,20 +95,9 @@ proof fn a_piece_has_one_color<E: Key + Copy + Owned>(
     }
   } by {
     part = nodes.filter(node => color_of(nodes, colors, node) == colors[i])
-    prove every at, node in nodes { color_of(nodes, colors, node) == colors[at] }
-    prove every at, node in nodes { part.has(node) == (colors[at] == colors[i]) }
     prove every edge in edges {
       if nodes.has(edge.from) and nodes.has(edge.to) { part.has(edge.from) == part.has(edge.to) }
-    } by {
-      if nodes.find(edge.from) is some(from) and nodes.find(edge.to) is some(to) {
-        prove nodes[from] == edge.from and nodes[to] == edge.to
-        prove colors[from] == colors[to]
-        prove part.has(nodes[from]) == (colors[from] == colors[i])
-          and part.has(nodes[to]) == (colors[to] == colors[i])
-      }
     }
-
-    prove is_cut_off(edges, nodes, part)
   }
 }
 

@@ -60,21 +60,6 @@ spec fn loses_none(
     and every node, was in before { after[node] == was or pending.has(node) }
 }
 
-proof fn exploring_undoes_nothing(
-  graph: Side,
-  node: Int,
-  island: Int,
-  before: [Int],
-  was_pending: [Int],
-  after: [Int],
-  pending: [Int],
-) {
-  require are_explored(graph, before, was_pending + [node]), before.get(node) == island
-  require loses_none(before, was_pending, after, pending, island),
-    leads_no_higher(graph, after, node, island)
-  claim are_explored(graph, after, pending)
-}
-
 proof fn each_neighbor_has_a_group(graph: Side, node: Int) {
   require graph.is_valid(), 0 <= node < graph.by_link.size
   claim every other: Int {

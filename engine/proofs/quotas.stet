@@ -24,14 +24,6 @@ pub proof fn an_offer_has_few_large_colors(stage: Stage, pairs: [Pair], colors: 
 
   coloring = Coloring { colors, end }
   prove coloring.splits_no_piece(stage.graphs[left].nodes, pairs)
-  prove stage.is_coloring_of(pairs, coloring)
-  prove stage.has_quota_kept_by(pairs)
-    and keep_limits(stage.graphs[left].nodes, stage.limits, pairs)
-  prove every color in colors {
-    if color > 0 { used(colors, end) > 0 }
-  } by {
-    each_color_counts(colors, end, [color])
-  }
 }
 
 proof fn enough_pairs_are_offered(stage: Stage, pairs: [Pair]) {
@@ -52,11 +44,6 @@ proof fn finished_pieces_touch_nothing(stage: Stage, pairs: [Pair]) {
   }
 
   live_classes_have_two_sides(stage.classes)
-  prove every pair in pairs {
-    if stage.classes.allow(pair) {
-      stage.classes.live.has(stage.classes.class_of[left][pair.left])
-    }
-  }
 }
 
 proof fn more_pairs_need_a_new_piece(stage: Stage, pairs: [Pair]) {
@@ -69,7 +56,6 @@ proof fn more_pairs_need_a_new_piece(stage: Stage, pairs: [Pair]) {
   finished_pieces_touch_nothing(stage, pairs)
   colors = pairs.map(pair => if stage.classes.have_made(pair) { 0 } else { 1 })
   an_offer_has_few_large_colors(stage, pairs, colors, 2)
-  prove colors.count_of(0) == pairs.count(pair => stage.classes.have_made(pair))
   prove colors.count_of(0) + colors.count_of(1) == pairs.size
 }
 
@@ -82,10 +68,6 @@ proof fn more_pairs_keep_the_quota(before: Stage, after: Stage, pairs: [Pair]) {
   }
 
   claim after.has_quota_kept_by(pairs)
-
-  prove every coloring: Coloring {
-    if after.is_coloring_of(pairs, coloring) { before.is_coloring_of(pairs, coloring) }
-  }
 }
 
 proof fn pairing_keeps_the_quota(before: Stage, after: Stage, pairs: [Pair], pair: Pair) {
@@ -98,10 +80,7 @@ proof fn pairing_keeps_the_quota(before: Stage, after: Stage, pairs: [Pair], pai
 
   claim after.has_quota_kept_by(pairs)
 
-  if after.quota == before.quota {
-    more_pairs_keep_the_quota(before, after, pairs)
-    return
-  }
+  if after.quota == before.quota { return }
 
   prove every coloring: Coloring {
     if after.is_coloring_of(pairs, coloring) {
@@ -126,17 +105,12 @@ proof fn a_new_piece_had_its_own_color(stage: Stage, pairs: [Pair], coloring: Co
   claim used(coloring.colors, coloring.end) < stage.quota.spare_pieces
   claim coloring.colors.count_of(0) >= stage.pair_count + stage.limits.min_piece_size
 
-  unfold coloring.splits_no_piece(stage.graphs[left].nodes, pairs)
   finished_pieces_touch_nothing(stage, pairs)
   colors = coloring.colors
   raised = range_list(0, pairs.size)
     .map(at => if stage.classes.have_made(pairs[at]) { 0 } else { colors[at] + 1 })
-  prove every at, pair in pairs {
-    raised[at] == if stage.classes.have_made(pair) { 0 } else { colors[at] + 1 }
-  }
 
   an_offer_has_few_large_colors(stage, pairs, raised, coloring.end + 1)
-  prove raised.has(1)
   prove raised.count_of(0) == pairs.count(pair => stage.classes.have_made(pair))
   raising_adds_a_color(colors, raised, coloring.end)
   raising_splits_the_first_color(colors, raised)

@@ -71,12 +71,6 @@ proof fn only_unmade_pairs_are_in_play(stage: Stage, side: Int, islands: Islands
   }
 
   live_classes_have_two_sides(stage.classes)
-  prove not stage.classes.live.has(left) and not stage.classes.live.has(right)
-  prove every pair in pairs {
-    if stage.classes.allow(pair) {
-      stage.classes.live.has(stage.classes.class_of[left][pair.left])
-    }
-  }
 }
 
 proof fn the_islands_color_an_offer(stage: Stage, side: Int, islands: Islands, pairs: [Pair]) {
@@ -95,9 +89,6 @@ proof fn the_islands_color_an_offer(stage: Stage, side: Int, islands: Islands, p
     every j, b in pairs {
       if is_linked(stage.graphs[left].nodes, a.left, b.left) { colors[j] <= colors[i] }
     }
-  } by {
-    prove is_linked(stage.graphs[side].nodes, node_of(a, side), node_of(b, side))
-    cases stage.classes.have_made(a)
   }
 
   an_offer_has_few_large_colors(stage, pairs, colors, islands.sizes.size)
@@ -117,17 +108,10 @@ proof fn an_island_holds_no_more(
   only_unmade_pairs_are_in_play(stage, side, islands, pairs)
   inside = pairs.filter(pair => islands.island_of.get(node_of(pair, side)) == island)
   prove pairs.count(pair => color_of(islands, node_of(pair, side)) == island)
-      == inside.size
-        + if island == mainland {
-          pairs.count(pair => stage.classes.have_made(pair))
-        } else {
-          0
-        } by {
-    cases island == mainland
-  }
+    == inside.size
+      + if island == mainland { pairs.count(pair => stage.classes.have_made(pair)) } else { 0 }
 
   prove repeat_no_node(pairs)
-  prove repeat_no_node(inside)
   a_class_holds_no_more(islands.island_of, inside.map(pair => node_of(pair, side)), island)
 }
 
@@ -158,7 +142,6 @@ proof fn every_pin_is_reached(
   colors = colors_of(islands, side, pairs)
   the_islands_color_an_offer(stage, side, islands, pairs)
   only_usable_islands_are_reached(stage, side, islands, pairs)
-  prove have_all_pins(stage.graphs, pairs)
   prove every node in 0..islands.island_of.size {
     if stage.graphs[side].is_pinned.get(node) == true { have_node(pairs, side, node) }
   }
@@ -181,6 +164,8 @@ proof fn any_cutoff_gives_a_bound(stage: Stage, side: Int, islands: Islands, cut
     colors = colors_of(islands, side, pairs)
     the_islands_color_an_offer(stage, side, islands, pairs)
     an_island_holds_no_more(stage, side, islands, pairs, mainland)
+
+    // Each island that's used adds at most the cutoff, and whatever it has above that.
     prove every island in 1..islands.sizes.size {
       colors.count_of(island) <= islands.sizes[island]
     } by {
@@ -189,7 +174,6 @@ proof fn any_cutoff_gives_a_bound(stage: Stage, side: Int, islands: Islands, cut
 
     first_colors_hold_no_more(colors, islands.sizes, cutoff, islands.sizes.size)
     prove colors.count(color => 0 <= color < islands.sizes.size) == pairs.size
-    prove used(colors, islands.sizes.size) * cutoff <= stage.quota.spare_pieces * cutoff
   }
 }
 
@@ -205,8 +189,4 @@ proof fn first_colors_hold_no_more(colors: [Int], sizes: [Int], cutoff: Size, en
   if end == 1 { return }
   last = end - 1
   first_colors_hold_no_more(colors, sizes, cutoff, last)
-  prove colors.count(color => 0 <= color < end)
-    == colors.count(color => 0 <= color < last) + colors.count_of(last)
-  prove used(colors, end) * cutoff
-    == used(colors, last) * cutoff + if colors.has(last) { cutoff } else { 0 }
 }

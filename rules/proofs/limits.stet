@@ -40,16 +40,6 @@ pub proof fn each_piece_has_a_lowest_node<N: Key + Copy + Owned, E: Key + Copy +
   } by {
     lowest = lowest_in_piece(graph, nodes, node)
     prove nodes.has(lowest) or is_cut_off(graph.edges, nodes, [lowest])
-    prove nodes.has(lowest)
-    prove every other in 0..graph.nodes.size {
-      are_joined(graph.edges, nodes, lowest, other) == are_joined(graph.edges, nodes, node, other)
-    }
-
-    count_same(
-      range_list(0, graph.nodes.size),
-      other => are_joined(graph.edges, nodes, lowest, other),
-      other => are_joined(graph.edges, nodes, node, other),
-    )
   }
 }
 
@@ -107,10 +97,4 @@ pub proof fn same_nodes_meet_the_same_limits<N: Key + Copy + Owned, E: Key + Cop
   prove every node in 0..graph.nodes.size {
     piece_size(graph, nodes, node) == piece_size(graph, same, node)
   }
-
-  count_same(
-    range_list(0, graph.nodes.size),
-    node => is_lowest_of_a_piece(graph, nodes, node),
-    node => is_lowest_of_a_piece(graph, same, node),
-  )
 }

@@ -65,14 +65,12 @@ proof fn partners_have_an_edge_too<E: Key + Copy + Owned>(
     if edge.from == a.left and edge.to == b.left { have_edge(right, a.right, b.right) }
   } by {
     prove copies(left, Edge { ..edge, from: a.left, to: b.left }) > 0
-    prove copies(right, Edge { ..edge, from: a.right, to: b.right }) > 0
   }
 
   claim every edge in right {
     if edge.from == a.right and edge.to == b.right { have_edge(left, a.left, b.left) }
   } by {
     prove copies(right, Edge { ..edge, from: a.right, to: b.right }) > 0
-    prove copies(left, Edge { ..edge, from: a.left, to: b.left }) > 0
   }
 }
 
