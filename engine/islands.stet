@@ -13,7 +13,8 @@ const not_reached = Int.max_value()
 
 pub data Islands { island_of: List<Int>, sizes: List<Int> }
 
-internal fn Islands.new(graph: Side, classes: Classes, side: Int) -> Islands {
+// If `as_one` is true, all that's off the mainland counts as one island, which takes less time.
+internal fn Islands.new(graph: Side, classes: Classes, side: Int, as_one: Bool) -> Islands {
   proved require graph.is_valid()
     and 0 <= side < 2
     and classes.class_of[side].size == graph.node_count
@@ -33,6 +34,11 @@ internal fn Islands.new(graph: Side, classes: Classes, side: Int) -> Islands {
   }
 
   flood(graph, mainland, edit island_of, edit pending)
+  if as_one {
+    for node in 0..graph.node_count { island_of[node] = min(island_of[node], 1) }
+    return Islands { sizes: sizes_of(island_of, 2), island_of }
+  }
+
   var count = 1
   for node in 0..graph.node_count {
     invariant every other, island in island_of {
@@ -47,8 +53,7 @@ internal fn Islands.new(graph: Side, classes: Classes, side: Int) -> Islands {
     count += 1
   }
 
-  sizes = sizes_of(island_of, count)
-  Islands { island_of, sizes }
+  Islands { sizes: sizes_of(island_of, count), island_of }
 }
 
 // Spreads an island from the pending nodes to all that they reach.

@@ -44,7 +44,7 @@ internal fn remove_unreachable(
     return classes.capacity
   }
 
-  islands = Islands(graphs[side], classes, side)
+  islands = Islands(graphs[side], classes, side, as_one: quota.spare_pieces == 0)
   var pinned_islands = Set<Int>(), is_stranded = false
   for node, island in islands.island_of {
     invariant classes.fit(graphs)
