@@ -1,7 +1,7 @@
 # Notes
 
 ## Open questions about the spec
-None.
+- **May the two slow inputs that came to light with the limits stay slow too?** They're large symmetric molecules, and large graphs with more separate parts than `max_pieces`, and are now in README.md's last table of times. We assume so, since a run still stops on time with a true answer. Speeding them up would take another order of search, which would make saves unusable.
 
 ## Rules that must always hold
 1. No node has two partners.
@@ -29,4 +29,4 @@ None.
 - Saved progress fits a search with the same known pairs and limits, and the same nodes and edges in the same order. "Connected" is the same limit as one piece at most, and a least size of 1 is the same as none. Keys may be renamed, if the same ones are alike. A version that searches in another order refuses it.
 - Restoring progress that a search has already passed changes nothing.
 - Saves come only from someone trusted. They're protected against damage, and not against forgery, which could give a false bound but not an invalid mapping, or a bound that's below its own mapping. A save that's further on but contradicts what a search already knows is refused as damaged.
-- The slow inputs that README.md lists may stay slow.
+- The other slow inputs that README.md lists may stay slow.

@@ -25,6 +25,15 @@ fn main() {
   var later = Search(flat, house, known: [Pair(0, 2)], connected: true)
   later.restore(saved)
   Console.print("{later.run().pairs}")  // [(0, 2), (2, 1)]
+
+  // These chains differ in two places, which leaves pieces of three nodes, two and one.
+  links = [(0, 1, "-"), (1, 2, "-"), (2, 3, "-"), (3, 4, "-"), (4, 5, "-"), (5, 6, "-"), (6, 7, "-")]
+  left = Graph.undirected(["a", "b", "c", "X", "d", "e", "X", "f"], links)
+  right = Graph.undirected(["a", "b", "c", "Y", "d", "e", "Y", "f"], links)
+
+  // Give either limit, or both. Here each would leave out the lone "f".
+  var limited = Search.with_limits(left, right, max_pieces: 2, min_piece_size: 2)
+  Console.print("{limited.run().pieces}")  // [[(0, 0), (1, 1), (2, 2)], [(4, 4), (5, 5)]]
 }
 ```
 
@@ -36,12 +45,15 @@ demo/main.stet is a longer example, which compares two steroids.
 | `Graph.undirected(nodes, edges)`, `Graph.directed(nodes, edges)` | Builds a graph, or fails with `DanglingEdge`. Loops and parallel edges are allowed. To mix arrows and lines, pass `Edge` values to `Graph(nodes, edges)`. |
 | `graph.keyed_by(node_key, edge_key)` | Returns the same graph with other keys, to loosen what counts as alike. |
 | `Search(left, right, known: [], connected: false)` | Prepares a search. If the known pairs are inconsistent, it fails with a `Conflict` that names them. |
+| `Search.with_limits(left, right, known: [], connected: false, max_pieces: none, min_piece_size: 1)` | The same, for a mapping of at most `max_pieces` pieces, each of at least `min_piece_size` pairs. `connected` means one piece at most, whatever `max_pieces` is. If a limit is below 1, it fails with `BadLimit.max_pieces` or `BadLimit.min_piece_size`, before it looks at the known pairs. |
 | `search.run()`, `run_steps(n)`, `run_until(should_stop)` | Carries on from where the last run stopped, and returns an `Answer`. |
-| `search.save()`, `search.restore(bytes)` | Writes and reads the progress, without the graphs. Restoring fails with `Unusable` if the bytes are damaged, or come from another search. Restore only bytes that you trust, since forged ones can give a false bound. |
+| `search.save()`, `search.restore(bytes)` | Writes and reads the progress, without the graphs. Restoring fails with `Unusable` if the bytes are damaged, or come from a search with other graphs, known pairs or limits. Restore only bytes that you trust, since forged ones can give a false bound. |
 
 An `Answer` has the mapping as `pairs`, the nodes and edges that are `left_only` and `right_only`, and an `upper_bound` on the size of any mapping that meets your options. `is_largest()` says whether the mapping has reached that bound.
 
-A run can fail only if you ask for a connected mapping and give known pairs that don't form one piece. It then fails with `Unjoined.not_yet` until it has joined them up, or with `Unjoined.impossible` once it knows that it can't. You can still read `search.upper_bound`.
+It also lists the mapping's `pieces`, with or without limits. A piece is a group of mapped nodes that are joined through mapped nodes, whichever way the arrows point, and to no other mapped node. Each is given as its pairs, in order of their left nodes. The largest comes first, and pieces of one size go by their lowest left node. The empty mapping has no pieces, so it meets any limits.
+
+A run can fail only if your known pairs lie in too many pieces, or in one that's too small. It then fails with `Unjoined.not_yet` until it has joined or grown them, or with `Unjoined.impossible` once it knows that it can't. You can still read `search.upper_bound`.
 
 ## Speed
 The problem is NP-hard, so give a run a limit unless your graphs are small. Finding a good mapping is usually much quicker than ruling out a better one, and the bound may stay loose until near the end. Times vary widely among graphs of one size. These are for one core, and bench/main.stet has a sample of each kind:
@@ -54,33 +66,46 @@ The problem is NP-hard, so give a run a limit unless your graphs are small. Find
 | The same, with 5 doors changed | After 4 s, 99,950 to 99,995 pairs under a bound of 100,000 |
 | Unrelated dense graphs with no labels | About 0.2 s for 20 nodes, and seconds for 25 |
 
+With limits:
+
+| Graphs | No limits | At most 2 pieces of at least 3 | At most 3 pieces | Pieces of at least 3 |
+|-|-|-|-|-|
+| Nine in ten of 276 pairs of drugs, of 20 to 40 atoms | Under 70 ms | Under 3 ms | Under 30 ms | Under 5 ms |
+| The slowest of those pairs | Over 3 s | 0.2 s | 0.9 s | 0.2 s |
+| Simvastatin and erythromycin | Over 10 s | 20 ms | 0.2 s | 0.1 s |
+| A plan of 100,000 rooms, and a renumbered copy | About 0.5 s | The same | The same | The same |
+
 Some large inputs are slow though they look easy:
 
 | Graphs | Time |
 |-|-|
 | Very many nodes that have one key and no links among them, as in a star | Quadratic, and about 5 s for 100,000. Restoring a save from partway through takes about as long as the run did, and can't be stopped |
 | Known pairs in separate pieces of a graph, if the mapping has to be connected | Quadratic, and about 2 s to find it `impossible` for 10,000 nodes |
+| Large related molecules with many symmetric groups, if the limits rule out their scraps | May take far longer than with no limits. Two taxanes with their hydrogens, of about 110 atoms, take under 5 ms connected or with no limits, and over 3 s with any limits in the table above |
+| A large graph that has more separate parts than the mapping may have pieces | May not finish, since the search can start in a smaller part. If it has to be connected, it's also slow to rule the other parts out |
 | A large grid or balanced tree with one key, and a renumbered copy | May not finish, since nodes look the same for as far as the search looks |
 
-The search is McSplit's branch and bound (engine/). It also skips interchangeable nodes, drops those that a connected mapping can no longer reach, and tries the most similar partner first.
+The search is McSplit's branch and bound (engine/). It also skips interchangeable nodes and tries the most similar partner first. With limits, it finishes each piece before it starts the next, drops the nodes that no piece can use any more, and counts only as many separate groups of nodes toward the bound as it has pieces to spare.
 
 ## What's proved
 The proofs are checked for graphs with Int keys, and for the ways of stopping that this package itself uses. They're about calls that return, so they don't say that a search ends, or that it never panics.
-- **No mapping that meets your options is larger than the upper bound.** So if `is_largest()` is true, the mapping is a largest one. `run()` always gives such an answer, or fails with `impossible`. Known pairs are called impossible only if no connected mapping has them all. This covers the real search with all of its shortcuts, however it's paused. **It stops at `restore`,** which believes what the bytes say has been searched already.
+- **No mapping that meets your options is larger than the upper bound.** So if `is_largest()` is true, the mapping is a largest one. `run()` always gives such an answer, or fails with `impossible`. Known pairs are called impossible only if no mapping within your limits has them all. This covers the real search with all of its shortcuts, however it's paused. **It stops at `restore`,** which believes what the bytes say has been searched already.
 - `Search` refuses known pairs exactly when they aren't a valid mapping. In a valid mapping, no node has two partners, partners have equal keys, and any two mapped nodes have as many edges of each key and direction between them as their partners do.
 - A refusal's `Conflict` names only pairs that you gave, and they have the fault that it says.
-- A run never fails unless you asked for a connected mapping and your known pairs lie apart.
+- `Search.with_limits` fails with `BadLimit` exactly when a limit is below 1, and names such a limit. Otherwise it treats known pairs as `Search` does.
+- A run never fails unless your known pairs lie in too many pieces, or in one that's too small.
+- The pieces that an answer lists are exactly those of its mapping, in both graphs, each once and in the order above.
 - No run or restore shrinks a search's best mapping, or raises its upper bound. A restore that fails changes nothing.
 - What's left over is exactly the nodes that aren't mapped, and the edges that touch them, each once and in order.
 - `Graph`, `Graph.undirected` and `Graph.directed` keep just the nodes and edges that you gave, and fail exactly when an edge names a missing node. The failure names such an edge.
 - `keyed_by` keeps the number of nodes, and each edge's position, ends and direction.
 
 **Checked at run time,** where a failure would panic:
-- Every mapping that you get is valid, has all your known pairs, and is connected if you asked for that. The check is proved to pass exactly the good mappings.
+- Every mapping that you get is valid, has all your known pairs, and meets your limits on pieces in both graphs, so it's connected if you asked for that. The check is proved to pass exactly the good mappings.
 - No mapping is larger than the bound that comes with it, even after a restore.
 
 **Only tested:**
-- A search ends, and those checks never fail. The tests compare it with two plain models on graphs of up to 16 nodes, and with a search of the same graphs swapped and renumbered, up to 80.
+- A search ends, and those checks never fail. The tests compare it with two plain models on graphs of up to 16 nodes, and with a search of the same graphs swapped and renumbered, up to 80 (30 with limits).
 - After a restore, the bound is still true, a finished search has a largest mapping, and `impossible` is right.
 - A search that's paused, or saved and restored into a new one, gives the same answers as an unbroken run.
 - A save is refused if it's damaged, or comes from other graphs or options. Both rest on 64-bit hashes.
@@ -94,9 +119,10 @@ These files in engine/ each prove one step. The longer ones keep their lemmas in
 | Files | What they prove |
 |-|-|
 | links, numbering, sides | Numbering the keys and grouping the nodes rules out no valid mapping. |
+| colorings | If each piece of a mapping gets one color, the colors are as few and as large as the limits say that pieces are. |
 | twins, candidates | Every mapping that meets the options is a *candidate*, and swapping two twins in a candidate gives another. |
 | classes, matching | Nodes that could still pair up share a class, the counts are exact, and undoing restores them. |
-| stages | No candidate under a node of the tree has more than that node's pairs plus its classes' capacity. |
-| reach | No connected candidate has a node that's dropped as unreachable. |
+| stages | No candidate under a node of the tree has more than that node's pairs plus its classes' capacity, and counting the pieces as they're started rules out none. |
+| islands, reach | No candidate has a node that's dropped as unreachable, or more pairs than fit on the islands that it has pieces for. |
 | choices | A choice's branches skip a candidate only if they've covered one as large. |
 | walks | After every step, no candidate is larger than the upper bound. |

@@ -12,6 +12,7 @@ pub data Limits { max_pieces: Int, min_piece_size: Int }
 pub const no_limits = Limits { max_pieces: Int.max_value(), min_piece_size: 1 }
 pub const one_piece = Limits { max_pieces: 1, min_piece_size: 1 }
 
+// The pieces are counted by their lowest nodes.
 pub spec fn Limits.are_met_by<N: Key + Copy + Owned, E: Key + Copy + Owned>(
   self,
   graph: Graph<N, E>,
