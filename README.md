@@ -27,7 +27,7 @@ fn main() {
   Console.print("{later.run().pairs}")  // [(0, 2), (2, 1)]
 
   // These chains differ in two places, which leaves pieces of three nodes, two and one.
-  links = [(0, 1, "-"), (1, 2, "-"), (2, 3, "-"), (3, 4, "-"), (4, 5, "-"), (5, 6, "-"), (6, 7, "-")]
+  links = [(0, 1, 1), (1, 2, 1), (2, 3, 1), (3, 4, 1), (4, 5, 1), (5, 6, 1), (6, 7, 1)]
   left = Graph.undirected(["a", "b", "c", "X", "d", "e", "X", "f"], links)
   right = Graph.undirected(["a", "b", "c", "Y", "d", "e", "Y", "f"], links)
 
