@@ -87,6 +87,7 @@ fn main() -> u8 {
   for shape in Shape.all {
     graph = shape.graph()
     for (count, is_limited) in [(0, false), (1, false), (graph.nodes.size / 4, false), (0, true)] {
+      if is_limited and shape is not :plan { continue }
       known = List.filled_by(count, at => Pair(4 * at, 4 * at))
       factor = slowdown(graph, known, is_limited, plan_cost)
       options = if is_limited { "with limits" } else { "{count} known" }
