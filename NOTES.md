@@ -1,7 +1,7 @@
 # Notes
 
 ## Open questions about the spec
-- **May the two slow inputs that came to light with the limits stay slow too?** They're large symmetric molecules, and large graphs with more separate parts than `max_pieces`, and are now in README.md's last table of times. We assume so, since a run still stops on time with a true answer. Speeding them up would take another order of search, which would make saves unusable.
+- **What should an offer do if it's smaller than the search's best mapping?** The ticket says that the search takes an offer as its best so far, but SPEC.md says that resuming never shrinks the best mapping (rule 6). We keep that rule: such an offer is checked like any other, and if it's good it doesn't fail, but changes nothing.
 
 ## Rules that must always hold
 1. No node has two partners.
@@ -12,6 +12,9 @@
 6. Resuming never shrinks the best mapping or raises the upper bound.
 7. What's left over is exactly what the mapping doesn't cover.
 8. The pieces that an answer lists are exactly those of its mapping, in both graphs.
+9. Whatever I offer, every answer is a valid mapping that has my known pairs and meets my limits.
+10. An offer never changes the size that a finished search finds.
+11. A refused offer changes nothing.
 
 ## Other rules
 - A mapping's size is its number of nodes. Edges don't break ties.
@@ -20,13 +23,15 @@
 - Pieces are listed largest first, and then by their lowest left node. Each has its pairs in order of their left nodes.
 - A limit below 1 is refused before the known pairs are looked at, even in a connected search. If both limits are wrong, the failure names the number of pieces.
 - Known pairs may lie in too many pieces, or in one that's too small. A run fails with `not_yet` until the search has joined or grown them, and with `impossible` if it can't.
-- If several mappings are largest, the choice among them is arbitrary, but the same input always gives the same one, however the search is paused.
-- A known pair that's given twice counts once.
+- If several mappings are largest, and none of them was offered, the choice among them is arbitrary, but the same input always gives the same one, however the search is paused.
+- An offer that's as large as the best mapping replaces it, even in a finished search. Runs and restores replace the best mapping only with a larger one.
+- An offer is refused for the first of these: a conflict among its pairs, a missing known pair (the one with the lowest left node is named), and the limits.
+- A known or offered pair that's given twice counts once.
 - A node's loops have to be like its partner's. An undirected edge is never like an arrow, or two opposite arrows.
 - The empty mapping has no pieces, so it meets any limits.
 - A limit of zero steps or fewer takes no step, and returns the answer so far.
 - Once known pairs are found impossible, the upper bound is 0.
-- Saved progress fits a search with the same known pairs and limits, and the same nodes and edges in the same order. "Connected" is the same limit as one piece at most, and a least size of 1 is the same as none. Keys may be renamed, if the same ones are alike. A version that searches in another order refuses it.
-- Restoring progress that a search has already passed changes nothing.
-- Saves come only from someone trusted. They're protected against damage, and not against forgery, which could give a false bound but not an invalid mapping, or a bound that's below its own mapping. A save that's further on but contradicts what a search already knows is refused as damaged.
-- The other slow inputs that README.md lists may stay slow.
+- Saved progress fits a search with the same known pairs and limits, and the same nodes and edges in the same order. "Connected" is the same limit as one piece at most, and a least size of 1 is the same as none. Keys may be renamed, if the same ones are alike. Offers have no bearing on it. A version that searches in another order refuses it.
+- A save has the best mapping in it, even if that was offered. Restoring progress that a search has already passed changes nothing, except that the search takes the save's mapping if that's larger than its own.
+- Saves come only from someone trusted. They're protected against damage, and not against forgery, which could give a false bound but not an invalid mapping, or a bound that's below its own mapping. A save that's further on but has less than the search's own runs have found is refused as damaged. So is one that would leave a mapping above either's bound. An offer that's larger than a forged save's false bound is refused, since the bound can't rise.
+- The slow inputs that README.md lists may stay slow.
