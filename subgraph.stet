@@ -60,6 +60,22 @@ Unjoined is Shown {
   }
 }
 
+// Why an offer is refused, though its pairs are consistent.
+pub type BadOffer =
+  | lacks_known_pair(Pair)  // Of those that it lacks, this has the lowest left node.
+  | outside_limits
+  | above_bound  // Only a forged save can make the bound false.
+
+BadOffer is Shown {
+  fn text(self) -> Text {
+    match self {
+      :lacks_known_pair(pair) => "the offer lacks the known pair {pair}"
+      :outside_limits => "the offer has too many pieces, or a piece that's too small"
+      :above_bound => "the offer is larger than the upper bound, so a restored save was false"
+    }
+  }
+}
+
 // A search of two graphs, and how far it has got. Each run resumes where the last one stopped.
 pub type Search<N: Key + Copy + Owned, E: Key + Copy + Owned> {
   pub readonly problem: Problem<N, E>,
@@ -174,6 +190,22 @@ fn in_order(pairs: [Pair]) -> List<Pair> {
   }
 
   Set.of(pairs).keys().sorted_by(pair => pair.left)
+}
+
+// Takes a mapping as the best so far, unless the search has a larger one. Later runs look only for
+// larger mappings, which needn't have any of its pairs.
+pub fn Search.offer(edit self, pairs: [Pair]) fails Conflict | BadOffer {
+  check_mapping(@problem.left, @problem.right, pairs)
+  present = Set.of(pairs)
+  missing = @problem.known.filter(pair => not present.has(pair))
+  if missing.min_by(pair => pair.left) is some(pair) { fail BadOffer.lacks_known_pair(pair) }
+  if not @problem.allows_pieces_of(pairs) { fail BadOffer.outside_limits }
+
+  mapping = in_order(pairs)
+  if mapping.size > @upper_bound { fail BadOffer.above_bound }
+  if mapping.size < (@best?.size else 0) { return }
+  @walk.adopt(mapping)
+  @best = mapping
 }
 
 // Searches to the end. The problem is NP-hard, so on large graphs that may take too long.

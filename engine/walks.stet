@@ -30,7 +30,7 @@ pub type Walk {
   path: List<Choice> = [],
   pairs: List<Pair> = [],
   quota: Quota,
-  // The largest mapping at any dead end so far, of those that answer the problem.
+  // The largest mapping that answers the problem, of those offered or at any dead end so far.
   pub readonly record: List<Pair> = [],
   // No mapping that's within reach is larger than these, from the root and from here.
   root_ceiling: Int = no_ceiling,
@@ -118,6 +118,15 @@ pub fn Walk.step(edit self) {
   } else {
     @is_finished = true
   }
+}
+
+// Takes a mapping from elsewhere as the one to beat. That prunes the tree, but keeps its order.
+pub fn Walk.adopt(edit self, pairs: [Pair]) {
+  require pairs.size >= @record.size
+  claim @has_tree_of(old self)
+  claim if (old self).has_missed_nothing() { @has_missed_nothing() }
+
+  @record = pairs
 }
 
 pub fn Walk.checkpoint(self) -> Checkpoint {

@@ -1,7 +1,7 @@
 import subgraph { BadLimit, Conflict, Graph, Pair, Search }
 import ./samples { chain }
 
-fn chains(
+pub fn chains(
   known: [Int] = [],
   connected: Bool = false,
   max_pieces: Int? = none,
