@@ -83,6 +83,9 @@ pub type Search<N: Key + Copy + Owned, E: Key + Copy + Owned> {
   pub readonly best: List<Pair>?,
   pub readonly upper_bound: Int,
   walk: Walk,
+  // The size of the largest mapping that its own runs have found. A real save from further on has
+  // one as large, whatever either search was offered.
+  most_found: Int = 0,
   // Whether `restore` has skipped part of the search, on the word of the saved bytes.
   pub readonly trusts_a_save: ProofOnly<Bool> = proof_only(false),
 }
@@ -234,40 +237,49 @@ pub fn Search.run_until(edit self, should_stop: fn() -> Bool) -> Answer fails Un
   claim if succeeds { @is_reported_by(result) } else { @best is none }
   claim if fails :impossible { @trusts_a_save or @problem.has_no_solution() }
 
+  size_before = @walk.best().size
   while not @walk.is_finished and not should_stop() {
     invariant @walk.is_for(@problem) and (@trusts_a_save or @walk.has_missed_nothing())
 
     @walk.step()
   }
 
+  if @walk.best().size > size_before { @most_found = @walk.best().size }
   @record_progress()
   @answer()
 }
 
-// Returns the search's progress, for `restore`. It doesn't include the graphs.
+// Returns the search's progress, with its best mapping, for `restore`. It doesn't include the
+// graphs.
 pub fn Search.save(self) -> List<u8> { @walk.checkpoint().encode() }
 
-// Skips ahead to where a search of the same problem was saved, unless this one has got further. The
-// saved mapping is checked, but which part has been searched already has to be taken on trust.
+// Skips ahead to where a search of the same problem was saved, unless this one has got further.
+// Either may have been offered a mapping, so the larger is kept, whichever is ahead. The saved
+// mapping is checked, but which part has been searched already has to be taken on trust.
 pub fn Search.restore(edit self, saved: [u8]) fails Unusable {
   claim if fails { identical(self, old self) }
 
-  walk = @walk.retraced(checkpoints.decode(saved))
+  var walk = @walk.retraced(checkpoints.decode(saved))
   pairs = walk.best().sorted_by(pair => pair.left)
   if not pairs.is_empty() and not @problem.accepts(pairs) { fail :damaged }
-  if not walk.is_ahead_of(@walk) { return }
-  if @contradicts(walk) { fail :damaged }
 
-  (@walk, @trusts_a_save) = (walk, proof_only(true))
+  own = @walk.best()
+  if walk.is_ahead_of(@walk) {
+    if pairs.size < @most_found or @contradicts(walk) { fail :damaged }
+    if own.size >= pairs.size and own != walk.best() { walk.adopt(own) }
+    (@walk, @trusts_a_save) = (walk, proof_only(true))
+  } else {
+    if pairs.size <= own.size { return }
+    if @contradicts(walk) { fail :damaged }
+    @walk.adopt(walk.best())
+  }
+
   @record_progress()
 }
 
-// A walk that had really got further would have lost no mapping, and neither one's bound would be
-// below a mapping that either has found.
-fn Search.contradicts(self, later: Walk) -> Bool {
-  found = later.best().size
-  found < @walk.best().size
-    or max(found, @best?.size else 0) > min(later.upper_bound(), @upper_bound)
+// Whether either one's bound is below a mapping that either has.
+fn Search.contradicts(self, other: Walk) -> Bool {
+  max(other.best().size, @best?.size else 0) > min(other.upper_bound(), @upper_bound)
 }
 
 fn Search.record_progress(edit self) {

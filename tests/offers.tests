@@ -3,6 +3,7 @@ import subgraph { BadOffer, Conflict, Graph, Pair, Search }
 import ./limits { chains }
 import ./model
 import ./samples { chain }
+import ./saving { outcome }
 
 // Pairs each node with the one that has its number.
 fn same(nodes: [Int]) -> List<Pair> { nodes.map(node => Pair(node, node)) }
@@ -117,8 +118,7 @@ test "offers between runs never leave a search behind, or change its final size"
   set_time_limit(120s)
   var rng = random.new(seed)
   (fresh, allowed) = any_search(edit rng)
-  if allowed.is_empty() { return }
-  largest = allowed.map(pairs => pairs.size).max() else panic("it isn't empty")
+  largest = allowed.map(pairs => pairs.size).max() else return
 
   var search = copy fresh, plain = copy fresh
   for _ in 0..15 {
@@ -137,6 +137,64 @@ test "offers between runs never leave a search behind, or change its final size"
   }
 
   expect search.run().pairs.size == largest
+}
+
+test "a save carries an offer, even to a search that has got further" {
+  var offered = chains(), search = chains()
+  offered.offer(same([1, 2, 4, 5]))
+  _ = search.run_steps(each(0..4))
+  search.restore(offered.save())
+  expect search.run_steps(0).pairs == same([1, 2, 4, 5])
+  expect search.run().pairs.size == 6
+}
+
+test "an offer outlasts a save from further on that has nothing larger" {
+  var search = chains(), plain = chains(), restored = chains()
+  search.offer(same([1, 2, 5, 7]))
+  _ = plain.run_steps(each(1..=4))
+  search.restore(plain.save())
+  restored.restore(search.save())
+  expect search.best == same([1, 2, 5, 7]) and restored.best == search.best
+  expect search.run().pairs.size == 6
+}
+
+test "searches with different offers can trade saves in any order" (seed: u64) {
+  set_time_limit(120s)
+  var rng = random.new(seed)
+  (fresh, allowed) = any_search(edit rng)
+  largest = allowed.map(pairs => pairs.size).max() else return
+
+  var searches = List.filled(3, fresh)
+  var saves: List<(List<u8>, List<Pair>?)> = [(fresh.save(), none)]
+  for _ in 0..40 {
+    edit search = searches[rng.below(3)]
+    match rng.below(4) {
+      0 => search.offer(allowed[rng.below(allowed.size)])
+      1 => {
+        (saved, mapping) = saves[rng.below(saves.size)]
+        expected = if (mapping?.size else 0) > (search.best?.size else 0) {
+          mapping
+        } else {
+          search.best
+        }
+
+        search.restore(saved)
+        expect search.best == expected
+      }
+      else => _ = search.run_steps(rng.below(6)) catch :not_yet {}
+    }
+
+    saves.push((search.save(), search.best))
+    expect search.upper_bound >= largest
+
+    var restored = copy fresh, unbroken = copy search
+    restored.restore(search.save())
+    for steps in [0, rng.below(6), Int.max_value()] {
+      expect outcome(edit restored, steps) == outcome(edit unbroken, steps)
+    }
+
+    expect restored.best?.size == largest
+  }
 }
 
 // A new search with any options, and every mapping that meets them.

@@ -1,11 +1,11 @@
 import random
-import subgraph { Conflict, Edge, Graph, Pair, Search }
+import subgraph { BadOffer, Conflict, Edge, Graph, Pair, Search }
 import ../bench/plans { floor_plan }
 import ../engine/checkpoints { Checkpoint }
 import ./model
 import ./samples { Sample }
 
-fn outcome(edit search: Search<Int, Int>, steps: Int) -> Text {
+pub fn outcome(edit search: Search<Int, Int>, steps: Int) -> Text {
   answer = search.run_steps(steps) catch e { return "{e}, under {search.upper_bound}" }
   "{answer}"
 }
@@ -189,7 +189,25 @@ test "a save whose bound is below a mapping that the search has is refused" {
   expect search.run().pairs.size == 3
 }
 
+test "a save from further on is refused if it has lost a mapping that the search found" {
+  var search = Search(path(), path())
+  _ = search.run_steps(2)
+  forged = Checkpoint { ..checkpoints.decode(search.save()), path: [2] }
+  expect search.restore(forged.encode()) fails :damaged
+}
+
+test "a mapping that's above a forged bound is refused, as an offer or in a save" {
+  var search = Search(path(), path()), offered = Search(path(), path())
+  search.restore(Checkpoint { ..checkpoints.decode(search.save()), is_finished: true }.encode())
+  before = search.run()
+  offered.offer([Pair(0, 0)])
+  expect search.offer([Pair(0, 0)]) fails BadOffer(:above_bound)
+  expect search.restore(offered.save()) fails :damaged
+  expect search.run() == before
+}
+
 test "forged saves give no bad mapping, and no bound that's below its mapping" (seed: u64) {
+  has_offers = each(false, true)
   var rng = random.new(seed)
   (left, right) = (samples.sparse(edit rng, 5), samples.sparse(edit rng, 5))
   mappings = model.all_mappings(left, right, connected: false)
@@ -210,6 +228,10 @@ test "forged saves give no bad mapping, and no bound that's below its mapping" (
       }
 
       search.restore(forged.encode()) catch :damaged {}
+      if has_offers {
+        search.offer(some_pairs(edit rng, mappings, 5)) catch BadOffer(_) {}
+      }
+
       answer = search.run_steps(rng.below(8)) catch :not_yet | :impossible { continue }
       expect mappings.has(answer.pairs) and answer.pairs.size <= answer.upper_bound
       expect model.meets(search.problem.limits(), left, answer.pairs)
