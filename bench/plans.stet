@@ -1,7 +1,7 @@
 // Generates large graphs that share a core.
 
 import random { Rng }
-import subgraph { Graph }
+import subgraph { Graph, Pair }
 
 // Rooms of a few kinds, each with a door or two to rooms nearby.
 pub fn floor_plan(edit rng: Rng, size: Size, kinds: Int = 4) -> Graph<Int, Int> {
@@ -24,4 +24,25 @@ pub fn remodeled(edit rng: Rng, plan: Graph<Int, Int>, changes: Int) -> Graph<In
   for edit door in doors[..changes] { door.1 = rng.below(rooms.size) }
 
   Graph.undirected(rooms, doors)
+}
+
+// A square of rooms of one kind, numbered row by row.
+pub fn grid(width: Size) -> Graph<Int, Int> {
+  var doors = List<(Int, Int, Int)>()
+  for room in 0..width * width {
+    if room % width > 0 { doors.push((room - 1, room, 0)) }
+    if room >= width { doors.push((room - width, room, 0)) }
+  }
+
+  Graph.undirected(List.filled(width * width, 0), doors)
+}
+
+// Returns a copy in which room i has the number 7i, modulo the size, and its mapping to the plan.
+pub fn renumbered(plan: Graph<Int, Int>) -> (Graph<Int, Int>, List<Pair>) {
+  require plan.nodes.size % 7 != 0
+
+  pairs = List.filled_by(plan.nodes.size, room => Pair(7 * room % plan.nodes.size, room))
+  rooms = pairs.sorted_by(pair => pair.left).map(pair => plan.nodes[pair.right])
+  doors = plan.edges.map(door => (pairs[door.from].left, pairs[door.to].left, door.key))
+  (Graph.undirected(rooms, doors), pairs)
 }

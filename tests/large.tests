@@ -1,6 +1,6 @@
 import random
 import subgraph { Graph, Pair, Search }
-import ../bench/plans { floor_plan, remodeled }
+import ../bench/plans { floor_plan, grid, remodeled, renumbered }
 
 test "a renumbered copy is found without backtracking, though all its keys are equal" {
   var rng = random.new(1)
@@ -75,4 +75,17 @@ test "a large search that has backtracked carries on from its save" {
 
   restored.restore(search.save())
   expect restored.run_steps(500) == search.run_steps(500) and restored.save() == search.save()
+}
+
+test "offering the renumbering of a grid ends its search in one step" {
+  (left, pairs) = renumbered(grid(100))
+  var search = Search(left, grid(100)), steps = 0
+  expect not search.run_steps(each(0, 500)).is_largest()
+  search.offer(pairs)
+  answer = search.run_until(() => {
+    steps += 1
+    steps > 1
+  })
+
+  expect steps == 1 and answer.is_largest() and answer.pairs == pairs.sorted_by(pair => pair.left)
 }
