@@ -106,6 +106,10 @@ pub type Search<N: Key + Copy + Owned, E: Key + Copy + Owned> {
   claim every method {
     if old @best is some(before) { @best is some(after) and after.size >= before.size }
   }
+  // Only an offer swaps the mapping for another of the same size.
+  claim every method except [offer] {
+    if @best?.size == (old @best)?.size { @best == old @best }
+  }
   claim every method except [restore] { @trusts_a_save == old @trusts_a_save }
   claim @walk.is_for(@problem)
   claim @trusts_a_save or @walk.has_missed_nothing()
@@ -198,6 +202,34 @@ fn in_order(pairs: [Pair]) -> List<Pair> {
 // Takes a mapping as the best so far, unless the search has a larger one. Later runs look only for
 // larger mappings, which needn't have any of its pairs.
 pub fn Search.offer(edit self, pairs: [Pair]) fails Conflict | BadOffer {
+  spec given = old @problem
+  spec is_consistent = is_mapping(given.left, given.right, pairs)
+  spec has_known = is_consistent and every pair in given.known { pairs.has(pair) }
+  spec is_good = has_known and given.has_limits_met_by(pairs)
+
+  // It's refused for its first fault, and then nothing changes.
+  claim (fails Conflict(_)) == not is_consistent
+  claim (fails BadOffer(:lacks_known_pair(_))) == (is_consistent and not has_known)
+  claim (fails BadOffer(:outside_limits)) == (has_known and not is_good)
+  claim if not @trusts_a_save { succeeds == is_good }
+  claim if fails { identical(self, old self) }
+  claim if fails Conflict(conflict) { is_conflict_among(conflict, given.left, given.right, pairs) }
+
+  claim if fails BadOffer(:lacks_known_pair(named)) {
+    given.known.has(named)
+      and not pairs.has(named)
+      and every pair in given.known { pairs.has(pair) or named.left <= pair.left }
+  }
+
+  // It becomes the best mapping, unless that's larger.
+  claim if succeeds {
+    if in_order(pairs).size >= ((old @best)?.size else 0) {
+      @best == in_order(pairs)
+    } else {
+      identical(self, old self)
+    }
+  }
+
   check_mapping(@problem.left, @problem.right, pairs)
   present = Set.of(pairs)
   missing = @problem.known.filter(pair => not present.has(pair))
@@ -205,6 +237,8 @@ pub fn Search.offer(edit self, pairs: [Pair]) fails Conflict | BadOffer {
   if not @problem.allows_pieces_of(pairs) { fail BadOffer.outside_limits }
 
   mapping = in_order(pairs)
+  proof same_pairs_meet_the_same_limits(@problem, pairs, mapping)
+  prove @problem.is_solved_by(mapping)
   if mapping.size > @upper_bound { fail BadOffer.above_bound }
   if mapping.size < (@best?.size else 0) { return }
   @walk.adopt(mapping)
