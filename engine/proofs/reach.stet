@@ -146,6 +146,7 @@ proof fn every_pin_is_reached(
     if stage.graphs[side].is_pinned.get(node) == true { have_node(pairs, side, node) }
   }
 
+  // So each island that has a pinned node takes up a piece.
   prove every island in pinned { colors.has(island) and is_usable(stage, islands, island) }
   each_color_counts(colors, islands.sizes.size, pinned)
 }
@@ -169,6 +170,7 @@ proof fn any_cutoff_gives_a_bound(stage: Stage, side: Int, islands: Islands, cut
     prove every island in 1..islands.sizes.size {
       colors.count_of(island) <= islands.sizes[island]
     } by {
+      // Each pair on an island takes one of its nodes.
       an_island_holds_no_more(stage, side, islands, pairs, island)
     }
 
