@@ -34,6 +34,12 @@ fn main() {
   // Give either limit, or both. Here each would leave out the lone "f".
   var limited = Search.with_limits(left, right, max_pieces: 2, min_piece_size: 2)
   Console.print("{limited.run().pieces}")  // [[(0, 0), (1, 1), (2, 2)], [(4, 4), (5, 5)]]
+
+  // Offer a mapping that you already have, and the search looks only for a larger one.
+  var looser = Search(left, right)
+  looser.offer(limited.run().pairs)
+  Console.print("{looser.run_steps(0).pairs}")  // [(0, 0), (1, 1), (2, 2), (4, 4), (5, 5)]
+  Console.print("{looser.run().pairs.size}")  // 6
 }
 ```
 
@@ -47,13 +53,16 @@ demo/main.stet is a longer example, which compares two steroids.
 | `Search(left, right, known: [], connected: false)` | Prepares a search. If the known pairs are inconsistent, it fails with a `Conflict` that names them. |
 | `Search.with_limits(left, right, known: [], connected: false, max_pieces: none, min_piece_size: 1)` | The same, for a mapping of at most `max_pieces` pieces, each of at least `min_piece_size` pairs. `connected` means one piece at most, whatever `max_pieces` is. If a limit is below 1, it fails with `BadLimit.max_pieces` or `BadLimit.min_piece_size`, before it looks at the known pairs. |
 | `search.run()`, `run_steps(n)`, `run_until(should_stop)` | Carries on from where the last run stopped, and returns an `Answer`. |
-| `search.save()`, `search.restore(bytes)` | Writes and reads the progress, without the graphs. Restoring fails with `Unusable` if the bytes are damaged, or come from a search with other graphs, known pairs or limits. Restore only bytes that you trust, since forged ones can give a false bound. |
+| `search.offer(pairs)` | Takes a mapping as the best so far, unless the search already has a larger one. It fails for the first of these that applies: a `Conflict`, as for known pairs; `BadOffer.lacks_known_pair`, which names the missing one with the lowest left node; and `BadOffer.outside_limits`. Only after a forged save can it fail with `BadOffer.above_bound`. |
+| `search.save()`, `search.restore(bytes)` | Writes and reads the progress and the best mapping, without the graphs. Restoring fails with `Unusable` if the bytes are damaged, or come from a search with other graphs, known pairs or limits. Restore only bytes that you trust, since forged ones can give a false bound. |
 
 An `Answer` has the mapping as `pairs`, the nodes and edges that are `left_only` and `right_only`, and an `upper_bound` on the size of any mapping that meets your options. `is_largest()` says whether the mapping has reached that bound.
 
 It also lists the mapping's `pieces`, with or without limits. A piece is a group of mapped nodes that are joined through mapped nodes, whichever way the arrows point, and to no other mapped node. Each is given as its pairs, in order of their left nodes. The largest comes first, and pieces of one size go by their lowest left node. The empty mapping has no pieces, so it meets any limits.
 
-A run can fail only if your known pairs lie in too many pieces, or in one that's too small. It then fails with `Unjoined.not_yet` until it has joined or grown them, or with `Unjoined.impossible` once it knows that it can't. You can still read `search.upper_bound`.
+You can make an offer before the first run or between runs, as often as you like, with its pairs in any order. Later runs look only for larger mappings, which needn't keep any of those pairs, and if there's none you get yours back. Offers have no bearing on which saves fit. After a restore, a search has the larger of its own mapping and the save's, or its own if they're of one size.
+
+A run can fail only if your known pairs lie in too many pieces, or in one that's too small. It then fails with `Unjoined.not_yet` until it has joined or grown them, or taken an offer, or with `Unjoined.impossible` once it knows that it can't. You can still read `search.upper_bound`.
 
 ## Speed
 The problem is NP-hard, so give a run a limit unless your graphs are small. Finding a good mapping is usually much quicker than ruling out a better one, and the bound may stay loose until near the end. Times vary widely among graphs of one size. These are for one core, and bench/main.stet has a sample of each kind:
@@ -75,6 +84,8 @@ With limits:
 | Simvastatin and erythromycin | Over 10 s | 20 ms | 0.2 s | 0.1 s |
 | A plan of 100,000 rooms, and a renumbered copy | About 0.5 s | The same | The same | The same |
 
+Taking an offer costs a little less than preparing the search: 0.13 s for the plan of 100,000 rooms. A grid of 100 by 100 and a renumbered copy take about 40 ms in all, if you offer the renumbering.
+
 Some large inputs are slow though they look easy:
 
 | Graphs | Time |
@@ -89,13 +100,15 @@ The search is McSplit's branch and bound (engine/). It also skips interchangeabl
 
 ## What's proved
 The proofs are checked for graphs with Int keys, and for the ways of stopping that this package itself uses. They're about calls that return, so they don't say that a search ends, or that it never panics.
-- **No mapping that meets your options is larger than the upper bound.** So if `is_largest()` is true, the mapping is a largest one. `run()` always gives such an answer, or fails with `impossible`. Known pairs are called impossible only if no mapping within your limits has them all. This covers the real search with all of its shortcuts, however it's paused. **It stops at `restore`,** which believes what the bytes say has been searched already.
+- **No mapping that meets your options is larger than the upper bound.** So if `is_largest()` is true, the mapping is a largest one. `run()` always gives such an answer, or fails with `impossible`. Known pairs are called impossible only if no mapping within your limits has them all. This covers the real search with all of its shortcuts, however it's paused and whatever it's offered, so an offer never changes the size that a finished search finds. **It stops at `restore`,** which believes what the bytes say has been searched already.
 - `Search` refuses known pairs exactly when they aren't a valid mapping. In a valid mapping, no node has two partners, partners have equal keys, and any two mapped nodes have as many edges of each key and direction between them as their partners do.
 - A refusal's `Conflict` names only pairs that you gave, and they have the fault that it says.
 - `Search.with_limits` fails with `BadLimit` exactly when a limit is below 1, and names such a limit. Otherwise it treats known pairs as `Search` does.
+- `offer` refuses pairs that are inconsistent, lack a known pair or break your limits, for the first of those, and names pairs as the table above says. A refused offer changes nothing. Unless a save has been restored, it refuses nothing else.
+- An offer that isn't refused becomes the best mapping, or changes nothing if that's larger.
 - A run never fails unless your known pairs lie in too many pieces, or in one that's too small.
 - The pieces that an answer lists are exactly those of its mapping, in both graphs, each once and in the order above.
-- No run or restore shrinks a search's best mapping, or raises its upper bound. A restore that fails changes nothing.
+- No run, offer or restore shrinks a search's best mapping, or raises its upper bound. A run or a restore replaces the mapping only with a larger one. A restore that fails changes nothing.
 - What's left over is exactly the nodes that aren't mapped, and the edges that touch them, each once and in order.
 - `Graph`, `Graph.undirected` and `Graph.directed` keep just the nodes and edges that you gave, and fail exactly when an edge names a missing node. The failure names such an edge.
 - `keyed_by` keeps the number of nodes, and each edge's position, ends and direction.
@@ -106,11 +119,13 @@ The proofs are checked for graphs with Int keys, and for the ways of stopping th
 
 **Only tested:**
 - A search ends, and those checks never fail. The tests compare it with two plain models on graphs of up to 16 nodes, and with a search of the same graphs swapped and renumbered, up to 80 (30 with limits).
-- After a restore, the bound is still true, a finished search has a largest mapping, and `impossible` is right.
+- After a restore, the bound is still true, a finished search has a largest mapping, `impossible` is right, and no good offer is refused.
+- Searches with different offers take each other's saves, and keep the larger mapping.
+- After any number of steps, a search that had offers has as large a mapping and as low a bound as one that had none.
 - A search that's paused, or saved and restored into a new one, gives the same answers as an unbroken run.
 - A save is refused if it's damaged, or comes from other graphs or options. Both rest on 64-bit hashes.
 - The order of the search is the one that existing saves rely on.
-- Preparing, running and restoring take time in proportion to the graphs, for the easy searches in bench/growth.stet.
+- Preparing, running and restoring take time in proportion to the graphs, for the easy searches in bench/growth.stet. An offer takes about as long as preparing, for those in bench/offers.stet.
 - The keys that `keyed_by` gives, and the wording of failures.
 
 ### How the bound is proved
