@@ -99,13 +99,20 @@ Some large inputs are slow though they look easy:
 The search is McSplit's branch and bound (engine/). It also skips interchangeable nodes and tries the most similar partner first. With limits, it finishes each piece before it starts the next, drops the nodes that no piece can use any more, and counts only as many separate groups of nodes toward the bound as it has pieces to spare.
 
 ## What's proved
-The proofs are checked for graphs with Int keys, and for the ways of stopping that this package itself uses. They're about calls that return, so they don't say that a search ends, or that it never panics.
-- **No mapping that meets your options is larger than the upper bound.** So if `is_largest()` is true, the mapping is a largest one. `run()` always gives such an answer, or fails with `impossible`. Known pairs are called impossible only if no mapping within your limits has them all. This covers the real search with all of its shortcuts, however it's paused and whatever it's offered, so an offer never changes the size that a finished search finds. **It stops at `restore`,** which believes what the bytes say has been searched already.
+The proofs are checked for graphs with Int keys, and for `run` and `run_steps`. Other keys, and `run_until` with your own `should_stop`, use the same code but aren't proved separately. The proofs are about calls that return, so they don't say that a search ends, or that it never panics.
+
+**Until you restore a save,** since `restore` takes its word for what has been searched already:
+- **No mapping that meets your options is larger than the upper bound,** however the search is paused and whatever it's offered. So if `is_largest()` is true, the mapping is a largest one. If you stop early, nothing is proved about how close the bound is.
+- `run()` gives a largest mapping, or fails with `impossible`. So an offer never changes the size that it finds.
+- Known pairs are called impossible only if no mapping within your limits has them all.
+- A good offer is never refused.
+
+**With or without saves:**
 - `Search` refuses known pairs exactly when they aren't a valid mapping. In a valid mapping, no node has two partners, partners have equal keys, and any two mapped nodes have as many edges of each key and direction between them as their partners do.
 - A refusal's `Conflict` names only pairs that you gave, and they have the fault that it says.
 - `Search.with_limits` fails with `BadLimit` exactly when a limit is below 1, and names such a limit. Otherwise it treats known pairs as `Search` does.
-- `offer` refuses pairs that are inconsistent, lack a known pair or break your limits, for the first of those, and names pairs as the table above says. A refused offer changes nothing. Unless a save has been restored, it refuses nothing else.
-- An offer that isn't refused becomes the best mapping, or changes nothing if that's larger.
+- An offer is refused if it's inconsistent, lacks a known pair or breaks your limits. The failure is for the first of those that applies, and names the pairs that the table of calls says. A refused offer changes nothing.
+- An offer that isn't refused becomes the best mapping. But if the search already has a larger one, it changes nothing.
 - A run never fails unless your known pairs lie in too many pieces, or in one that's too small.
 - The pieces that an answer lists are exactly those of its mapping, in both graphs, each once and in the order above.
 - No run, offer or restore shrinks a search's best mapping, or raises its upper bound. A run or a restore replaces the mapping only with a larger one. A restore that fails changes nothing.
@@ -126,6 +133,8 @@ The proofs are checked for graphs with Int keys, and for the ways of stopping th
 - A save is refused if it's damaged, or comes from other graphs or options. Both rest on 64-bit hashes.
 - The order of the search is the one that existing saves rely on.
 - Preparing, running and restoring take time in proportion to the graphs, for the easy searches in bench/growth.stet. An offer takes about as long as preparing, for those in bench/offers.stet.
+- The limits that the search works to are the `max_pieces` and `min_piece_size` that you gave. The proofs and the search read them through the same small function.
+- `run_steps` and `run_until` stop when you ask.
 - The keys that `keyed_by` gives, and the wording of failures.
 
 ### How the bound is proved
