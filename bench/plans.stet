@@ -37,11 +37,12 @@ pub fn grid(width: Size) -> Graph<Int, Int> {
   Graph.undirected(List.filled(width * width, 0), doors)
 }
 
-// Returns a copy in which room i has the number 7i, modulo the size, and its mapping to the plan.
-pub fn renumbered(plan: Graph<Int, Int>) -> (Graph<Int, Int>, List<Pair>) {
-  require plan.nodes.size % 7 != 0
+// Returns a copy in which each room's number is multiplied, modulo the size, and its mapping to the
+// plan.
+pub fn renumbered(plan: Graph<Int, Int>, factor: Size = 7) -> (Graph<Int, Int>, List<Pair>) {
+  require factor.gcd(plan.nodes.size) == 1
 
-  pairs = List.filled_by(plan.nodes.size, room => Pair(7 * room % plan.nodes.size, room))
+  pairs = List.filled_by(plan.nodes.size, room => Pair(factor * room % plan.nodes.size, room))
   rooms = pairs.sorted_by(pair => pair.left).map(pair => plan.nodes[pair.right])
   doors = plan.edges.map(door => (pairs[door.from].left, pairs[door.to].left, door.key))
   (Graph.undirected(rooms, doors), pairs)
