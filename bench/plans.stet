@@ -19,7 +19,7 @@ pub fn remodeled(edit rng: Rng, plan: Graph<Int, Int>, changes: Int) -> Graph<In
   rng.shuffle(edit places)
   for room, kind in plan.nodes { rooms[places[room]] = kind }
 
-  var doors = plan.edges.map(door => (places[door.from], places[door.to], 0))
+  var doors = plan.edges.map(door => (places[door.from], places[door.to], door.key))
   rng.shuffle(edit doors)
   for edit door in doors[..changes] { door.1 = rng.below(rooms.size) }
 

@@ -1,8 +1,9 @@
 // A molecule that lies whole in another is soon found there.
 
+import random { Rng }
 import subgraph { Pair, Search }
 import ../bench/peptides { peptide, ubiquitin }
-import ../bench/plans { renumbered }
+import ../bench/plans { remodeled, renumbered }
 import ../rules/limits { Limits, no_limits, one_piece }
 import ./finishing { expect_across_saves, expect_either_way_round, finished }
 
@@ -46,4 +47,34 @@ test "a stretch and a polymer are found across saves" {
   (whole, alanines) = (peptide(ubiquitin, "O"), peptide("A".repeat(50), "O"))
   expect_across_saves(Search(whole, peptide(from_prolines), connected: true), 160, max_steps)
   expect_across_saves(Search(renumbered(alanines).0, alanines, connected: true), 251, max_steps)
+}
+
+fn any_residues(edit rng: Rng, choices: Str, count: Size) -> Text {
+  var residues = ""
+  for _ in 0..count { residues.push(choices[rng.below(choices.size)]) }
+  residues
+}
+
+// The fewer different residues it has, the more of its places look alike.
+fn any_protein(edit rng: Rng) -> Text {
+  unit = any_residues(edit rng, ubiquitin, 1 + rng.below(4))
+  match rng.below(3) {
+    0 => any_residues(edit rng, ubiquitin, 80)
+    1 => any_residues(edit rng, unit, 80)
+    else => unit.repeat(60 / unit.size)
+  }
+}
+
+test "a protein or a polymer has itself and its stretches, however their atoms are numbered" {
+  var rng = random.new(u64(each(0..100)))
+  residues = any_protein(edit rng)
+  length = 1 + rng.below(40)
+  start = rng.below(residues.size - length + 1)
+  whole = peptide(residues, "O")
+  for inside in [peptide(residues[start..start + length]), copy whole] {
+    (a, b) = (remodeled(edit rng, whole, 0), remodeled(edit rng, inside, 0))
+    for limits in [no_limits, one_piece, two_pieces_of_three] {
+      expect_either_way_round(a, b, limits, inside.nodes.size, max_steps)
+    }
+  }
 }
