@@ -1,7 +1,7 @@
 # Notes
 
 ## Open questions about the spec
-- **What should an offer do if it's smaller than the search's best mapping?** The ticket says that the search takes an offer as its best so far, but SPEC.md says that resuming never shrinks the best mapping (rule 6). We keep that rule: such an offer is checked like any other, and if it's good it doesn't fail, but changes nothing.
+None.
 
 ## Rules that must always hold
 1. No node has two partners.
@@ -24,6 +24,7 @@
 - A limit below 1 is refused before the known pairs are looked at, even in a connected search. If both limits are wrong, the failure names the number of pieces.
 - Known pairs may lie in too many pieces, or in one that's too small. A run fails with `not_yet` until the search has joined or grown them, and with `impossible` if it can't.
 - If several mappings are largest, and none of them was offered, the choice among them is arbitrary, but the same input always gives the same one, however the search is paused.
+- A good offer that's smaller than the best mapping succeeds, and changes nothing.
 - An offer that's as large as the best mapping replaces it, even in a finished search. Runs and restores replace the best mapping only with a larger one.
 - An offer is refused for the first of these: a conflict among its pairs, a missing known pair (the one with the lowest left node is named), and the limits.
 - A known or offered pair that's given twice counts once.

@@ -17,6 +17,11 @@ table recorded_digest(version: Int, inputs: Inputs) -> Str {
   1 | :unrelated_plans => "50f4a29b0cc286c5"
   1 | :related_plans   => "7cdab04b5cdead06"
   1 | :chains          => "698578f97ae54dc9"
+  2 | :small           => "3923141f88312bad"
+  2 | :sparse          => "8969aa04220f59be"
+  2 | :unrelated_plans => "99724b1b3d08d626"
+  2 | :related_plans   => "83df81bdbce79023"
+  2 | :chains          => "c51d009eac41b1ce"
   _ | _                => "not recorded"
 }
 
@@ -61,6 +66,7 @@ test "this version takes the steps that it always has" {
 
 table recorded_digest_with_limits(version: Int) -> Str {
   1 => "225ae09704b4dcc2"
+  2 => "9ab2a5c1beb52662"
   _ => "not recorded"
 }
 

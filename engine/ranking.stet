@@ -4,9 +4,21 @@
 import ./classes { Classes, Mark }
 import ./sides { left, right }
 
-// The class with the lowest rank comes first. Both of these are above any class's size.
+// The class with the lowest rank comes first. The last two are above any that `rank_of` gives.
+pub const pinned = 0
+pub const single = 1
 const not_adjacent = 1 << 60
 const not_live = Int.max_value()
+
+// After the pinned classes comes the one whose larger side is smallest, as in McSplit. If there's a
+// choice of partners, an adjacent class wins a tie, since a guess that's far away is riskier.
+pub fn rank_of(classes: Classes, at: Int) -> Int {
+  class = classes.all[at]
+  if class.is_pinned { return pinned }
+
+  size = max(class.sizes[left], class.sizes[right])
+  if size == 1 { single } else { 2 * size + Int(at < classes.first_adjacent) }
+}
 
 pub type Ranking {
   adjacent_first: Bool,
@@ -53,9 +65,8 @@ pub fn Ranking.update(edit self, classes: Classes) {
 fn Ranking.rank(self, classes: Classes, at: Int) -> Int {
   if not classes.live.has(at) { return not_live }
 
-  class = classes.all[at]
-  size = if class.is_pinned { 0 } else { max(class.sizes[left], class.sizes[right]) }
-  if @adjacent_first and at < classes.first_adjacent { not_adjacent + size } else { size }
+  rank = rank_of(classes, at)
+  if @adjacent_first and at < classes.first_adjacent { not_adjacent + rank } else { rank }
 }
 
 fn Ranking.set(edit self, class: Int, rank: Int) {

@@ -4,6 +4,7 @@ part proofs/sides
 
 import ../rules/graphs { Graph }
 import ../rules/mappings { Pair }
+import ./anchors { find_anchor }
 import ./links { Link, is_in_order, label_to }
 import ./numbering { Node, is_well_formed }
 import ./runs { runs_of_sorted }
@@ -21,6 +22,8 @@ pub data Side {
   // Twins have the same family, and are next to each other in any group.
   family: List<Int>,
   surroundings: List<Surroundings>,
+  // Its node of the pair that the search should start with.
+  anchor: Int?,
   by_kind: List<Group>,
   // Each node's neighbors, grouped by how it's linked to them.
   by_link: List<List<Group>>,
@@ -118,18 +121,19 @@ pub fn prepare<N: Key + Copy + Owned, E: Key + Copy + Owned>(
 
   numbered = numbering.number(left_graph, right_graph, known)
   surveys = [survey(numbered[left]), survey(numbered[right])]
+  anchor = find_anchor(numbered, surveys)
   [
-    arrange(numbered[left], surveys[left], surveys[right]),
-    arrange(numbered[right], surveys[right], surveys[left]),
+    arrange(numbered[left], surveys[left], surveys[right], anchor?.left),
+    arrange(numbered[right], surveys[right], surveys[left], anchor?.right),
   ]
 }
 
-fn arrange(nodes: [Node], own: [Surroundings], other: [Surroundings]) -> Side {
+fn arrange(nodes: [Node], own: [Surroundings], other: [Surroundings], anchor: Int?) -> Side {
   proved require is_well_formed(nodes) and own.size == nodes.size
   claim result.nodes == nodes and result.is_valid()
 
   family = twins.families(nodes)
-  ranks = ranks_of(nodes, family, recurring(own, other))
+  ranks = ranks_of(nodes, family, recurring(own, other), anchor)
 
   var members = List<Int>(), by_link = List<List<Group>>()
   by_kind = add_groups(edit members, kinds_of(nodes), ranks)
@@ -149,6 +153,7 @@ fn arrange(nodes: [Node], own: [Surroundings], other: [Surroundings]) -> Side {
     is_pinned: nodes.map(node => node.is_pinned),
     family,
     surroundings: own,
+    anchor,
     by_kind,
     by_link,
     members,
@@ -156,13 +161,17 @@ fn arrange(nodes: [Node], own: [Surroundings], other: [Surroundings]) -> Side {
   }
 }
 
-type Rank = (Bool, Int, Int)
+type Rank = (Bool, Bool, Int, Int)
 
-// The search goes through a group in order. The nodes whose surroundings recur in the other graph
-// come first, since they're likely to be in the shared core. Then it prefers those with the most
-// neighbors, since pairing them rules out the most.
-fn ranks_of(nodes: [Node], family: [Int], recurs: [Bool]) -> List<Rank> {
-  List.filled_by(nodes.size, node => (not recurs[node], -nodes[node].links.size, family[node]))
+// The search goes through a group in order. After the anchor come the nodes whose surroundings
+// recur in the other graph, since they're likely to be in the shared core. Then it prefers those
+// with the most neighbors, since pairing them rules out the most.
+fn ranks_of(nodes: [Node], family: [Int], recurs: [Bool], anchor: Int?) -> List<Rank> {
+  first_family = anchor.map(node => family[node])
+  List.filled_by(
+    nodes.size,
+    node => (first_family != family[node], not recurs[node], -nodes[node].links.size, family[node]),
+  )
 }
 
 fn kinds_of(nodes: [Node]) -> List<Link> {

@@ -23,8 +23,8 @@ pub fn survey(nodes: [Node]) -> List<Surroundings> {
   found
 }
 
-// A sum is the same in any order of the neighbors.
-fn widened(hash: u64, node: Node, hashes: [u64]) -> u64 {
+// A node's hash for one link further out. A sum is the same in any order of the neighbors.
+pub fn widened(hash: u64, node: Node, hashes: [u64]) -> u64 {
   var sum = hash
   for link in node.links { sum = sum +% mix(hashes[link.to] +% u64(link.label)) }
   mix(sum)
@@ -39,9 +39,11 @@ pub fn likeness(a: Surroundings, b: Surroundings) -> Int {
   count
 }
 
-// Whether each node has one in the other graph that looks the same for three links around, which
-// is seldom by chance.
+// Two nodes seldom look the same for three links around by chance.
+pub fn telling_hash(around: Surroundings) -> u32 { around[2] }
+
+// Whether each node has one in the other graph that looks the same for that far.
 pub fn recurring(own: [Surroundings], other: [Surroundings]) -> List<Bool> {
-  seen = Set.of(other.map(around => around[2]))
-  own.map(around => seen.has(around[2]))
+  seen = Set.of(other.map(telling_hash))
+  own.map(around => seen.has(telling_hash(around)))
 }

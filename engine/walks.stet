@@ -10,7 +10,7 @@ import ./checkpoints { Checkpoint, Unusable, fingerprint }
 import ./choices { Choice, a_choice_can_be_left }
 import ./classes { Classes, extending_twice, is_of_one_kind, live_classes_have_two_sides }
 import ./quotas { Quota }
-import ./ranking { Ranking }
+import ./ranking { Ranking, pinned, rank_of, single }
 import ./reach
 import ./sides { Sides, are_valid, left, right }
 import ./stages { Stage, a_dead_end_offers_just_its_pairs, capacity_is_a_bound }
@@ -206,10 +206,17 @@ fn Walk.next_class(self) -> Int? {
     @here().is_dead_end()
   }
 
-  if @limits == no_limits { return @smallest_class_from(0) }
+  if @limits == no_limits { return @anchors_class() else @smallest_class_from(0) }
   if @pairs.size + @classes.capacity < @quota.pairs_needed { return none }
   if @smallest_class_from(@classes.first_adjacent) is some(class) { return class }
-  if @may_start_a_piece() { @smallest_class_from(0) } else { none }
+  if @may_start_a_piece() { @anchors_class() else @smallest_class_from(0) } else { none }
+}
+
+// The first choice is the anchor's, however large its class is.
+fn Walk.anchors_class(self) -> Int? {
+  if not @path.is_empty() { return none }
+  class = @classes.class_of[left][try @graphs[left].anchor]
+  if @classes.live.has(class) { class } else { none }
 }
 
 fn Walk.may_start_a_piece(self) -> Bool {
@@ -218,7 +225,7 @@ fn Walk.may_start_a_piece(self) -> Bool {
     and @classes.capacity >= @limits.min_piece_size
 }
 
-// Takes a pinned class, or else the one whose larger side is smallest, as McSplit does.
+// The earliest of the live classes with the lowest rank.
 fn Walk.smallest_class_from(self, start: Int) -> Int? {
   claim if result is some(class) {
     class >= start and @classes.live.has(class)
@@ -237,10 +244,9 @@ fn Walk.smallest_class_from(self, start: Int) -> Int? {
   var smallest = first, least = Int.max_value()
   for at in @classes.live.iter_from(first) {
     if at < start { panic("the loop went back before its first class") }
-    class = @classes.all[at]
-    size = max(class.sizes[left], class.sizes[right])
-    if class.is_pinned or (size == 1 and @known.is_empty()) { return at }
-    if size < least { (smallest, least) = (at, size) }
+    rank = rank_of(@classes, at)
+    if rank == pinned or (rank == single and @known.is_empty()) { return at }
+    if rank < least { (smallest, least) = (at, rank) }
   }
 
   smallest

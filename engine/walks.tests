@@ -25,7 +25,10 @@ test "a walk takes the same steps with a ranking as without one" (seed: u64) {
     if plain.is_finished { break }
 
     // A walk would get by without a proposal, only slowly, so this asks the ranking itself.
-    if plain.next_class() is some(class) { expect ranked.ranking?.first() == class }
+    if plain.anchors_class() is none and plain.next_class() is some(class) {
+      expect ranked.ranking?.first() == class
+    }
+
     plain.step()
     ranked.step()
     expect ranked.position() == plain.position() and ranked.pairs == plain.pairs

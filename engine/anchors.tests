@@ -1,0 +1,25 @@
+import ../tests/samples { chain }
+import ./surroundings { survey }
+
+fn anchor_of(left: Str, right: Str, known: [Pair] = []) -> Pair? {
+  graphs = numbering.number(chain(left), chain(right), known)
+  find_anchor(graphs, [survey(graphs[0]), survey(graphs[1])])
+}
+
+test "the anchor tells apart two places that look the same for over eight links around" {
+  run = "a".repeat(31)
+  expect anchor_of("c{run}cbb{run}bbc", "bb{run}bb") == Pair(50, 17)
+}
+
+test "of places that look the same equally far out, the anchor isn't the one nearest an end" {
+  expect anchor_of("b" + "a".repeat(40) + "b", "c" + "a".repeat(21) + "c") == Pair(12, 11)
+}
+
+test "a node that has only one possible partner is the anchor" {
+  expect anchor_of("aaaaaaaabX", "Xcaaaaaaaa") == Pair(9, 0)
+}
+
+test "there's no anchor if nothing recurs, or a pair is known" {
+  expect anchor_of("abababab", "aabbaabb") is none
+  expect anchor_of("abc", "abc", [Pair(1, 1)]) is none
+}
