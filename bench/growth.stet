@@ -3,7 +3,7 @@
 
 import random
 import subgraph { Graph, Pair, Search }
-import ./plans { floor_plan }
+import ./plans { chain, floor_plan }
 
 // How many times as long as a floor plan a graph may take, for each node and edge.
 const slack = 5.0
@@ -26,18 +26,13 @@ fn Shape.graph(self) -> Graph<Int, Int> {
   match self {
     :plan => floor_plan(edit rng, sparse_size)
     :plan_with_many_keys => floor_plan(edit rng, sparse_size, kinds: sparse_size / 4)
-    :chain => chain(_ => 0)
-    :chain_with_own_keys => chain(node => node)
+    :chain => chain(sparse_size, _ => 0)
+    :chain_with_own_keys => chain(sparse_size, node => node)
     :clique => dense(dense_size, (_, _) => true)
     :clique_less_a_matching => dense(dense_size, (a, b) => a / 2 != b / 2)
     :clique_less_a_path => dense(dense_size, (a, b) => a != b + 1)
     :clique_with_leaves => dense(2 * dense_size, (a, b) => a < dense_size or a == b + dense_size)
   }
-}
-
-fn chain(key: fn(Int) -> Int) -> Graph<Int, Int> {
-  links = List.filled_by(sparse_size - 1, node => (Int(node), node + 1, 0))
-  Graph.undirected(List.filled_by(sparse_size, node => key(node)), links)
 }
 
 // `are_linked` is given the later of two nodes first.

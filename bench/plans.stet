@@ -26,6 +26,12 @@ pub fn remodeled(edit rng: Rng, plan: Graph<Int, Int>, changes: Int) -> Graph<In
   Graph.undirected(rooms, doors)
 }
 
+// A row of rooms, each with a door to the next.
+pub fn chain(size: Size, kind: fn(Int) -> Int) -> Graph<Int, Int> {
+  doors = List.filled_by(size - 1, room => (Int(room), room + 1, 0))
+  Graph.undirected(List.filled_by(size, room => kind(room)), doors)
+}
+
 // A square of rooms of one kind, numbered row by row.
 pub fn grid(width: Size) -> Graph<Int, Int> {
   var doors = List<(Int, Int, Int)>()
