@@ -1,9 +1,10 @@
 // Two versions of a diagram are soon compared, if each node has its own name.
 
+import random { Rng }
 import subgraph { Edge, Graph, Search }
-import ../bench/plans { chain }
+import ../bench/plans { chain, floor_plan, grid, remodeled }
 import ../rules/limits { no_limits }
-import ./finishing { expect_across_saves, expect_either_way_round }
+import ./finishing { expect_across_saves, expect_either_way_round, finished }
 import ./samples { Sample }
 
 // Well under a second's worth.
@@ -25,4 +26,48 @@ test "each new link of a chain rules out one of its ends" {
 test "two diagrams are compared across saves" {
   (before, after) = with_shortcuts(100, 15, 6)
   expect_across_saves(Search(before, after), 85, max_steps)
+}
+
+fn any_diagram(edit rng: Rng) -> Sample {
+  size = 30 + rng.below(100)
+  shape = match rng.below(4) {
+    0 => chain(size, _ => 0)
+    1 => samples.sparse(edit rng, size)
+    2 => floor_plan(edit rng, size)
+    else => grid(size.isqrt())
+  }
+
+  Graph(List.filled_by(shape.nodes.size, node => Int(node)), shape.edges)
+}
+
+// Adds a link, or removes one, or gives one another key or a direction.
+fn with_a_change(edit rng: Rng, diagram: Sample) -> Sample {
+  var edges = copy diagram.edges
+  (at, size) = (rng.below(edges.size), diagram.nodes.size)
+  match rng.below(4) {
+    0 => edges.push(Edge { from: rng.below(size), to: rng.below(size), key: 0 })
+    1 => _ = edges.remove(at)
+    2 => edges[at].key += 1
+    else => edges[at].is_directed = true
+  }
+
+  Graph(diagram.nodes, edges)
+}
+
+// All that there is to choose is which end of each changed link to leave out.
+test "each link that differs at most doubles the steps that a diagram takes" (seed: u64) {
+  set_time_limit(120s)
+  var rng = random.new(seed)
+  before = any_diagram(edit rng)
+  var after = remodeled(edit rng, before, 0)
+  for changes in 1..=8 {
+    after = with_a_change(edit rng, after)
+    steps = before.nodes.size << changes
+    size = finished(Search(before, after), steps).pairs.size
+    expect size >= before.nodes.size - changes
+    expect finished(Search(after, before), steps).pairs.size == size
+  }
+
+  size = finished(Search(before, after, connected: true), max_steps).pairs.size
+  expect finished(Search(after, before, connected: true), max_steps).pairs.size == size
 }
