@@ -22,6 +22,11 @@ table recorded_digest(version: Int, inputs: Inputs) -> Str {
   2 | :unrelated_plans => "99724b1b3d08d626"
   2 | :related_plans   => "83df81bdbce79023"
   2 | :chains          => "c51d009eac41b1ce"
+  3 | :small           => "f2840ad703e5c535"
+  3 | :sparse          => "d6e13ded33cbeada"
+  3 | :unrelated_plans => "69376fd7f304b836"
+  3 | :related_plans   => "9048236937c92a01"
+  3 | :chains          => "c51d009eac41b1ce"
   _ | _                => "not recorded"
 }
 
@@ -67,6 +72,7 @@ test "this version takes the steps that it always has" {
 table recorded_digest_with_limits(version: Int) -> Str {
   1 => "225ae09704b4dcc2"
   2 => "9ab2a5c1beb52662"
+  3 => "37532fa72069a341"
   _ => "not recorded"
 }
 

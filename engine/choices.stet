@@ -1,11 +1,13 @@
 // One level of the search's tree, which decides one left node. It has a branch for each right node
-// in its class, and a last branch that leaves it out. A node of a known pair has only one branch.
+// in its class, and a last branch that leaves it out. A known or harmless pair is forced, and has
+// only one branch.
 
 part proofs/choices
 
 import ../rules/limits { Limits, no_limits }
 import ../rules/mappings { Pair }
 import ./classes { Classes, Mark, extending_twice }
+import ./harmless { is_harmless }
 import ./quotas { Quota }
 import ./sides { Sides, left, nodes_of, right }
 import ./stages {
@@ -18,7 +20,7 @@ import ./twins { twins_of_one_node_are_twins }
 pub type Choice {
   node: Int,
   class: Int,
-  is_pinned: Bool,
+  is_forced: Bool,
   // How things stood before any branch was taken.
   pub readonly mark: Mark,
   pub readonly pair_count: Size,
@@ -52,14 +54,13 @@ internal fn Choice.new(
   proved require limits == no_limits or class >= classes.first_adjacent or stage.is_between_pieces()
   claim result.is_valid() and result.is_new() and identical(result.stage, stage)
 
-  members = graphs[left].nodes_in(classes.all[class].groups[left])
-  node = members.first_where(node => classes.class_of[left][node] == class)
-    else panic("a live class has a left node")
   starts_a_piece = limits != no_limits and class < classes.first_adjacent
   Choice {
-    node,
+    node: classes.first_node(graphs[left], left, class),
     class,
-    is_pinned: classes.all[class].is_pinned,
+    // Even a harmless pair may break the limits, if it starts a piece.
+    is_forced: classes.all[class].is_pinned
+      or (not starts_a_piece and is_harmless(graphs, classes, class)),
     mark: classes.mark(),
     pair_count,
     quota,
@@ -74,7 +75,7 @@ internal fn Choice.new(
 }
 
 // Whether it has another branch.
-pub fn Choice.is_open(self) -> Bool { not @is_pinned and @branch is not :left_out }
+pub fn Choice.is_open(self) -> Bool { not @is_forced and @branch is not :left_out }
 
 pub fn Choice.branch_quota(self) -> Quota {
   if @branch is :paired(_) { @paired_quota } else { @quota }

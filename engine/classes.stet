@@ -11,7 +11,9 @@ import ./candidates { repeat_no_node }
 import ./links { label_to }
 import ./matching { Matching, go_together, no_nodes }
 import ./numbering { is_linked }
-import ./sides { Group, Sides, are_valid, kind_labels, labels_are_kinds, left, nodes_of, right }
+import ./sides {
+  Group, Side, Sides, are_valid, kind_labels, labels_are_kinds, left, nodes_of, right,
+}
 
 pub data Class {
   // The class's nodes on each side are those of this group that `class_of` still gives to it.
@@ -245,6 +247,12 @@ fn Classes.forget_children(edit self) {
 
 // Whether a node could still be paired.
 pub fn Classes.is_in_play(self, side: Int, node: Int) -> Bool { @live.has(@class_of[side][node]) }
+
+// The first of a live class's nodes on one side.
+pub fn Classes.first_node(self, graph: Side, side: Int, class: Int) -> Int {
+  graph.nodes_in(@all[class].groups[side]).first_where(node => @class_of[side][node] == class)
+    else panic("a live class has a node on each side")
+}
 
 // Takes a node out of play.
 internal fn Classes.remove(edit self, side: Int, node: Int) {

@@ -257,5 +257,5 @@ test "the tree still has the shape that saved searches rely on" {
   var rng = random.new(1)
   var search = Search(floor_plan(edit rng, 20, 2), floor_plan(edit rng, 20, 2), connected: true)
   _ = search.run_steps(300)
-  expect checkpoints.decode(search.save()).path == [4, 2, 1, 1, 2]
+  expect checkpoints.decode(search.save()).path == [5, 2, 1, 1, 1, 1]
 }

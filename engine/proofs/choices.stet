@@ -10,7 +10,7 @@ pub spec fn Choice.is_valid(self) -> Bool {
     and @stage.may_lead_to(@paired_quota)
     and @bound == @pair_count + @stage.classes.capacity
     and 2 <= @class < @stage.classes.all.size
-    and @is_pinned == @stage.classes.all[@class].is_pinned
+    and @is_forced == @stage.classes.all[@class].is_pinned
     and @stage.classes.class_of[left].get(@node) == @class
     and if @branch is :paired(partner) { @partner_at(partner.position) == partner } else { true }
 }
