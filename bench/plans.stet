@@ -26,6 +26,15 @@ pub fn remodeled(edit rng: Rng, plan: Graph<Int, Int>, changes: Int) -> Graph<In
   Graph.undirected(rooms, doors)
 }
 
+// The rooms at `start..end`, and the doors among them.
+pub fn wing(plan: Graph<Int, Int>, start: Int, end: Int) -> Graph<Int, Int> {
+  doors = plan.edges.filter(door => start <= door.from < end and start <= door.to < end)
+  Graph.undirected(
+    plan.nodes[start..end],
+    doors.map(door => (door.from - start, door.to - start, door.key)),
+  )
+}
+
 // A row of rooms, each with a door to the next.
 pub fn chain(size: Size, kind: fn(Int) -> Int) -> Graph<Int, Int> {
   doors = List.filled_by(size - 1, room => (Int(room), room + 1, 0))
