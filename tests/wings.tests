@@ -1,9 +1,10 @@
 // A connected search of large graphs soon ends, though an unlike room cuts off some others.
 
 import random
-import subgraph { Edge, Graph }
-import ../bench/plans { chain, floor_plan, wing }
+import subgraph { Edge, Graph, Pair }
+import ../bench/plans { chain, floor_plan, remodeled, wing }
 import ../rules/limits { one_piece }
+import ../rules/pieces { pieces_of }
 import ./finishing { expect_either_way_round }
 
 test "a large plan has all of its wing, but not what's behind a strange room" {
@@ -25,4 +26,20 @@ test "a long chain matches a copy as far as the key that differs" {
   set_time_limit(120s)
   changed = chain(100_000, node => if node == 99_998 { 9 } else { node % 4 })
   expect_either_way_round(chain(100_000, node => node % 4), changed, one_piece, 99_998, 101_000)
+}
+
+test "whichever room's key differs, the largest part takes about a step for each room" {
+  var rng = random.new(u64(each(0..200)))
+  (size, kinds) = (200 + rng.below(300), 1 + rng.below(5))
+  plan = match rng.below(3) {
+    0 => chain(size, room => room % kinds)
+    1 => chain(size, room => room)
+    else => floor_plan(edit rng, size)
+  }
+
+  var keys = copy plan.nodes, others = List.filled_by(size, room => Pair(room, room))
+  keys[others.remove(rng.below(size)).left] = -1
+  largest = pieces_of(plan, others)[0].size
+  changed = remodeled(edit rng, Graph(keys, plan.edges), 0)
+  expect_either_way_round(plan, changed, one_piece, largest, 2 * size)
 }
