@@ -3,7 +3,7 @@
 // same for as far as their surroundings go, so this looks further. Like those, it only affects the
 // order of the search.
 
-import arrays
+import graph { UnionFind }
 import ../rules/mappings { Pair }
 import ./numbering { Node }
 import ./surroundings { Surroundings, telling_hash, widened }
@@ -12,19 +12,29 @@ import ./surroundings { Surroundings, telling_hash, widened }
 // would take quadratic time.
 const max_visits = 1_000_000
 
-// The nodes of one graph that may still have a lookalike in the other, and how each node looks.
-data View { nodes: List<Int>, hashes: List<u64> }
+data View {
+  // The nodes of one graph that may still have a lookalike in the other.
+  nodes: List<Int>,
+  // How each node looks, and the size of the part that it's in.
+  hashes: List<u64>,
+  part_sizes: List<Int>,
+}
 
-// How many nodes of each graph have one hash, and the first of them.
-data Lookalikes { counts: [Int; 2] = [0, 0], firsts: [Int; 2] = [0, 0] }
+// How many nodes of each graph have one hash, and the first that's in the largest of their parts.
+data Lookalikes {
+  counts: [Int; 2] = [0, 0],
+  firsts: [Int; 2] = [0, 0],
+  part_sizes: [Int; 2] = [0, 0],
+}
 
-// Returns a node's only possible pair, or else the two nodes that look the same furthest out.
+// Returns a node's only possible pair, or else the two nodes that look the same furthest out. It
+// looks where there's room for the largest piece.
 pub fn find_anchor(graphs: [List<Node>; 2], surveys: [List<Surroundings>; 2]) -> Pair? {
   // Known pairs have to come first.
   if graphs[0].any(node => node.is_pinned) { return none }
 
-  var views = arrays.map(graphs, nodes => View(nodes))
-  if likeliest(graphs, lookalikes(views)) is some(kind) and kind.pair_count() == 1 {
+  var views = [View(graphs[0], graphs[1]), View(graphs[1], graphs[0])]
+  if likeliest(graphs, lookalikes(views), least_room: 1) is some(kind) and kind.pair_count() == 1 {
     return kind.first_pair()
   }
 
@@ -35,26 +45,44 @@ pub fn find_anchor(graphs: [List<Node>; 2], surveys: [List<Surroundings>; 2]) ->
   furthest_alike(graphs, views)
 }
 
-fn View.new(nodes: [Node]) -> View {
+fn View.new(nodes: [Node], others: [Node]) -> View {
   View {
     nodes: List.filled_by(nodes.size, node => Int(node)),
     hashes: nodes.map(node => u64(node.kind)),
+    part_sizes: part_sizes(nodes, others),
   }
+}
+
+// A part is a group of nodes that are joined through nodes whose kinds the other graph has.
+fn part_sizes(nodes: [Node], others: [Node]) -> List<Int> {
+  kinds = Set.of(others.map(node => node.kind))
+  is_shared = nodes.map(node => kinds.has(node.kind))
+  var parts = UnionFind()
+  for at, node in nodes {
+    for link in node.links {
+      if is_shared[at] and is_shared[link.to] { _ = parts.union(at, link.to) }
+    }
+  }
+
+  roots = List.filled_by(nodes.size, node => parts.find(node))
+  var sizes = List.filled(nodes.size, 0)
+  for root in roots { sizes[root] += 1 }
+  roots.map(root => sizes[root])
 }
 
 // Looks one link further out each time, until that shows no more differences.
 fn furthest_alike(graphs: [List<Node>; 2], take views: [View; 2]) -> Pair? {
-  var finalists = [List<Int>(), List<Int>()], visits = 0, last_counts = (0, 0)
+  var finalists = [List<Int>(), List<Int>()], room = 1, visits = 0, last_counts = (0, 0)
   loop {
     groups = lookalikes(views)
-    group = likeliest(graphs, groups) else return Pair(
+    group = likeliest(graphs, groups, room) else return Pair(
       try views[0].most_typical(finalists[0], groups),
       try views[1].most_typical(finalists[1], groups),
     )
 
     counts = (Int(groups.size), views.sum(view => view.nodes.size))
     if counts == last_counts or visits > max_visits { return group.first_pair() }
-    last_counts = counts
+    (room, last_counts) = (group.room(), counts)
 
     for side in 0..2 {
       finalists[side] = views[side].nodes_like(group.firsts[side])
@@ -90,20 +118,30 @@ fn lookalikes(views: [View; 2]) -> Map<u64, Lookalikes> {
   for side, view in views {
     for node in view.nodes {
       edit group = groups.get_or_insert(view.hashes[node], Lookalikes {})
-      if group.counts[side] == 0 { group.firsts[side] = node }
       group.counts[side] += 1
+      if view.part_sizes[node] > group.part_sizes[side] {
+        (group.firsts[side], group.part_sizes[side]) = (node, view.part_sizes[node])
+      }
     }
   }
 
   groups
 }
 
-// The group that leaves the fewest pairs to choose from, and then the one whose nodes are busiest.
-fn likeliest(graphs: [List<Node>; 2], groups: Map<u64, Lookalikes>) -> Lookalikes? {
+// The group that has the most room, then the fewest pairs to choose from, and then the busiest
+// nodes.
+fn likeliest(
+  graphs: [List<Node>; 2],
+  groups: Map<u64, Lookalikes>,
+  least_room: Int,
+) -> Lookalikes? {
   groups.values()
-    .filter(group => group.pair_count() > 0)
-    .min_by(group => (group.pair_count(), -graphs[0][group.firsts[0]].links.size))
+    .filter(group => group.room() >= least_room)
+    .min_by(group => (-group.room(), group.pair_count(), -graphs[0][group.firsts[0]].links.size))
 }
+
+// A piece that has its first pair can be no larger than this.
+fn Lookalikes.room(self) -> Int { min(@part_sizes[0], @part_sizes[1]) }
 
 fn Lookalikes.pair_count(self) -> Int { @counts[0] * @counts[1] }
 

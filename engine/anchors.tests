@@ -16,10 +16,14 @@ test "of places that look the same equally far out, the anchor isn't the one nea
 }
 
 test "a node that has only one possible partner is the anchor" {
-  expect anchor_of("aaaaaaaabX", "Xcaaaaaaaa") == Pair(9, 0)
+  expect anchor_of("bbaaaaaaaaX", "Xbbaaaaaaaa") == Pair(10, 0)
 }
 
 test "there's no anchor if nothing recurs, or a pair is known" {
   expect anchor_of("abababab", "aabbaabb") is none
   expect anchor_of("abc", "abc", [Pair(1, 1)]) is none
+}
+
+test "the anchor is in the larger of two parts, even if the other has a node's only partner" {
+  expect anchor_of("XbYcdcdcdcdcd", "XbZcdcdcdcdcd") == Pair(12, 12)
 }

@@ -27,6 +27,11 @@ table recorded_digest(version: Int, inputs: Inputs) -> Str {
   3 | :unrelated_plans => "69376fd7f304b836"
   3 | :related_plans   => "9048236937c92a01"
   3 | :chains          => "c51d009eac41b1ce"
+  4 | :small           => "4f512f3b6c398c2d"
+  4 | :sparse          => "90cfdb5c8e247a81"
+  4 | :unrelated_plans => "6cf252346dda48e9"
+  4 | :related_plans   => "9048236937c92a01"
+  4 | :chains          => "ad8f980e837be486"
   _ | _                => "not recorded"
 }
 
@@ -73,6 +78,7 @@ table recorded_digest_with_limits(version: Int) -> Str {
   1 => "225ae09704b4dcc2"
   2 => "9ab2a5c1beb52662"
   3 => "37532fa72069a341"
+  4 => "b0dad882068918ec"
   _ => "not recorded"
 }
 

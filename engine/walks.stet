@@ -76,7 +76,7 @@ fn Walk.new(take graphs: Sides, known: [Pair], limits: Limits) -> Walk {
 
   proof nothing_comes_before_the_root(walk.here())
 
-  if walk.checks_reach() { walk.root_ceiling = walk.remove_unreachable() }
+  if limits != no_limits { walk.root_ceiling = walk.remove_unreachable() }
   if walk.classes.capacity > max_unranked {
     walk.ranking = Ranking(walk.classes, limits != no_limits)
   }
@@ -307,7 +307,7 @@ fn Walk.take_next_branch(edit self, take choice: Choice) {
   // This reads both graphs, so doing it on first branches too would make a descent quadratic.
   @ceiling = no_ceiling
   is_retry = choice.branches_taken > 1
-  if is_retry and @checks_reach() and @bound_here() > @record.size {
+  if is_retry and @limits != no_limits and @bound_here() > @record.size {
     @ceiling = @remove_unreachable()
     proof extending_twice(choice.stage.classes, entered.classes, @classes)
   }
@@ -318,12 +318,6 @@ fn Walk.take_next_branch(edit self, take choice: Choice) {
   }
 
   @path.push(choice)
-}
-
-// A connected search waits for its first pair, since existing saves rely on the steps that it
-// takes.
-fn Walk.checks_reach(self) -> Bool {
-  @limits != no_limits and (@limits != one_piece or not @pairs.is_empty())
 }
 
 // Returns the most pairs that any mapping from here can have.
