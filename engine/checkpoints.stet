@@ -8,7 +8,7 @@ import ./sides { Group, Side, Sides }
 
 // Raise this with any change to which branches a walk takes, or their order. An older path would
 // lead somewhere else, and the resumed search would skip part of the tree.
-const tree_version = 4
+const tree_version = 5
 
 pub data Checkpoint is Bytes {
   fingerprint: u64,

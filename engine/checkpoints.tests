@@ -32,6 +32,11 @@ table recorded_digest(version: Int, inputs: Inputs) -> Str {
   4 | :unrelated_plans => "6cf252346dda48e9"
   4 | :related_plans   => "9048236937c92a01"
   4 | :chains          => "ad8f980e837be486"
+  5 | :small           => "4f512f3b6c398c2d"
+  5 | :sparse          => "90cfdb5c8e247a81"
+  5 | :unrelated_plans => "6cf252346dda48e9"
+  5 | :related_plans   => "9048236937c92a01"
+  5 | :chains          => "ad8f980e837be486"
   _ | _                => "not recorded"
 }
 
@@ -79,6 +84,7 @@ table recorded_digest_with_limits(version: Int) -> Str {
   2 => "9ab2a5c1beb52662"
   3 => "37532fa72069a341"
   4 => "b0dad882068918ec"
+  5 => "b27b74a792d4b4c7"
   _ => "not recorded"
 }
 

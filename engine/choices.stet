@@ -123,7 +123,21 @@ internal fn Choice.advance(edit self, graphs: Sides, classes: Classes) {
 
 fn Choice.next_branch(self, graphs: Sides, classes: Classes) -> Branch {
   proved require @is_valid() and @starts_from(graphs, classes)
-  claim @is_first_untried(result, @members().size)
+  claim @is_first_untried(result, 0, @members().size)
+
+  // Looking through the whole of a large class for each branch would be quadratic.
+  if @branch is :paired(tried)
+      and @next_branch_from(tried.position + 1, graphs, classes) is :paired(next)
+      and next.likeness == tried.likeness {
+    return :paired(next)
+  }
+
+  @next_branch_from(0, graphs, classes)
+}
+
+fn Choice.next_branch_from(self, start: Int, graphs: Sides, classes: Classes) -> Branch {
+  proved require @is_valid() and @starts_from(graphs, classes)
+  claim @is_first_untried(result, start, @members().size)
 
   graph = graphs[right]
   wanted = graphs[left].surroundings[@node]
@@ -133,10 +147,11 @@ fn Choice.next_branch(self, graphs: Sides, classes: Classes) -> Branch {
   var next = Branch.left_out
   members = graph.nodes_in(classes.all[@class].groups[right])
   prove members == @members()
-  for position, node in members {
-    invariant @is_first_untried(next, position)
+  for position in start..members.size {
+    invariant @is_first_untried(next, start, position)
     invariant if next is :paired(rival) { rival.position < position and rival.likeness < ceiling }
 
+    node = members[position]
     if classes.class_of[right][node] != @class { continue }
     partner = Partner {
       node,
@@ -170,11 +185,13 @@ fn Choice.leave_out(self, graphs: Sides, edit classes: Classes) {
 
   graph = graphs[left]
   for node in graph.nodes_in(classes.all[@class].groups[left]) {
-    if classes.class_of[left][node] == @class and graph.family[node] == graph.family[@node] {
-      proof twins_of_one_node_are_twins(graph.nodes, node, @node, graph.family[node])
-      spec earlier = classes
-      classes.remove(left, node)
-      proof extending_twice(old classes, earlier, classes)
-    }
+    if classes.class_of[left][node] != @class { continue }
+
+    // The node is the first of its class, and its twins come next.
+    if graph.family[node] != graph.family[@node] { return }
+    proof twins_of_one_node_are_twins(graph.nodes, node, @node, graph.family[node])
+    spec earlier = classes
+    classes.remove(left, node)
+    proof extending_twice(old classes, earlier, classes)
   }
 }

@@ -17,6 +17,10 @@ import ./quotas { Quota }
 import ./sides { Sides, left }
 import ./stages { Stage, an_offer_has_few_large_colors, other_nodes_can_go }
 
+// With `may_skip`, a graph is left as it is if it's over this many times as large as the other,
+// since reading it would take most of the search's time.
+const max_ratio = 16
+
 // Takes the unreachable nodes of one side out of play. Returns the most pairs that could still be
 // made, or none if the known pairs can't all be reached, so that no mapping is left.
 internal fn remove_unreachable(
@@ -25,6 +29,7 @@ internal fn remove_unreachable(
   edit classes: Classes,
   quota: Quota,
   side: Int,
+  may_skip: Bool,
   stage: ProofOnly<Stage>,
 ) -> Int? {
   proved require identical(stage, Stage { ..stage, graphs, limits, classes, quota })
@@ -38,8 +43,9 @@ internal fn remove_unreachable(
     }
   }
 
-  // This is the usual case in a dense graph.
-  if classes.live.iter().all(class => class >= classes.first_adjacent) {
+  // It's usual in a dense graph for all the classes to be adjacent.
+  if (may_skip and graphs[side].node_count > max_ratio * graphs[1 - side].node_count)
+      or classes.live.iter().all(class => class >= classes.first_adjacent) {
     proof no_offer_exceeds_the_capacity(stage)
     return classes.capacity
   }

@@ -76,7 +76,8 @@ fn Walk.new(take graphs: Sides, known: [Pair], limits: Limits) -> Walk {
 
   proof nothing_comes_before_the_root(walk.here())
 
-  if limits != no_limits { walk.root_ceiling = walk.remove_unreachable() }
+  if limits != no_limits { walk.root_ceiling = walk.remove_unreachable(may_skip: false) }
+
   if walk.classes.capacity > max_unranked {
     walk.ranking = Ranking(walk.classes, limits != no_limits)
   }
@@ -308,7 +309,8 @@ fn Walk.take_next_branch(edit self, take choice: Choice) {
   @ceiling = no_ceiling
   is_retry = choice.branches_taken > 1
   if is_retry and @limits != no_limits and @bound_here() > @record.size {
-    @ceiling = @remove_unreachable()
+    // One piece soon runs out of the smaller graph, but a further piece could start anywhere.
+    @ceiling = @remove_unreachable(may_skip: @limits.max_pieces == 1)
     proof extending_twice(choice.stage.classes, entered.classes, @classes)
   }
 
@@ -321,18 +323,32 @@ fn Walk.take_next_branch(edit self, take choice: Choice) {
 }
 
 // Returns the most pairs that any mapping from here can have.
-fn Walk.remove_unreachable(edit self) -> Int {
+fn Walk.remove_unreachable(edit self, may_skip: Bool) -> Int {
   proved require @here().is_valid()
   claim @here().is_valid() and @classes.extends(old @classes)
   claim every limit: Int {
     if result <= limit or @here().is_within(limit) { (old self).here().is_within(limit) }
   }
 
-  on_left =
-    reach.remove_unreachable(@graphs, @limits, edit @classes, @quota, left, proof_only(@here()))
+  on_left = reach.remove_unreachable(
+    @graphs,
+    @limits,
+    edit @classes,
+    @quota,
+    left,
+    may_skip,
+    proof_only(@here()),
+  )
   spec between = @classes
-  on_right =
-    reach.remove_unreachable(@graphs, @limits, edit @classes, @quota, right, proof_only(@here()))
+  on_right = reach.remove_unreachable(
+    @graphs,
+    @limits,
+    edit @classes,
+    @quota,
+    right,
+    may_skip,
+    proof_only(@here()),
+  )
   proof extending_twice(old @classes, between, @classes)
   if on_left is some(a) and on_right is some(b) { @pairs.size + min(a, b) } else { 0 }
 }

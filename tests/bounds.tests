@@ -3,7 +3,7 @@
 import random { Rng }
 import subgraph { Pair, Search }
 import ../bench/plans { floor_plan, remodeled }
-import ../rules/limits { no_limits, one_piece }
+import ../rules/limits { Limits, no_limits, one_piece }
 import ./model
 import ./samples { Sample, small, sparse, with_copies }
 
@@ -70,6 +70,17 @@ test "with limits too, the bound closes in on the model's size" (seed: u64) {
 
   expect_to_close_in(search, largest else 0)
   if largest is none { expect search.run() fails :impossible }
+}
+
+test "the bound closes in on one piece, though one graph dwarfs the other" (seed: u64) {
+  set_time_limit(120s)
+  var rng = random.new(seed)
+  var left = sparse(edit rng, 5), right = sparse(edit rng, 90)
+  if rng.below(2) == 0 { swap(edit left, edit right) }
+  known = some_known_pairs(edit rng, left, right)
+  limits = Limits { max_pieces: 1, min_piece_size: 1 + rng.below(4) }
+  largest = model.largest_size(left, right, known, limits)
+  expect_to_close_in(samples.limited(left, right, known, limits), largest else 0)
 }
 
 // No model reaches this size. But the two searches have unrelated trees, so a shortcut that loses

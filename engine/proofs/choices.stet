@@ -96,14 +96,14 @@ spec fn partner_in(stage: Stage, class: Int, chosen: Int, position: Int) -> Part
   }
 }
 
-// Of the partners before position `end`, none that's still to be tried comes before this branch.
-spec fn Choice.is_first_untried(self, next: Branch, end: Int) -> Bool {
+// Of the partners at `start..end`, none that's still to be tried comes before this branch.
+spec fn Choice.is_first_untried(self, next: Branch, start: Int, end: Int) -> Bool {
   (if next is :paired(partner) {
     @partner_at(partner.position) == partner
   } else {
     next is :left_out
   })
-    and every position in 0..end {
+    and every position in start..end {
       if @partner_at(position) is some(partner) and partner.is_before(next) {
         @branch is :paired(tried)
           and (partner.family == tried.family
@@ -114,7 +114,7 @@ spec fn Choice.is_first_untried(self, next: Branch, end: Int) -> Bool {
 }
 
 proof fn only_twins_are_skipped(before: Choice, after: Choice) {
-  require before.is_valid(), before.is_first_untried(after.branch, before.members().size)
+  require before.is_valid(), before.is_first_untried(after.branch, 0, before.members().size)
   require identical(after.stage, before.stage),
     after.node == before.node,
     after.class == before.class
