@@ -7,7 +7,7 @@ part proofs/choices
 import ../rules/limits { Limits, no_limits }
 import ../rules/mappings { Pair }
 import ./classes { Classes, Mark, extending_twice }
-import ./harmless { is_harmless }
+import ./harmless { a_harmless_pair_loses_nothing, can_always_be_added, is_harmless }
 import ./quotas { Quota }
 import ./sides { Sides, left, nodes_of, right }
 import ./stages {
@@ -55,12 +55,12 @@ internal fn Choice.new(
   claim result.is_valid() and result.is_new() and identical(result.stage, stage)
 
   starts_a_piece = limits != no_limits and class < classes.first_adjacent
+  breaks_no_limit = class >= classes.first_adjacent or quota.is_endless(limits)
   Choice {
     node: classes.first_node(graphs[left], left, class),
     class,
-    // Even a harmless pair may break the limits, if it starts a piece.
     is_forced: classes.all[class].is_pinned
-      or (not starts_a_piece and is_harmless(graphs, classes, class)),
+      or (breaks_no_limit and is_harmless(graphs, classes, class)),
     mark: classes.mark(),
     pair_count,
     quota,

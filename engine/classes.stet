@@ -51,9 +51,8 @@ pub type Mark { move_count: Size, class_count: Size, pub readonly classes: Proof
 internal fn Classes.new(graphs: Sides) -> Classes {
   proved require are_valid(graphs)
   claim result.fit(graphs)
-  claim every pair: Pair {
-    if is_of_one_kind(graphs, pair) { result.allow(pair) }
-  }
+  claim every pair: Pair { result.allow(pair) == is_of_one_kind(graphs, pair) }
+  claim result.first_adjacent == result.all.size
 
   var classes = Classes.out_of_play(graphs), matching = Matching()
   (lefts, rights) = (graphs[left].by_kind[..], graphs[right].by_kind[..])
@@ -65,6 +64,10 @@ internal fn Classes.new(graphs: Sides) -> Classes {
       if is_of_one_kind(graphs, pair) and matching.has_passed(lefts, label_to(kinds.0, pair.left)) {
         classes.allow(pair)
       }
+    }
+
+    invariant every pair: Pair {
+      if classes.allow(pair) { is_of_one_kind(graphs, pair) }
     }
 
     spec earlier = matching
@@ -153,6 +156,8 @@ fn Classes.split_by_links(edit self, graphs: Sides, pair: Pair) {
     }
   }
 
+  claim @only_keep_what_goes_with(old self, graphs, pair)
+
   var matching = Matching()
   (lefts, rights) = (graphs[left].by_link[pair.left][..], graphs[right].by_link[pair.right][..])
   spec links = (graphs[left].nodes[pair.left].links, graphs[right].nodes[pair.right].links)
@@ -160,6 +165,15 @@ fn Classes.split_by_links(edit self, graphs: Sides, pair: Pair) {
     invariant every other: Pair {
       if (old self).allow(other) and goes_with(graphs, pair, other) {
         @keep(old self, other, matching.has_passed(lefts, label_to(links.0, other.left)))
+      }
+    }
+
+    invariant every other: Pair {
+      if @allow(other) {
+        @inherit(old self, other, is_next_to(graphs, pair, other))
+          and (goes_with(graphs, pair, other)
+            or not (matching.has_passed(lefts, label_to(links.0, other.left))
+              or matching.has_passed_on_right(rights, label_to(links.1, other.right))))
       }
     }
 
@@ -172,6 +186,10 @@ fn Classes.split_by_links(edit self, graphs: Sides, pair: Pair) {
 
   prove every node: Int {
     label_to(links.0, node) is none or matching.has_passed(lefts, label_to(links.0, node))
+  }
+
+  prove every node: Int {
+    label_to(links.1, node) is none or matching.has_passed_on_right(rights, label_to(links.1, node))
   }
 }
 
@@ -250,6 +268,8 @@ pub fn Classes.is_in_play(self, side: Int, node: Int) -> Bool { @live.has(@class
 
 // The first of a live class's nodes on one side.
 pub fn Classes.first_node(self, graph: Side, side: Int, class: Int) -> Int {
+  claim @class_of[side].get(result) == class
+
   graph.nodes_in(@all[class].groups[side]).first_where(node => @class_of[side][node] == class)
     else panic("a live class has a node on each side")
 }

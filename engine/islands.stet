@@ -4,7 +4,7 @@ part proofs/islands
 
 import ./classes { Classes }
 import ./numbering { is_linked }
-import ./sides { Side, nodes_of }
+import ./sides { Side, each_neighbor_has_a_group, nodes_of }
 
 // The mainland has the nodes that are joined to some pair. The islands are numbered from 1.
 pub const mainland = 0

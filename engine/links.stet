@@ -46,6 +46,11 @@ pub spec fn are_two_way(links: Links) -> Bool {
   (every own in links {
     is_in_order(own) and every link in own { 0 <= link.to < links.size }
   })
+    and (every a in 0..links.size {
+      every b in 0..links.size {
+        if label_to(links[a], b) is not none { label_to(links[b], a) is not none }
+      }
+    })
     and every a in 0..links.size {
       every b in 0..links.size {
         every c in 0..links.size {
@@ -55,6 +60,22 @@ pub spec fn are_two_way(links: Links) -> Bool {
         }
       }
     }
+}
+
+// Two links that are alike from one end are alike from the other.
+pub spec fn agree_both_ways(left: Links, right: Links) -> Bool {
+  opaque
+  every a: Pair {
+    every b: Pair {
+      if 0 <= a.left < left.size
+          and 0 <= a.right < right.size
+          and 0 <= b.left < left.size
+          and 0 <= b.right < right.size
+          and label_to(left[a.left], b.left) == label_to(right[a.right], b.right) {
+        label_to(left[b.left], a.left) == label_to(right[b.right], a.right)
+      }
+    }
+  }
 }
 
 pub spec fn cover<E: Key + Copy + Owned>(links: Links, edges: [Edge<E>]) -> Bool {
@@ -74,6 +95,7 @@ pub fn link_up(
 ) -> (Links, Links) {
   claim result.0.size == left_count and are_two_way(result.0) and cover(result.0, left)
   claim result.1.size == right_count and are_two_way(result.1)
+  claim agree_both_ways(result.0, result.1)
   claim every a: Pair {
     every b: Pair {
       if 0 <= a.left < left_count
@@ -95,6 +117,7 @@ pub fn link_up(
   proof links_are_two_way(labels, left, left_ends, left_links)
   proof links_cover_edges(labels, left, left_ends, left_links)
   proof alike_links_match(labels, left, left_ends, left_links, right, right_ends, right_links)
+  proof links_agree_both_ways(labels, left, left_ends, left_links, right, right_ends, right_links)
   (left_links, right_links)
 }
 

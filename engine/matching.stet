@@ -69,6 +69,11 @@ pub spec fn Matching.has_passed(self, lefts: [Group], label: Int?) -> Bool {
   any at, group in lefts { at < @l and label == group.label }
 }
 
+pub spec fn Matching.has_passed_on_right(self, rights: [Group], label: Int?) -> Bool {
+  opaque
+  any at, group in rights { at < @r and label == group.label }
+}
+
 pub proof fn go_together(
   graphs: Sides,
   lefts: [Group],
@@ -101,6 +106,12 @@ pub proof fn go_together(
   claim every a: Int {
     if later.has_passed(lefts, label_to(left_labels, a)) {
       left_nodes.has(a) or earlier.has_passed(lefts, label_to(left_labels, a))
+    }
+  }
+
+  claim every b: Int {
+    if later.has_passed_on_right(rights, label_to(right_labels, b)) {
+      right_nodes.has(b) or earlier.has_passed_on_right(rights, label_to(right_labels, b))
     }
   }
 

@@ -5,7 +5,7 @@ part proofs/numbering
 
 import ../rules/graphs { Edge, Graph }
 import ../rules/mappings { Pair, are_linked_alike, copies, is_mapping }
-import ./links { Link, Links, are_two_way, cover, is_in_order, label_to, link_up }
+import ./links { Link, Links, agree_both_ways, are_two_way, cover, is_in_order, label_to, link_up }
 import ./numbers { Numbers }
 
 // Only nodes of one kind can be partners. There's a link to each neighbor, in order of their
@@ -56,6 +56,22 @@ pub spec fn have_equal_numbers(left: [Node], right: [Node], pairs: [Pair]) -> Bo
   }
 }
 
+// If one pair is linked alike to another, the other is linked alike to it.
+pub spec fn are_reversible(left: [Node], right: [Node]) -> Bool {
+  opaque
+  every a: Pair {
+    every b: Pair {
+      if 0 <= a.left < left.size
+          and 0 <= a.right < right.size
+          and 0 <= b.left < left.size
+          and 0 <= b.right < right.size
+          and label_to(left[a.left].links, b.left) == label_to(right[a.right].links, b.right) {
+        label_to(left[b.left].links, a.left) == label_to(right[b.right].links, a.right)
+      }
+    }
+  }
+}
+
 // The numbers rule out no mapping that has the known pairs.
 pub spec fn are_numbers_of<N: Key + Copy + Owned, E: Key + Copy + Owned>(
   numbered: [List<Node>; 2],
@@ -68,6 +84,7 @@ pub spec fn are_numbers_of<N: Key + Copy + Owned, E: Key + Copy + Owned>(
     and is_well_formed(lefts)
     and rights.size == right.nodes.size
     and is_well_formed(rights)
+    and are_reversible(lefts, rights)
     and (every at, node in lefts {
       node.is_pinned == any pair in known { pair.left == at }
     })
@@ -123,6 +140,7 @@ pub fn number<N: Key + Copy + Owned, E: Key + Copy + Owned>(
   proof kinds_last(earlier, kinds, left_parts, left_nodes)
   proof nodes_are_well_formed(kinds, left_parts, left_nodes)
   proof nodes_are_well_formed(kinds, right_parts, right_nodes)
+  proof nodes_are_reversible(kinds, left_parts, left_nodes, right_parts, right_nodes)
   proof kinds_decide_pins(kinds, left_parts, left_nodes, right_parts, right_nodes)
   prove every pairs: List<Pair> {
     if is_mapping(left, right, pairs) and (every pair in known { pairs.has(pair) }) {
@@ -153,6 +171,7 @@ fn numbered_links<N: Key + Copy + Owned, E: Key + Copy + Owned>(
 ) -> (Links, Links) {
   claim result.0.size == left.nodes.size and are_two_way(result.0) and cover(result.0, left.edges)
   claim result.1.size == right.nodes.size and are_two_way(result.1)
+  claim agree_both_ways(result.0, result.1)
   claim every pairs: List<Pair> {
     if is_mapping(left, right, pairs) { have_equal_links(result.0, result.1, pairs) }
   }

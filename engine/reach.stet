@@ -56,6 +56,7 @@ internal fn remove_unreachable(
     invariant classes.fit(graphs)
       and classes.extends(old classes)
       and only_lose_unusable(stage, classes, side, islands)
+    invariant every pinned in pinned_islands.keys() { has_a_pin(stage, side, islands, pinned) }
     invariant if is_stranded { are_too_much(stage, islands, pinned_islands.keys()) }
 
     if island <= mainland { continue }

@@ -6,7 +6,7 @@ import ../rules/graphs { Graph }
 import ../rules/mappings { Pair }
 import ./anchors { find_anchor }
 import ./links { Link, is_in_order, label_to }
-import ./numbering { Node, is_well_formed }
+import ./numbering { Node, are_reversible, is_linked, is_well_formed }
 import ./runs { runs_of_sorted }
 import ./surroundings { Surroundings, recurring, survey }
 import ./twins { are_twins }
@@ -99,11 +99,14 @@ pub spec fn Side.is_valid(self) -> Bool {
 
 pub spec fn are_valid(graphs: Sides) -> Bool {
   opaque
-  graphs[left].is_valid() and graphs[right].is_valid() and every a in graphs[left].nodes {
-    every b in graphs[right].nodes {
-      if a.kind == b.kind { a.is_pinned == b.is_pinned }
+  graphs[left].is_valid()
+    and graphs[right].is_valid()
+    and are_reversible(graphs[left].nodes, graphs[right].nodes)
+    and every a in graphs[left].nodes {
+      every b in graphs[right].nodes {
+        if a.kind == b.kind { a.is_pinned == b.is_pinned }
+      }
     }
-  }
 }
 
 pub fn prepare<N: Key + Copy + Owned, E: Key + Copy + Owned>(

@@ -8,7 +8,10 @@ import ../rules/mappings { Pair }
 import ./candidates {
   have_all_pins, have_node, is_candidate, swapping_twins_gives_a_candidate, with_swap,
 }
-import ./classes { Classes, is_next_to, live_classes_have_two_sides, no_more_pairs_than_capacity }
+import ./classes {
+  Classes, goes_with, is_next_to, is_of_one_kind, live_classes_have_two_sides,
+  no_more_pairs_than_capacity,
+}
 import ./colorings { Coloring, used }
 import ./numbering { is_linked }
 import ./quotas { Quota }
@@ -32,13 +35,24 @@ pub spec fn Stage.offers(self, pairs: [Pair]) -> Bool {
     and (every pair in pairs { @classes.have_made(pair) or @classes.allow(pair) })
     and pairs.count(pair => @classes.have_made(pair)) == @pair_count
     and @has_quota_kept_by(pairs)
-    and every a in pairs {
-      every b in pairs {
-        if @classes.have_made(a) and @classes.allow(b) and is_next_to(@graphs, a, b) {
-          @classes.allow_next(b)
+    and @allows_only_what_fits(pairs)
+}
+
+// Each pair that the classes allow goes with those of these pairs that have been made, and is next
+// to one of them exactly when its class says so.
+pub spec fn Stage.allows_only_what_fits(self, pairs: [Pair]) -> Bool {
+  opaque
+  every other: Pair {
+    if @classes.allow(other) {
+      is_of_one_kind(@graphs, other)
+        and (every pair in pairs {
+          not @classes.have_made(pair) or goes_with(@graphs, pair, other)
+        })
+        and @classes.allow_next(other) == any pair in pairs {
+          @classes.have_made(pair) and is_next_to(@graphs, pair, other)
         }
-      }
     }
+  }
 }
 
 // The pieces that have been started get color 0, and so each other color stands for a new piece.
@@ -121,13 +135,14 @@ pub proof fn pairing_loses_nothing(
     if before.offers(pairs) and pairs.has(pair) { after.offers(pairs) }
   } by {
     pairing_keeps_the_quota(before, after, pairs, pair)
+    prove after.allows_only_what_fits(pairs)
   }
 }
 
 pub proof fn other_nodes_can_go(before: Stage, classes: Classes, pairs: [Pair]) {
   spec after = Stage { ..before, classes }
 
-  require before.offers(pairs), classes.first_adjacent == before.classes.first_adjacent
+  require before.offers(pairs), classes.only_lose_nodes(before.classes)
   require every pair in pairs {
     classes.class_of[left].get(pair.left) == before.classes.class_of[left].get(pair.left)
       and classes.class_of[right].get(pair.right) == before.classes.class_of[right].get(pair.right)
@@ -136,6 +151,7 @@ pub proof fn other_nodes_can_go(before: Stage, classes: Classes, pairs: [Pair]) 
   claim after.offers(pairs)
 
   more_pairs_keep_the_quota(before, after, pairs)
+  prove after.allows_only_what_fits(pairs)
 }
 
 // Twins that are both in one class.
@@ -160,6 +176,11 @@ proof fn a_swap_is_offered(stage: Stage, pairs: [Pair], side: Int, a: Size, b: S
       and stage.classes.allow_next(other[at]) == stage.classes.allow_next(pair)
   }
 
+  prove every at, pair in pairs {
+    if stage.classes.have_made(pair) { other[at] == pair }
+  }
+
+  prove stage.allows_only_what_fits(other)
   prove every coloring: Coloring {
     if stage.is_coloring_of(other, coloring) { stage.is_coloring_of(pairs, coloring) }
   }
@@ -182,7 +203,7 @@ pub proof fn a_partners_twin_does_no_better(stage: Stage, tried: Pair, twin: Siz
 
 // The classes have lost no nodes but twins of this left one.
 pub spec fn Stage.only_loses_twins(self, classes: Classes, node: Int) -> Bool {
-  classes.first_adjacent == @classes.first_adjacent
+  classes.only_lose_nodes(@classes)
     and classes.class_of[right] == @classes.class_of[right]
     and classes.class_of[left].size == @classes.class_of[left].size
     and every other, class in @classes.class_of[left] {

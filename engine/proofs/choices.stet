@@ -10,7 +10,9 @@ pub spec fn Choice.is_valid(self) -> Bool {
     and @stage.may_lead_to(@paired_quota)
     and @bound == @pair_count + @stage.classes.capacity
     and 2 <= @class < @stage.classes.all.size
-    and @is_forced == @stage.classes.all[@class].is_pinned
+    and (not @is_forced
+      or @stage.classes.all[@class].is_pinned
+      or can_always_be_added(@stage, @class))
     and @stage.classes.class_of[left].get(@node) == @class
     and if @branch is :paired(partner) { @partner_at(partner.position) == partner } else { true }
 }
@@ -195,6 +197,11 @@ pub proof fn a_choice_can_be_left(choice: Choice, limit: Int) {
   if choice.bound <= limit {
     capacity_is_a_bound(choice.stage, limit)
   } else if choice.branch is :paired(partner) {
-    a_pin_has_one_partner(choice.stage, Pair { left: choice.node, right: partner.node }, limit)
+    pair = Pair { left: choice.node, right: partner.node }
+    if choice.stage.classes.all[choice.class].is_pinned {
+      a_pin_has_one_partner(choice.stage, pair, limit)
+    } else {
+      a_harmless_pair_loses_nothing(choice.stage, pair, limit)
+    }
   }
 }

@@ -10,6 +10,22 @@ proof fn used_is_a_count(colors: [Int], end: Int) {
   if end > 1 { used_is_a_count(colors, end - 1) }
 }
 
+pub proof fn same_colors_are_used(a: Coloring, b: Coloring, end: Int) {
+  require every color in 1..end { a.colors.has(color) == b.colors.has(color) }
+  decreases max(end, 0)
+  claim used(a.colors, end) == used(b.colors, end)
+
+  if end > 1 { same_colors_are_used(a, b, end - 1) }
+}
+
+pub proof fn no_more_colors_than_pairs(colors: [Int], end: Int) {
+  require end >= 1
+  claim used(colors, end) <= colors.size
+
+  used_is_a_count(colors, end)
+  pigeonhole(range_list(1, end).filter(color => colors.has(color)), color => color, colors)
+}
+
 pub proof fn each_color_counts(colors: [Int], end: Int, some_colors: [Int]) {
   require end >= 1, some_colors.all_distinct(color => color)
   require every color in some_colors { 1 <= color < end and colors.has(color) }

@@ -102,3 +102,19 @@ pub proof fn a_class_holds_no_more(class_of: [Int], nodes: [Int], class: Int) {
     a_class_holds_no_more(class_of.with_item_at(last, class + 1), nodes[..nodes.size - 1], class)
   }
 }
+
+pub proof fn a_lone_node_has_no_classmates(classes: Classes, side: Int, node: Int) {
+  require classes.is_counted(), 0 <= side < 2, 0 <= node < classes.class_of[side].size
+
+  spec class = classes.class_of[side][node]
+
+  require classes.all.get(class) is some(own) and own.sizes[side] == 1
+
+  claim every other: Int {
+    if classes.class_of[side].get(other) == class { other == node }
+  } by {
+    if other != node {
+      a_class_holds_no_more(classes.class_of[side], [node, other], class)
+    }
+  }
+}

@@ -59,12 +59,3 @@ spec fn loses_none(
     and (every node in pending { was_pending.has(node) or after.get(node) == island })
     and every node, was in before { after[node] == was or pending.has(node) }
 }
-
-proof fn each_neighbor_has_a_group(graph: Side, node: Int) {
-  require graph.is_valid(), 0 <= node < graph.by_link.size
-  claim every other: Int {
-    if is_linked(graph.nodes, node, other) {
-      any group in graph.by_link[node] { nodes_of(graph.members, group).has(other) }
-    }
-  }
-}

@@ -220,17 +220,18 @@ proof fn an_end_has_another(
     == end_count(edges, neighbor, End { neighbor: node, key, direction: direction.reversed() })
 }
 
-proof fn ends_match_both_ways(edges: [Edge<Int>], a: Pair, b: Pair) {
-  require have_same_ends(edges, edges, a, b)
-  claim have_same_ends(edges, edges, b, a)
+proof fn ends_match_both_ways(left: [Edge<Int>], right: [Edge<Int>], a: Pair, b: Pair) {
+  require have_same_ends(left, right, a, b)
+  claim have_same_ends(left, right, b, a)
 
   prove every key: Int {
     every direction: Direction {
-      end_count(edges, b.left, End { neighbor: a.left, key, direction })
-        == end_count(edges, b.right, End { neighbor: a.right, key, direction })
+      end_count(left, b.left, End { neighbor: a.left, key, direction })
+        == end_count(right, b.right, End { neighbor: a.right, key, direction })
     }
   } by {
-    an_end_has_another(edges, b.left, a.left, key, direction)
+    an_end_has_another(left, b.left, a.left, key, direction)
+    an_end_has_another(right, b.right, a.right, key, direction)
   }
 }
 
@@ -249,6 +250,28 @@ proof fn links_stay_inside(
   }
 }
 
+proof fn a_link_leads_back(
+  labels: Labels,
+  edges: [Edge<Int>],
+  ends: [List<End>],
+  links: Links,
+  a: Size,
+  b: Size,
+) {
+  require are_all_ends(ends, edges), are_all_labeled(links, ends, labels)
+  require a < links.size, b < links.size, label_to(links[a], b) is not none
+  claim label_to(links[b], a) is not none
+
+  prove any end in ends[a] { end.neighbor == b }
+
+  if ends[a].first_where(end => end.neighbor == b) is some(end) {
+    an_end_has_another(edges, a, b, end.key, end.direction)
+    prove ends[a].count_of(end) > 0
+    prove ends[b].count_of(End { neighbor: a, key: end.key, direction: end.direction.reversed() })
+      > 0
+  }
+}
+
 proof fn links_are_two_way(labels: Labels, edges: [Edge<Int>], ends: [List<End>], links: Links) {
   require are_all_ends(ends, edges), are_all_labeled(links, ends, labels), links.size <= 1 << 48
   claim are_two_way(links)
@@ -261,6 +284,15 @@ proof fn links_are_two_way(labels: Labels, edges: [Edge<Int>], ends: [List<End>]
 
   prove every a in 0..links.size {
     every b in 0..links.size {
+      if label_to(links[a], b) is not none { label_to(links[b], a) is not none }
+    }
+  } by {
+    a_link_leads_back(labels, edges, ends, links, a, b)
+  }
+
+  links_agree_both_ways(labels, edges, ends, links, edges, ends, links)
+  prove every a in 0..links.size {
+    every b in 0..links.size {
       every c in 0..links.size {
         if label_to(links[a], c) == label_to(links[b], c) {
           label_to(links[c], a) == label_to(links[c], b)
@@ -268,54 +300,52 @@ proof fn links_are_two_way(labels: Labels, edges: [Edge<Int>], ends: [List<End>]
       }
     }
   } by {
-    labels_match_both_ways(
-      labels,
-      edges,
-      ends,
-      links,
-      Pair { left: a, right: b },
-      Pair { left: c, right: c },
-    )
+    (near, far) = (Pair { left: a, right: b }, Pair { left: c, right: c })
+    prove label_to(links[far.left], near.left) == label_to(links[far.right], near.right)
   }
 }
 
-proof fn labels_match_both_ways(
+proof fn links_agree_both_ways(
   labels: Labels,
-  edges: [Edge<Int>],
-  ends: [List<End>],
-  links: Links,
-  near: Pair,
-  far: Pair,
+  left: [Edge<Int>],
+  left_ends: [List<End>],
+  left_links: Links,
+  right: [Edge<Int>],
+  right_ends: [List<End>],
+  right_links: Links,
 ) {
-  require are_all_ends(ends, edges), are_all_labeled(links, ends, labels)
-  require 0 <= near.left < links.size, 0 <= near.right < links.size
-  require 0 <= far.left < links.size, 0 <= far.right < links.size
-  require label_to(links[near.left], far.left) == label_to(links[near.right], far.right)
-  claim label_to(links[far.left], near.left) == label_to(links[far.right], near.right)
+  require are_all_ends(left_ends, left), are_all_labeled(left_links, left_ends, labels)
+  require are_all_ends(right_ends, right), are_all_labeled(right_links, right_ends, labels)
+  claim agree_both_ways(left_links, right_links)
 
-  labels_mean_ends(labels, edges, ends, links, near, far)
+  prove every a: Pair {
+    every b: Pair {
+      if 0 <= a.left < left_links.size and 0 <= a.right < right_links.size {
+        (label_to(left_links[a.left], b.left) == label_to(right_links[a.right], b.right))
+          == have_same_ends(left, right, a, b)
+      }
+    }
+  } by {
+    // A label stands for one bundle, and a bundle for how many ends there are of each sort.
+    labels_match(
+      labels,
+      left_ends[a.left],
+      left_links[a.left],
+      right_ends[a.right],
+      right_links[a.right],
+      b,
+    )
+    bundles_match(left, left_ends[a.left], right, right_ends[a.right], a, b)
+  }
 
   // Alike edges are alike from their other ends too.
-  ends_match_both_ways(edges, near, far)
-  labels_mean_ends(labels, edges, ends, links, far, near)
-}
-
-proof fn labels_mean_ends(
-  labels: Labels,
-  edges: [Edge<Int>],
-  ends: [List<End>],
-  links: Links,
-  a: Pair,
-  b: Pair,
-) {
-  require are_all_ends(ends, edges), are_all_labeled(links, ends, labels)
-  require 0 <= a.left < links.size, 0 <= a.right < links.size
-  claim (label_to(links[a.left], b.left) == label_to(links[a.right], b.right))
-    == have_same_ends(edges, edges, a, b)
-
-  // A label stands for one bundle, and a bundle for how many ends there are of each sort.
-  labels_match(labels, ends[a.left], links[a.left], ends[a.right], links[a.right], b)
-  bundles_match(edges, ends[a.left], edges, ends[a.right], a, b)
+  prove every a: Pair {
+    every b: Pair {
+      if have_same_ends(left, right, a, b) { have_same_ends(left, right, b, a) }
+    }
+  } by {
+    ends_match_both_ways(left, right, a, b)
+  }
 }
 
 proof fn links_cover_edges(labels: Labels, edges: [Edge<Int>], ends: [List<End>], links: Links) {

@@ -197,6 +197,22 @@ proof fn nodes_are_well_formed(kinds: Numbers<Kind>, parts: Parts, nodes: [Node]
   }
 }
 
+proof fn nodes_are_reversible(
+  kinds: Numbers<Kind>,
+  left: Parts,
+  left_nodes: [Node],
+  right: Parts,
+  right_nodes: [Node],
+) {
+  require left.are_valid(), left_nodes.size == left.keys.size, left.give_all(left_nodes, kinds)
+  require right.are_valid(), right_nodes.size == right.keys.size, right.give_all(right_nodes, kinds)
+  require agree_both_ways(left.links, right.links)
+  claim are_reversible(left_nodes, right_nodes)
+
+  nodes_are_well_formed(kinds, left, left_nodes)
+  nodes_are_well_formed(kinds, right, right_nodes)
+}
+
 spec fn have_equal_links(left: Links, right: Links, pairs: [Pair]) -> Bool {
   every a in pairs {
     0 <= a.left < left.size and 0 <= a.right < right.size and every b in pairs {

@@ -14,7 +14,7 @@ spec fn is_usable(stage: Stage, islands: Islands, island: Int) -> Bool {
 
 spec fn only_lose_unusable(stage: Stage, after: Classes, side: Int, islands: Islands) -> Bool {
   0 <= side < 2
-    and after.first_adjacent == stage.classes.first_adjacent
+    and after.only_lose_nodes(stage.classes)
     and after.class_of[1 - side] == stage.classes.class_of[1 - side]
     and every node: Int {
       if is_usable(stage, islands, islands.island_of.get(node) else mainland) {

@@ -50,3 +50,12 @@ pub proof fn labels_are_kinds(nodes: [Node]) {
   require nodes.size <= 1 << 48
   claim every node: Int { label_to(kind_labels(nodes), node) == nodes.get(node)?.kind }
 }
+
+pub proof fn each_neighbor_has_a_group(graph: Side, node: Int) {
+  require graph.is_valid(), 0 <= node < graph.by_link.size
+  claim every other: Int {
+    if is_linked(graph.nodes, node, other) {
+      any group in graph.by_link[node] { nodes_of(graph.members, group).has(other) }
+    }
+  }
+}

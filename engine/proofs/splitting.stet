@@ -1,4 +1,4 @@
-// Two nodes that could still pair up are never put in different classes.
+// Two nodes stay in one class exactly as long as they could still pair up.
 
 part of classes
 
@@ -41,6 +41,15 @@ pub spec fn Classes.have_made(self, pair: Pair) -> Bool {
   @have_nodes(pair) and @class_of[left][pair.left] == left and @class_of[right][pair.right] == right
 }
 
+// Each node is where it was, or else out of play.
+pub spec fn Classes.only_lose_nodes(self, before: Classes) -> Bool {
+  @first_adjacent == before.first_adjacent and every side in 0..2 {
+    every node, class in @class_of[side] {
+      class == side or before.class_of[side].get(node) == class
+    }
+  }
+}
+
 spec fn Classes.have_nodes(self, pair: Pair) -> Bool {
   0 <= pair.left < @class_of[left].size and 0 <= pair.right < @class_of[right].size
 }
@@ -49,7 +58,11 @@ spec fn Classes.keep(self, before: Classes, pair: Pair, is_adjacent: Bool) -> Bo
   @allow(pair) and (@allow_next(pair) or not (is_adjacent or before.allow_next(pair)))
 }
 
-// The pair has been made, and each other one that goes with it is still allowed.
+spec fn Classes.inherit(self, before: Classes, pair: Pair, is_adjacent: Bool) -> Bool {
+  before.allow(pair) and (is_adjacent or before.allow_next(pair) or not @allow_next(pair))
+}
+
+// The pair has been made, and just the others that go with it are still allowed.
 pub spec fn Classes.follow_from(self, before: Classes, graphs: Sides, pair: Pair) -> Bool {
   opaque
   @have_made(pair)
@@ -64,6 +77,15 @@ pub spec fn Classes.follow_from(self, before: Classes, graphs: Sides, pair: Pair
         @keep(before, other, is_next_to(graphs, pair, other))
       }
     }
+    and @only_keep_what_goes_with(before, graphs, pair)
+}
+
+spec fn Classes.only_keep_what_goes_with(self, before: Classes, graphs: Sides, pair: Pair) -> Bool {
+  every other: Pair {
+    if @allow(other) {
+      goes_with(graphs, pair, other) and @inherit(before, other, is_next_to(graphs, pair, other))
+    }
+  }
 }
 
 pub spec fn is_of_one_kind(graphs: Sides, pair: Pair) -> Bool {
@@ -72,7 +94,7 @@ pub spec fn is_of_one_kind(graphs: Sides, pair: Pair) -> Bool {
     and graphs[left].nodes[pair.left].kind == graphs[right].nodes[pair.right].kind
 }
 
-spec fn goes_with(graphs: Sides, pair: Pair, other: Pair) -> Bool {
+pub spec fn goes_with(graphs: Sides, pair: Pair, other: Pair) -> Bool {
   0 <= pair.left < graphs[left].nodes.size
     and 0 <= pair.right < graphs[right].nodes.size
     and label_to(graphs[left].nodes[pair.left].links, other.left)
@@ -188,7 +210,7 @@ spec fn Classes.differ_in_children(self, before: Classes) -> Bool {
     and every at, class in before.all { @all[at] == Class { ..class, child: @all[at].child } }
 }
 
-// Two nodes stay together unless just one of them is in the groups.
+// Two nodes are parted exactly when just one of them is in the groups.
 spec fn Classes.are_split_from(self, before: Classes, graphs: Sides, groups: [Group; 2]) -> Bool {
   (every pair: Pair {
     if before.have_made(pair) { @have_made(pair) }
@@ -197,6 +219,12 @@ spec fn Classes.are_split_from(self, before: Classes, graphs: Sides, groups: [Gr
       if before.allow(pair)
           and is_in(graphs, groups, left, pair.left) == is_in(graphs, groups, right, pair.right) {
         @keep(before, pair, is_in(graphs, groups, left, pair.left))
+      }
+    }
+    and every pair: Pair {
+      if @allow(pair) {
+        is_in(graphs, groups, left, pair.left) == is_in(graphs, groups, right, pair.right)
+          and @inherit(before, pair, is_in(graphs, groups, left, pair.left))
       }
     }
 }

@@ -136,7 +136,8 @@ proof fn a_path_leads_on(path: [Choice], stage: Stage, deeper: Stage) {
 proof fn nothing_comes_before_the_root(root: Stage) {
   require root.pair_count == 0, root.quota == Quota { spare_pieces: root.limits.max_pieces }
   require every pair: Pair {
-    if is_of_one_kind(root.graphs, pair) { root.classes.allow(pair) }
+    root.classes.allow(pair) == is_of_one_kind(root.graphs, pair)
+      and not root.classes.allow_next(pair)
   }
 
   claim every limit: Int {

@@ -1,0 +1,198 @@
+// If a stage offers a mapping that lacks a harmless pair, it offers that mapping with the pair too.
+
+part of harmless
+
+pub spec fn has_only_harmless_pairs(graphs: Sides, classes: Classes, class: Int) -> Bool {
+  opaque
+  every pair: Pair {
+    if classes.allow(pair) and classes.class_of[left][pair.left] == class {
+      rules_out_nothing(graphs, classes, pair)
+    }
+  }
+}
+
+spec fn rules_out_nothing(graphs: Sides, classes: Classes, pair: Pair) -> Bool {
+  every other: Pair {
+    if classes.allow(other) and other != pair {
+      other.left != pair.left and other.right != pair.right and goes_with(graphs, pair, other)
+    }
+  }
+}
+
+spec fn label_between(graph: Side, node: Int, other: Int) -> Int? {
+  if 0 <= node < graph.nodes.size { label_to(graph.nodes[node].links, other) } else { none }
+}
+
+spec fn is_outlook(
+  found: [(Int, Int)],
+  graph: Side,
+  classes: Classes,
+  side: Int,
+  node: Int,
+) -> Bool {
+  has_only_neighbors(found, graph, classes, side, node)
+    and every other, class in classes.class_of[side] {
+      if classes.live.has(class) and label_between(graph, node, other) is some(label) {
+        found.has((class, label))
+      }
+    }
+}
+
+spec fn has_only_neighbors(
+  found: [(Int, Int)],
+  graph: Side,
+  classes: Classes,
+  side: Int,
+  node: Int,
+) -> Bool {
+  0 <= side < 2 and every item in found {
+    every other, class in classes.class_of[side] {
+      if class == item.0 { label_between(graph, node, other) == item.1 }
+    }
+  }
+}
+
+spec fn has_each(
+  found: [(Int, Int)],
+  classes: Classes,
+  side: Int,
+  nodes: [Int],
+  label: Int,
+) -> Bool {
+  0 <= side < 2 and every node in nodes {
+    if classes.class_of[side].get(node) is some(class) and classes.live.has(class) {
+      found.has((class, label))
+    }
+  }
+}
+
+proof fn equal_outlooks_are_harmless(
+  graphs: Sides,
+  classes: Classes,
+  class: Int,
+  pair: Pair,
+  found: [(Int, Int)],
+) {
+  require classes.fit(graphs), classes.all.get(class) is some(own) and own.sizes == [1, 1]
+  require classes.class_of[left].get(pair.left) == class,
+    classes.class_of[right].get(pair.right) == class
+  require is_outlook(found, graphs[left], classes, left, pair.left)
+  require is_outlook(found, graphs[right], classes, right, pair.right)
+  claim has_only_harmless_pairs(graphs, classes, class)
+
+  live_classes_have_two_sides(classes)
+  a_lone_node_has_no_classmates(classes, left, pair.left)
+  a_lone_node_has_no_classmates(classes, right, pair.right)
+  prove rules_out_nothing(graphs, classes, pair)
+}
+
+// The class has a harmless pair, which either joins a piece or is free to start one.
+pub spec fn can_always_be_added(stage: Stage, class: Int) -> Bool {
+  has_only_harmless_pairs(stage.graphs, stage.classes, class)
+    and (class >= stage.classes.first_adjacent or stage.quota.is_endless(stage.limits))
+}
+
+spec fn can_add(stage: Stage, pair: Pair) -> Bool {
+  stage.is_valid()
+    and stage.classes.allow(pair)
+    and can_always_be_added(stage, stage.classes.class_of[left][pair.left])
+}
+
+pub proof fn a_harmless_pair_loses_nothing(stage: Stage, pair: Pair, limit: Int) {
+  require stage.is_valid(), stage.classes.allow(pair), stage.is_within_given(pair, limit)
+  require can_always_be_added(stage, stage.classes.class_of[left][pair.left])
+  claim stage.is_within(limit)
+
+  prove every pairs: List<Pair> {
+    if stage.offers(pairs) and not pairs.has(pair) { pairs.size < limit }
+  } by {
+    adding_it_is_offered(stage, pairs, pair)
+    prove (pairs + [pair]).has(pair)
+  }
+}
+
+proof fn adding_it_is_offered(stage: Stage, pairs: [Pair], pair: Pair) {
+  require can_add(stage, pair), stage.offers(pairs), not pairs.has(pair)
+
+  spec more = pairs + [pair]
+  claim stage.offers(more)
+
+  it_goes_with_each_pair(stage, pairs, pair)
+  prove have_equal_numbers(stage.graphs[left].nodes, stage.graphs[right].nodes, more)
+  prove repeat_no_node(more)
+  prove have_all_pins(stage.graphs, more)
+  pigeonhole_in_range(more, other => other.left, 0, stage.graphs[left].nodes.size)
+  prove more.size <= 1 << 48
+  prove every coloring: Coloring {
+    if coloring.splits_no_piece(stage.graphs[left].nodes, more) {
+      is_within_limits(stage, more, coloring)
+    }
+  } by {
+    adding_it_breaks_no_limit(stage, pairs, pair, coloring)
+  }
+
+  prove keep_limits(stage.graphs[left].nodes, stage.limits, more)
+  prove is_candidate(stage.graphs, stage.limits, more)
+  prove stage.has_quota_kept_by(more)
+  prove stage.allows_only_what_fits(more)
+}
+
+proof fn it_goes_with_each_pair(stage: Stage, pairs: [Pair], pair: Pair) {
+  require can_add(stage, pair), stage.offers(pairs), not pairs.has(pair)
+  claim is_of_one_kind(stage.graphs, pair) and goes_with(stage.graphs, pair, pair)
+  claim every other in pairs {
+    other.left != pair.left
+      and other.right != pair.right
+      and goes_with(stage.graphs, pair, other)
+      and goes_with(stage.graphs, other, pair)
+  }
+
+  prove rules_out_nothing(stage.graphs, stage.classes, pair)
+}
+
+spec fn is_within_limits(stage: Stage, pairs: [Pair], coloring: Coloring) -> Bool {
+  Coloring { colors, end } = coloring
+  used(colors, end) <= stage.limits.max_pieces
+    and (every color in colors { colors.count_of(color) >= stage.limits.min_piece_size })
+    and if stage.is_coloring_of(pairs, coloring) {
+      used(colors, end) <= stage.quota.spare_pieces
+        and colors.count_of(0) >= stage.quota.pairs_needed
+    }
+}
+
+proof fn adding_it_breaks_no_limit(stage: Stage, pairs: [Pair], pair: Pair, coloring: Coloring) {
+  require can_add(stage, pair), stage.offers(pairs)
+  require coloring.splits_no_piece(stage.graphs[left].nodes, pairs + [pair])
+  claim is_within_limits(stage, pairs + [pair], coloring)
+
+  fewer = Coloring { ..coloring, colors: coloring.colors[..pairs.size] }
+  prove fewer.splits_no_piece(stage.graphs[left].nodes, pairs)
+  prove if stage.is_coloring_of(pairs + [pair], coloring) { stage.is_coloring_of(pairs, fewer) }
+  prove is_within_limits(stage, pairs, fewer)
+  prove coloring.colors == fewer.colors + [coloring.colors[pairs.size]]
+  if stage.classes.allow_next(pair) {
+    // It has the color of the piece that it joins.
+    prove any other in pairs { is_next_to(stage.graphs, other, pair) }
+    if pairs.find_where(other => is_next_to(stage.graphs, other, pair)) is some(at) {
+      a_neighbor_has_a_link_back(stage, pairs[at].left, pair)
+      prove coloring.colors[pairs.size] == fewer.colors[at]
+    }
+
+    same_colors_are_used(coloring, fewer, coloring.end)
+  } else {
+    no_more_colors_than_pairs(coloring.colors, coloring.end)
+  }
+}
+
+// Having no link to the neighbor would be like the right node, which has none to itself.
+proof fn a_neighbor_has_a_link_back(stage: Stage, neighbor: Size, pair: Pair) {
+  require stage.is_valid(),
+    stage.classes.allow(pair),
+    is_linked(stage.graphs[left].nodes, neighbor, pair.left)
+  claim is_linked(stage.graphs[left].nodes, pair.left, neighbor)
+
+  other = Pair { ..pair, left: neighbor }
+  prove not is_linked(stage.graphs[right].nodes, pair.right, pair.right)
+  prove not goes_with(stage.graphs, other, pair)
+  prove not goes_with(stage.graphs, pair, other)
+}
