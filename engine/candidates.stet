@@ -107,7 +107,6 @@ pub proof fn swapping_twins_gives_a_candidate(
   claim have_same_links(graphs[left].nodes, pairs, other)
 
   nodes = graphs[side].nodes
-  unfold is_candidate(graphs, limits, pairs)
   prove every pair in pairs { 0 <= node_of(pair, side) < nodes.size }
   prove every i in 0..pairs.size {
     every j in 0..pairs.size {
@@ -118,10 +117,6 @@ pub proof fn swapping_twins_gives_a_candidate(
     }
   } by {
     swapping_twins_changes_nothing(nodes, a, b, node_of(pairs[i], side), node_of(pairs[j], side))
-  }
-
-  prove every at, node in nodes {
-    if node.is_pinned { swapped(at, a, b) == at }
   }
 
   prove have_equal_numbers(graphs[left].nodes, graphs[right].nodes, other)

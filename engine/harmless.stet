@@ -9,7 +9,7 @@ import ./classes {
   Classes, a_lone_node_has_no_classmates, goes_with, is_next_to, is_of_one_kind,
   live_classes_have_two_sides,
 }
-import ./colorings { Coloring, keep_limits, used, no_more_colors_than_pairs, same_colors_are_used }
+import ./colorings { Coloring, keep_limits, used, no_more_colors_than_pairs }
 import ./links { label_to }
 import ./numbering { have_equal_numbers, is_linked }
 import ./sides { Side, Sides, are_valid, each_neighbor_has_a_group, left, nodes_of, right }
@@ -46,11 +46,6 @@ fn outlook(graph: Side, classes: Classes, side: Int, node: Int) -> List<(Int, In
     neighbors = graph.nodes_in(group)
     prove every neighbor in neighbors { label_to(graph.nodes[node].links, neighbor) == group.label }
     for i, neighbor in neighbors {
-      invariant has_only_neighbors(found, graph, classes, side, node)
-      invariant every done in graph.by_link[node][..at] {
-        has_each(found, classes, side, nodes_of(graph.members, done), done.label)
-      }
-
       invariant has_each(found, classes, side, neighbors[..i], group.label)
 
       class = classes.class_of[side][neighbor]

@@ -151,7 +151,6 @@ pub proof fn other_nodes_can_go(before: Stage, classes: Classes, pairs: [Pair]) 
   claim after.offers(pairs)
 
   more_pairs_keep_the_quota(before, after, pairs)
-  prove after.allows_only_what_fits(pairs)
 }
 
 // Twins that are both in one class.
@@ -181,9 +180,6 @@ proof fn a_swap_is_offered(stage: Stage, pairs: [Pair], side: Int, a: Size, b: S
   }
 
   prove stage.allows_only_what_fits(other)
-  prove every coloring: Coloring {
-    if stage.is_coloring_of(other, coloring) { stage.is_coloring_of(pairs, coloring) }
-  }
 }
 
 pub proof fn a_partners_twin_does_no_better(stage: Stage, tried: Pair, twin: Size, limit: Int) {

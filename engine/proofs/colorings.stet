@@ -10,14 +10,6 @@ proof fn used_is_a_count(colors: [Int], end: Int) {
   if end > 1 { used_is_a_count(colors, end - 1) }
 }
 
-pub proof fn same_colors_are_used(a: Coloring, b: Coloring, end: Int) {
-  require every color in 1..end { a.colors.has(color) == b.colors.has(color) }
-  decreases max(end, 0)
-  claim used(a.colors, end) == used(b.colors, end)
-
-  if end > 1 { same_colors_are_used(a, b, end - 1) }
-}
-
 pub proof fn no_more_colors_than_pairs(colors: [Int], end: Int) {
   require end >= 1
   claim used(colors, end) <= colors.size

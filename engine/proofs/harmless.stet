@@ -80,10 +80,8 @@ proof fn equal_outlooks_are_harmless(
   require is_outlook(found, graphs[right], classes, right, pair.right)
   claim has_only_harmless_pairs(graphs, classes, class)
 
-  live_classes_have_two_sides(classes)
   a_lone_node_has_no_classmates(classes, left, pair.left)
   a_lone_node_has_no_classmates(classes, right, pair.right)
-  prove rules_out_nothing(graphs, classes, pair)
 }
 
 // The class has a harmless pair, which either joins a piece or is free to start one.
@@ -107,7 +105,6 @@ pub proof fn a_harmless_pair_loses_nothing(stage: Stage, pair: Pair, limit: Int)
     if stage.offers(pairs) and not pairs.has(pair) { pairs.size < limit }
   } by {
     adding_it_is_offered(stage, pairs, pair)
-    prove (pairs + [pair]).has(pair)
   }
 }
 
@@ -122,7 +119,6 @@ proof fn adding_it_is_offered(stage: Stage, pairs: [Pair], pair: Pair) {
   prove repeat_no_node(more)
   prove have_all_pins(stage.graphs, more)
   pigeonhole_in_range(more, other => other.left, 0, stage.graphs[left].nodes.size)
-  prove more.size <= 1 << 48
   prove every coloring: Coloring {
     if coloring.splits_no_piece(stage.graphs[left].nodes, more) {
       is_within_limits(stage, more, coloring)
@@ -130,11 +126,6 @@ proof fn adding_it_is_offered(stage: Stage, pairs: [Pair], pair: Pair) {
   } by {
     adding_it_breaks_no_limit(stage, pairs, pair, coloring)
   }
-
-  prove keep_limits(stage.graphs[left].nodes, stage.limits, more)
-  prove is_candidate(stage.graphs, stage.limits, more)
-  prove stage.has_quota_kept_by(more)
-  prove stage.allows_only_what_fits(more)
 }
 
 proof fn it_goes_with_each_pair(stage: Stage, pairs: [Pair], pair: Pair) {
@@ -146,8 +137,6 @@ proof fn it_goes_with_each_pair(stage: Stage, pairs: [Pair], pair: Pair) {
       and goes_with(stage.graphs, pair, other)
       and goes_with(stage.graphs, other, pair)
   }
-
-  prove rules_out_nothing(stage.graphs, stage.classes, pair)
 }
 
 spec fn is_within_limits(stage: Stage, pairs: [Pair], coloring: Coloring) -> Bool {
@@ -169,16 +158,14 @@ proof fn adding_it_breaks_no_limit(stage: Stage, pairs: [Pair], pair: Pair, colo
   prove fewer.splits_no_piece(stage.graphs[left].nodes, pairs)
   prove if stage.is_coloring_of(pairs + [pair], coloring) { stage.is_coloring_of(pairs, fewer) }
   prove is_within_limits(stage, pairs, fewer)
-  prove coloring.colors == fewer.colors + [coloring.colors[pairs.size]]
   if stage.classes.allow_next(pair) {
-    // It has the color of the piece that it joins.
     prove any other in pairs { is_next_to(stage.graphs, other, pair) }
     if pairs.find_where(other => is_next_to(stage.graphs, other, pair)) is some(at) {
       a_neighbor_has_a_link_back(stage, pairs[at].left, pair)
+
+      // It has the color of the piece that it joins, so there's no new color.
       prove coloring.colors[pairs.size] == fewer.colors[at]
     }
-
-    same_colors_are_used(coloring, fewer, coloring.end)
   } else {
     no_more_colors_than_pairs(coloring.colors, coloring.end)
   }

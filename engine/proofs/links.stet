@@ -220,21 +220,6 @@ proof fn an_end_has_another(
     == end_count(edges, neighbor, End { neighbor: node, key, direction: direction.reversed() })
 }
 
-proof fn ends_match_both_ways(left: [Edge<Int>], right: [Edge<Int>], a: Pair, b: Pair) {
-  require have_same_ends(left, right, a, b)
-  claim have_same_ends(left, right, b, a)
-
-  prove every key: Int {
-    every direction: Direction {
-      end_count(left, b.left, End { neighbor: a.left, key, direction })
-        == end_count(right, b.right, End { neighbor: a.right, key, direction })
-    }
-  } by {
-    an_end_has_another(left, b.left, a.left, key, direction)
-    an_end_has_another(right, b.right, a.right, key, direction)
-  }
-}
-
 proof fn links_stay_inside(
   labels: Labels,
   edges: [Edge<Int>],
@@ -262,11 +247,8 @@ proof fn a_link_leads_back(
   require a < links.size, b < links.size, label_to(links[a], b) is not none
   claim label_to(links[b], a) is not none
 
-  prove any end in ends[a] { end.neighbor == b }
-
   if ends[a].first_where(end => end.neighbor == b) is some(end) {
     an_end_has_another(edges, a, b, end.key, end.direction)
-    prove ends[a].count_of(end) > 0
     prove ends[b].count_of(End { neighbor: a, key: end.key, direction: end.direction.reversed() })
       > 0
   }
@@ -343,8 +325,6 @@ proof fn links_agree_both_ways(
     every b: Pair {
       if have_same_ends(left, right, a, b) { have_same_ends(left, right, b, a) }
     }
-  } by {
-    ends_match_both_ways(left, right, a, b)
   }
 }
 
