@@ -1,7 +1,7 @@
 # Notes
 
 ## Open questions about the spec
-None.
+- **May a long repeating chain stay slow if the key that differs is one that other nodes have?** The ticket asks for a chain in which "one key differs", and its case uses a new key, which is quick wherever it is. With a key that's in use, no node is plainly cut off, so every shift of the chain has to be ruled out. We assume that this may stay slow, like the other near misses that README.md lists.
 
 ## Rules that must always hold
 1. No node has two partners.

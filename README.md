@@ -70,33 +70,42 @@ The problem is NP-hard, so give a run a limit unless your graphs are small. Find
 | Graphs | Time |
 |-|-|
 | Related drug molecules of 20 to 120 atoms | Usually under 10 ms, but seconds or more if large ones differ in many places |
-| Floor plans of 200 rooms that differ in 5 doors | Usually under 1 s, but about a quarter of connected searches take over 4 s |
-| A plan of 100,000 rooms, and a renumbered copy | About 0.5 s |
+| A protein of 600 atoms and one of its stretches, or a polymer and a renumbered copy | Usually under 10 ms, with or without limits |
+| Two versions of a diagram of 100 nodes that each have their own key, with 15 links that differ | Under 0.1 s. Each further link about doubles that |
+| Floor plans of 200 rooms that differ in 5 doors | Usually under 1 s, but up to a quarter of connected searches take over 4 s |
+| A plan of 100,000 rooms, and a renumbered copy | Under 1 s |
+| The same, if the copy lacks one door | Under 1 s, and about 5 s for 500,000 rooms |
 | The same, with 5 doors changed | After 4 s, 99,950 to 99,995 pairs under a bound of 100,000 |
+| That plan and a wing of 60 rooms, connected | About 0.2 s, or up to 2 s if the wing has a door changed |
+| A chain of 100,000 nodes, and a copy in which one has a new key, connected | About 0.3 s |
 | Unrelated dense graphs with no labels | About 0.2 s for 20 nodes, and seconds for 25 |
 
 With limits:
 
 | Graphs | No limits | At most 2 pieces of at least 3 | At most 3 pieces | Pieces of at least 3 |
 |-|-|-|-|-|
-| Nine in ten of 276 pairs of drugs, of 20 to 40 atoms | Under 70 ms | Under 3 ms | Under 30 ms | Under 5 ms |
-| The slowest of those pairs | Over 3 s | 0.2 s | 0.9 s | 0.2 s |
+| Nine in ten of 276 pairs of drugs, of 20 to 40 atoms | Under 70 ms | Under 3 ms | Under 30 ms | Under 6 ms |
+| The slowest of those pairs | 2.5 s | 0.2 s | 0.6 s | 0.2 s |
 | Simvastatin and erythromycin | Over 10 s | 20 ms | 0.2 s | 0.1 s |
-| A plan of 100,000 rooms, and a renumbered copy | About 0.5 s | The same | The same | The same |
+| A plan of 100,000 rooms, and a renumbered copy | Under 1 s | The same | The same | The same |
 
 Taking an offer costs a little less than preparing the search: 0.13 s for the plan of 100,000 rooms. A grid of 100 by 100 and a renumbered copy take about 40 ms in all, if you offer the renumbering.
 
-Some large inputs are slow though they look easy:
+Some inputs are slow though they look easy:
 
 | Graphs | Time |
 |-|-|
 | Very many nodes that have one key and no links among them, as in a star | Quadratic, and about 5 s for 100,000. Restoring a save from partway through takes about as long as the run did, and can't be stopped |
-| Known pairs in separate pieces of a graph, if the mapping has to be connected | Quadratic, and about 2 s to find it `impossible` for 10,000 nodes |
-| Large related molecules with many symmetric groups, if the limits rule out their scraps | May take far longer than with no limits. Two taxanes with their hydrogens, of about 110 atoms, take under 5 ms connected or with no limits, and over 3 s with any limits in the table above |
-| A large graph that has more separate parts than the mapping may have pieces | May not finish, since the search can start in a smaller part. If it has to be connected, it's also slow to rule the other parts out |
+| A long chain that repeats, and a copy in which a node has taken a key that others have | Quadratic, and minutes to finish for 100,000 nodes. It may also be slow if two nodes have new keys, or one has and the mapping needn't be connected |
+| Diagrams whose nodes each have their own key, if 20 or more links differ | Seconds for 20, and the bound stays loose until near the end |
+| A protein and a stretch that isn't quite in it, such as one with a changed residue | Usually quick, but about one in ten takes over a second, and may miss much of what's shared until then. One with a spare atom may take seconds with no limits if it has only a few residues, and far longer if it has dozens of rings |
+| A protein and an unrelated small molecule, with no limits | 10 to 30 s for ubiquitin and glucose |
+| Large related molecules with many symmetric groups, such as hydrogens, if the limits rule out their scraps | May take far longer than with no limits. Two taxanes of about 110 atoms take under 5 ms connected or with no limits, and up to 3 s with the limits in the table above. Two insulin chains of about 470 take 1.5 s connected |
+| Separate rings with one key, if their sizes differ and there are no limits | From 10 s to minutes for rings of 40 and 60 nodes against two of 50 |
+| A large graph that has more separate parts than the mapping may have pieces, if that's two or more | May not finish, since a later piece can start in a smaller part |
 | A large grid or balanced tree with one key, and a renumbered copy | May not finish, since nodes look the same for as far as the search looks |
 
-The search is McSplit's branch and bound (engine/). It also skips interchangeable nodes and tries the most similar partner first. With limits, it finishes each piece before it starts the next, drops the nodes that no piece can use any more, and counts only as many separate groups of nodes toward the bound as it has pieces to spare.
+The search is McSplit's branch and bound (engine/). It starts from a node that has only one possible partner, or else from the two nodes that look the same furthest out. That's a guess, so not every graph that lies in another is found quickly. It can go wrong if the graphs are repetitive, and one end of the smaller looks like an end of the larger. The search also skips interchangeable nodes, tries the most similar partner first, and doesn't try leaving out a node's only pair if that can't rule out any other. With limits, it finishes each piece before it starts the next, drops the nodes that no piece can use any more, and counts only as many separate groups of nodes toward the bound as it has pieces to spare.
 
 ## What's proved
 The proofs are checked for graphs with Int keys, and for `run` and `run_steps`. Other keys, and `run_until` with your own `should_stop`, use the same code but aren't proved separately. The proofs are about calls that return, so they don't say that a search ends, or that it never panics.
@@ -133,6 +142,7 @@ The proofs are checked for graphs with Int keys, and for `run` and `run_steps`. 
 - A save is refused if it's damaged, or comes from other graphs or options. Both rest on 64-bit hashes.
 - The order of the search is the one that existing saves rely on.
 - Preparing, running and restoring take time in proportion to the graphs, for the easy searches in bench/growth.stet. An offer takes about as long as preparing, for those in bench/offers.stet.
+- Stretches, polymers, diagrams, wings and chains like those in the first table of times take few steps. bench/wings.stet times a wing that has a door changed.
 - The limits that the search works to are the `max_pieces` and `min_piece_size` that you gave. The proofs and the search read them through the same small function.
 - `run_steps` and `run_until` stop when you ask.
 - The keys that `keyed_by` gives, and the wording of failures.
@@ -145,8 +155,9 @@ These files in engine/ each prove one step. The longer ones keep their lemmas in
 | links, numbering, sides | Numbering the keys and grouping the nodes rules out no valid mapping. |
 | colorings | If each piece of a mapping gets one color, the colors are as few and as large as the limits say that pieces are. |
 | twins, candidates | Every mapping that meets the options is a *candidate*, and swapping two twins in a candidate gives another. |
-| classes, matching | Nodes that could still pair up share a class, the counts are exact, and undoing restores them. |
+| classes, matching | Two nodes share a class exactly when they could still pair up, the counts are exact, and undoing restores them. |
 | stages | No candidate under a node of the tree has more than that node's pairs plus its classes' capacity, and counting the pieces as they're started rules out none. |
 | islands, reach | No candidate has a node that's dropped as unreachable, or more pairs than fit on the islands that it has pieces for. |
+| harmless | A candidate that lacks a pair which rules out no other is still a candidate with it, if there are no limits or the pair joins a piece. |
 | choices | A choice's branches skip a candidate only if they've covered one as large. |
 | walks | After every step, no candidate is larger than the upper bound. |

@@ -4,7 +4,8 @@ import random { Rng }
 import subgraph { Answer, Edge, Graph, Search }
 import ../demo/molecules { Molecule }
 import ./drugs { Drug, erythromycin }
-import ./plans { floor_plan, remodeled }
+import ./peptides { peptide, ubiquitin }
+import ./plans { floor_plan, remodeled, wing }
 
 const time_limit = 3s
 
@@ -103,6 +104,21 @@ fn time_every_two_drugs() {
   }
 }
 
+fn time_near_matches() {
+  var rng = random.new(1)
+  time("protein and stretch", peptide(ubiquitin, "O"), peptide(ubiquitin[36..56]))
+  alanines = peptide("A".repeat(50), "O")
+  time("polymer", remodeled(edit rng, alanines, 0), alanines)
+
+  diagram = Graph(List.filled_by(100, node => Int(node)), floor_plan(edit rng, 100).edges)
+  var links = copy diagram.edges
+  rng.shuffle(edit links)
+  time("diagrams", diagram, Graph(diagram.nodes, links[15..]))
+
+  plan = floor_plan(edit rng, 100_000)
+  time("plan and wing", plan, wing(plan, 50_000, 50_060))
+}
+
 fn main() {
   Console.print("".pad_end(44) + Setting.all.map(setting => setting.name.pad_end(34)).join(""))
   time_every_two_drugs()
@@ -112,6 +128,8 @@ fn main() {
     time(related.name, left, right)
     time("{related.name} with H", with_hydrogens(left), with_hydrogens(right))
   }
+
+  time_near_matches()
 
   var rng = random.new(1)
   for size in [20, 25, 30] { time("dense", dense(edit rng, size), dense(edit rng, size)) }

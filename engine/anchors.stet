@@ -1,7 +1,7 @@
 // Chooses the search's first pair, which is its anchor. From a wrong one, a search may take
 // exponential time to get back to its first choice. In a protein or a polymer, many places look the
-// same for as far as their surroundings go, so this looks further. Like those, it only affects the
-// order of the search.
+// same for as far as their surroundings go, so this looks further. It only affects the order of the
+// search, so it can't make an answer wrong.
 
 import graph { UnionFind }
 import ../rules/mappings { Pair }

@@ -2,7 +2,7 @@
 
 part proofs/walks
 
-import ../rules/limits { Limits, no_limits, one_piece }
+import ../rules/limits { Limits, no_limits }
 import ../rules/mappings { Pair }
 import ../rules/problems { Problem }
 import ./candidates { every_solution_is_a_candidate, is_candidate, stand_for }
