@@ -5,6 +5,8 @@ import ../demo/molecules
 
 pub const ubiquitin = "MQIFVKTLTGKTITLEVEPSDTIENVKAKIQDKEGIPPDQQRLIFAGKQLEDGRTLSDYNIQKESTLHLVLRLRGG"
 
+pub data UnknownResidue { residue: Char }
+
 table side_chain(residue: Char) -> Str? {
   'A'  => "C"
   'D'  => "CC(=O)O"
@@ -32,7 +34,10 @@ pub fn peptide(residues: Str, ending: Str = "") -> Graph<Int, Int> {
     match residue {
       'G' => smiles += "NCC(=O)"
       'P' => smiles += "N1CCCC1C(=O)"
-      else => smiles += "NC({side_chain(residue) else panic("an unknown residue")})C(=O)"
+      else => {
+        atoms = side_chain(residue) else fail UnknownResidue { residue }
+        smiles += "NC({atoms})C(=O)"
+      }
     }
   }
 

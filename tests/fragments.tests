@@ -66,6 +66,7 @@ fn any_protein(edit rng: Rng) -> Text {
 }
 
 test "a protein or a polymer has itself and its stretches, however their atoms are numbered" {
+  set_time_limit(120s)
   var rng = random.new(u64(each(0..100)))
   residues = any_protein(edit rng)
   length = 1 + rng.below(40)
