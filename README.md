@@ -60,7 +60,7 @@ An `Answer` has the mapping as `pairs`, the nodes and edges that are `left_only`
 
 It also lists the mapping's `pieces`, with or without limits. A piece is a group of mapped nodes that are joined through mapped nodes, whichever way the arrows point, and to no other mapped node. Each is given as its pairs, in order of their left nodes. The largest comes first, and pieces of one size go by their lowest left node. The empty mapping has no pieces, so it meets any limits.
 
-You can make an offer before the first run or between runs, as often as you like, with its pairs in any order. Later runs look only for larger mappings, which needn't keep any of those pairs, and if there's none you get yours back. Offers have no bearing on which saves fit. After a restore, a search has the larger of its own mapping and the save's, or its own if they're of one size.
+You can make an offer before the first run or between runs, as often as you like, with its pairs in any order. One that's as large as the best mapping replaces it, even in a finished search. Later runs look only for larger mappings, which needn't keep any of those pairs, and if there's none you get yours back. Offers have no bearing on which saves fit. After a restore, a search has the larger of its own mapping and the save's, or its own if they're of one size.
 
 A run can fail only if your known pairs lie in too many pieces, or in one that's too small. It then fails with `Unjoined.not_yet` until it has joined or grown them, or taken an offer, or with `Unjoined.impossible` once it knows that it can't. You can still read `search.upper_bound`.
 
