@@ -124,18 +124,36 @@ fn ring_and_star(connected: Bool) -> Search<Int, Int> {
   Search(ring, star, [], connected)
 }
 
-// What version 1 saved after six steps.
-table first_save(connected: Bool) -> Str {
-  false => "b15cf0b2b0b9cd0484fc018ca9b1c9f7fea40206553afe03000102040400010041021f908d71595909339c"
-  true  => "4649d4333885418d84fc018ca9b1c9f7fea40206553afe0300000104040102004201031f403a07c39613a1d9"
+// What a version saved after six steps of that search, in hex.
+table recorded_save(version: Int, connected: Bool) -> Str {
+  1 | false => "b15cf0b2b0b9cd0484fc018ca9b1c9f7fea40206553afe03000102040400010041021f908d71595909339c"
+  1 | true  => "4649d4333885418d84fc018ca9b1c9f7fea40206553afe0300000104040102004201031f403a07c39613a1d9"
+  5 | false => "7624fa91326a37ef84fc018ca9b1c9f7fea40206553afe0300000104040102004201031f959fcc87bcbdbf97"
+  5 | true  => "6ddf9159a8e5d5ad84fc018ca9b1c9f7fea40206553afe0300000104040102004201031fc0f90421be7ed8ff"
+  _ | _     => "not recorded"
 }
 
-test "a save by version 1 carries on where it stopped, or is refused by a later version" {
+fn save_by(version: Int, connected: Bool) -> List<u8> {
+  codec.from_hex(recorded_save(version, connected)) else panic("that version has no recorded save")
+}
+
+test "a save that this version once made carries on where it stopped" {
   connected = each(true, false)
-  saved = codec.from_hex(first_save(connected)) else panic("it's hex")
   var search = ring_and_star(connected), unbroken = ring_and_star(connected)
   _ = unbroken.run_steps(6)
-  search.restore(saved) catch :other_search {}
-  expect (search.save() == unbroken.save()) == (tree_version == 1)
-  expect search.run() == unbroken.run()
+  search.restore(save_by(tree_version, connected))
+  expect search.save() == unbroken.save()
+
+  pairs = [Pair(0, 3), Pair(1, 0), Pair(2, 1), Pair(4, 4)]
+  paused = search.run_steps(0)
+  expect paused.pairs == pairs and paused.upper_bound == 5
+  answer = search.run()
+  expect answer.pairs == pairs and answer.is_largest()
+}
+
+test "a save by version 1 is refused, and changes nothing" {
+  connected = each(true, false)
+  var search = ring_and_star(connected), untouched = ring_and_star(connected)
+  expect search.restore(save_by(1, connected)) fails :other_search
+  expect search.save() == untouched.save() and search.run() == untouched.run()
 }

@@ -114,3 +114,7 @@ test "a limit below 1 is refused before the known pairs are looked at" {
     :unlike_nodes(_)
   )
 }
+
+test "if both limits are below 1, the failure names the number of pieces" {
+  expect chains(max_pieces: 0, min_piece_size: 0) fails BadLimit(:max_pieces)
+}

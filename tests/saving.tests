@@ -3,7 +3,7 @@ import subgraph { BadOffer, Conflict, Edge, Graph, Pair, Search }
 import ../bench/plans { floor_plan }
 import ../engine/checkpoints { Checkpoint }
 import ./model
-import ./samples { Sample }
+import ./samples { Sample, chain }
 
 pub fn outcome(edit search: Search<Int, Int>, steps: Int) -> Text {
   answer = search.run_steps(steps) catch e { return "{e}, under {search.upper_bound}" }
@@ -68,6 +68,35 @@ test "with limits, pausing and restoring change no answer" (seed: u64) {
     expect outcome(edit restored, steps) == answer and restored.save() == paused.save()
     expect outcome(edit unbroken, total) == answer and outcome(edit behind, 0) == answer
   }
+}
+
+test "a save fits the same graphs with their keys renamed" {
+  var search = Search(chain("abcXdeXf"), chain("abcYdeYf"))
+  var renamed = Search(chain("pqrXstXu"), chain("pqrYstYu"))
+  paused = search.run_steps(2)
+  renamed.restore(search.save())
+  expect renamed.run_steps(0) == paused
+  answer = renamed.run()
+  expect answer.pairs == [0, 1, 2, 4, 5, 7].map(node => Pair(node, node)) and answer.is_largest()
+}
+
+test "a save fits the same known pairs, in another order and with a repeat" {
+  (left, right) = (chain("abcXdeXf"), chain("abcYdeYf"))
+  var search = Search(left, right, [Pair(0, 0), Pair(4, 4)])
+  var reordered = Search(left, right, [Pair(4, 4), Pair(0, 0), Pair(4, 4)])
+  _ = search.run()
+  reordered.restore(search.save())
+  answer = reordered.run_steps(0)
+  expect answer.pairs == [0, 1, 2, 4, 5, 7].map(node => Pair(node, node)) and answer.is_largest()
+}
+
+test "known pairs that were found impossible still are after a restore" {
+  var search = Search(chain("NCCO"), chain("NCCCO"), [Pair(0, 0), Pair(3, 4)], connected: true)
+  var restored = copy search
+  expect search.run() fails :impossible
+  restored.restore(search.save())
+  expect restored.run_steps(0) fails :impossible
+  expect restored.upper_bound == 0
 }
 
 fn path() -> Sample { Graph.undirected([0, 0, 0], [(0, 1, 0), (1, 2, 0)]) }

@@ -50,6 +50,15 @@ test "an edge is left over if either of its ends is" {
   expect answer.right_only == Leftover { nodes: [0, 1], edges: [0, 2] }
 }
 
+test "a node with a loop has no partner without one, and its loop is left over" {
+  looped = Graph.undirected(["a", "b"], [(0, 0, 0), (0, 1, 0)])
+  var search = Search(looped, Graph.undirected(["a", "b"], [(0, 1, 0)]))
+  answer = search.run()
+  expect answer.pairs == [Pair(1, 1)] and answer.is_largest()
+  expect answer.left_only == Leftover { nodes: [0], edges: [0, 1] }
+  expect answer.right_only == Leftover { nodes: [0], edges: [0] }
+}
+
 test "interchangeable nodes aren't tried in every order" {
   var edges = List<(Int, Int, Int)>()
   for a in 0..30 {

@@ -1,7 +1,7 @@
 // A connected search of large graphs soon ends, though an unlike room cuts off some others.
 
 import random
-import subgraph { Edge, Graph, Pair }
+import subgraph { Edge, Graph, Pair, Search }
 import ../bench/plans { chain, floor_plan, remodeled, wing }
 import ../rules/limits { one_piece }
 import ../rules/pieces { pieces_of }
@@ -26,6 +26,16 @@ test "a long chain matches a copy as far as the key that differs" {
   set_time_limit(120s)
   changed = chain(100_000, node => if node == 99_998 { 9 } else { node % 4 })
   expect_either_way_round(chain(100_000, node => node % 4), changed, one_piece, 99_998, 101_000)
+}
+
+// This takes quadratic time, so its steps aren't counted.
+test "a repeating chain matches a copy as far as a node that has taken another's key" {
+  set_time_limit(120s)
+  changed = chain(2000, node => if node == 1998 { 0 } else { node % 4 })
+  var search = Search(chain(2000, node => node % 4), changed, connected: true)
+  answer = search.run()
+  expect answer.pairs.size == 1998 and answer.is_largest()
+  expect answer.left_only.nodes == [1998, 1999] and answer.right_only.nodes == [1998, 1999]
 }
 
 test "whichever room's key differs, the largest part takes about a step for each room" {
