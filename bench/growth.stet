@@ -3,7 +3,8 @@
 
 import random
 import subgraph { Graph, Pair, Search }
-import ./plans { chain, floor_plan }
+import ./plans { floor_plan }
+import ./shapes { chain, clique, clique_less_a_matching, dense }
 
 // How many times as long as a floor plan a graph may take, for each node and edge.
 const slack = 5.0
@@ -28,23 +29,11 @@ fn Shape.graph(self) -> Graph<Int, Int> {
     :plan_with_many_keys => floor_plan(edit rng, sparse_size, kinds: sparse_size / 4)
     :chain => chain(sparse_size, _ => 0)
     :chain_with_own_keys => chain(sparse_size, node => node)
-    :clique => dense(dense_size, (_, _) => true)
-    :clique_less_a_matching => dense(dense_size, (a, b) => a / 2 != b / 2)
+    :clique => clique(dense_size)
+    :clique_less_a_matching => clique_less_a_matching(dense_size)
     :clique_less_a_path => dense(dense_size, (a, b) => a != b + 1)
     :clique_with_leaves => dense(2 * dense_size, (a, b) => a < dense_size or a == b + dense_size)
   }
-}
-
-// `are_linked` is given the later of two nodes first.
-fn dense(size: Size, are_linked: fn(Int, Int) -> Bool) -> Graph<Int, Int> {
-  var edges = List<(Int, Int, Int)>()
-  for a in 0..size {
-    for b in 0..a {
-      if are_linked(a, b) { edges.push((a, b, 0)) }
-    }
-  }
-
-  Graph.undirected(List.filled(size, 0), edges)
 }
 
 // The seconds that it takes to map a graph to itself and restore that, for each node and edge.

@@ -1,11 +1,12 @@
 // Times the search on molecules, on dense random graphs, and on large graphs that share a core.
 
-import random { Rng }
+import random
 import subgraph { Answer, Edge, Graph, Search }
 import ../demo/molecules { Molecule }
 import ./drugs { Drug, erythromycin }
 import ./peptides { peptide, ubiquitin }
 import ./plans { floor_plan, remodeled, wing }
+import ./shapes { dense }
 
 const time_limit = 3s
 
@@ -47,17 +48,6 @@ table valence(atom: Char) -> Int {
   'C'        => 4
   'c' or 'N' => 3
   else       => 2
-}
-
-fn dense(edit rng: Rng, size: Size) -> Graph<Int, Int> {
-  var edges = List<(Int, Int, Int)>()
-  for a in 0..size {
-    for b in 0..a {
-      if rng.below(2) == 0 { edges.push((a, b, 0)) }
-    }
-  }
-
-  Graph.undirected(List.filled(size, 0), edges)
 }
 
 fn timed_run<N: Key + Copy + Owned, E: Key + Copy + Owned>(
@@ -132,7 +122,12 @@ fn main() {
   time_near_matches()
 
   var rng = random.new(1)
-  for size in [20, 25, 30] { time("dense", dense(edit rng, size), dense(edit rng, size)) }
+  for size in [20, 25, 30] {
+    left = dense(size, (_, _) => rng.below(2) == 0)
+    right = dense(size, (_, _) => rng.below(2) == 0)
+    time("dense", left, right)
+  }
+
   for size in [30, 100] {
     time("unrelated plans", floor_plan(edit rng, size), floor_plan(edit rng, size))
   }

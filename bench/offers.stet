@@ -3,15 +3,11 @@
 
 import random
 import subgraph { Graph, Search }
-import ./plans { floor_plan, grid, renumbered }
+import ./plans { floor_plan, renumbered }
+import ./shapes { clique, grid }
 
 // How many times as long as preparing the search an offer may take, and the run after it too.
 const slack = 3.0
-
-fn clique(size: Size) -> Graph<Int, Int> {
-  edges = List.filled_by(size, a => List.filled_by(a, b => (Int(a), Int(b), 0)))
-  Graph.undirected(List.filled(size, 0), edges.flat_map(row => row))
-}
 
 fn is_quick(name: Str, right: Graph<Int, Int>) -> Bool {
   (left, pairs) = renumbered(right)

@@ -35,23 +35,6 @@ pub fn wing(plan: Graph<Int, Int>, start: Int, end: Int) -> Graph<Int, Int> {
   )
 }
 
-// A row of rooms, each with a door to the next.
-pub fn chain(size: Size, kind: fn(Int) -> Int) -> Graph<Int, Int> {
-  doors = List.filled_by(size - 1, room => (Int(room), room + 1, 0))
-  Graph.undirected(List.filled_by(size, room => kind(room)), doors)
-}
-
-// A square of rooms of one kind, numbered row by row.
-pub fn grid(width: Size) -> Graph<Int, Int> {
-  var doors = List<(Int, Int, Int)>()
-  for room in 0..width * width {
-    if room % width > 0 { doors.push((room - 1, room, 0)) }
-    if room >= width { doors.push((room - width, room, 0)) }
-  }
-
-  Graph.undirected(List.filled(width * width, 0), doors)
-}
-
 // Returns a copy in which each room's number is multiplied, modulo the size, and its mapping to the
 // plan.
 pub fn renumbered(plan: Graph<Int, Int>, factor: Size = 7) -> (Graph<Int, Int>, List<Pair>) {

@@ -1,8 +1,8 @@
-import ../tests/samples { chain }
+import ../tests/samples { word }
 import ./surroundings { survey }
 
 fn anchor_of(left: Str, right: Str, known: [Pair] = []) -> Pair? {
-  graphs = numbering.number(chain(left), chain(right), known)
+  graphs = numbering.number(word(left), word(right), known)
   find_anchor(graphs, [survey(graphs[0]), survey(graphs[1])])
 }
 

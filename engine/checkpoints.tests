@@ -7,6 +7,7 @@ import codec
 import random { Rng }
 import subgraph { Graph, Search }
 import ../bench/plans { floor_plan, remodeled }
+import ../bench/shapes { chain }
 import ../tests/samples { Sample }
 
 type Inputs = small | sparse | unrelated_plans | related_plans | chains
@@ -49,15 +50,15 @@ fn Inputs.draw(self, edit rng: Rng) -> (Sample, Sample) {
       plan = floor_plan(edit rng, 20 + rng.below(100), 1 + rng.below(3))
       (plan, remodeled(edit rng, plan, 1 + rng.below(3)))
     }
-    :chains => (chain(edit rng), chain(edit rng))
+    :chains => (shuffled_chain(edit rng), shuffled_chain(edit rng))
   }
 }
 
 // Its nodes differ only in how far they are from an end, which may be further than the search
 // looks.
-fn chain(edit rng: Rng) -> Sample {
-  links = List.filled_by(15 + rng.below(15), node => (Int(node), node + 1, 0))
-  remodeled(edit rng, Graph.undirected(List.filled(links.size + 1, 0), links), 0)
+fn shuffled_chain(edit rng: Rng) -> Sample {
+  size = 16 + rng.below(15)
+  remodeled(edit rng, chain(size, _ => 0), 0)
 }
 
 test "this version takes the steps that it always has" {

@@ -1,28 +1,28 @@
 import subgraph { Graph, Pair, Search }
-import ./samples { chain }
+import ./samples { word }
 
 test "a connected mapping is only the largest piece" {
-  var pieces = Search(chain("CCONNN"), chain("CCSNNN"))
+  var pieces = Search(word("CCONNN"), word("CCSNNN"))
   expect pieces.run().left_only.nodes == [2]
 
-  var one_piece = Search(chain("CCONNN"), chain("CCSNNN"), connected: true)
+  var one_piece = Search(word("CCONNN"), word("CCSNNN"), connected: true)
   expect one_piece.run().left_only.nodes == [0, 1, 2]
 }
 
 test "a known pair chooses the piece" {
-  var search = Search(chain("CCONNN"), chain("CCSNNN"), [Pair(0, 0)], connected: true)
+  var search = Search(word("CCONNN"), word("CCSNNN"), [Pair(0, 0)], connected: true)
   expect search.run().pairs == [Pair(0, 0), Pair(1, 1)]
 }
 
 test "known pairs that lie apart give no answer until they're joined" {
-  var search = Search(chain("NCCOS"), chain("OCCN"), [Pair(0, 3), Pair(3, 0)], connected: true)
+  var search = Search(word("NCCOS"), word("OCCN"), [Pair(0, 3), Pair(3, 0)], connected: true)
   expect search.run_steps(3) fails :not_yet
   expect search.upper_bound == 4
   expect search.run_steps(1).pairs == [Pair(0, 3), Pair(1, 2), Pair(2, 1), Pair(3, 0)]
 }
 
 test "known pairs that can't be joined are refused" {
-  var search = Search(chain("NCCO"), chain("NCCCO"), [Pair(0, 0), Pair(3, 4)], connected: true)
+  var search = Search(word("NCCO"), word("NCCCO"), [Pair(0, 0), Pair(3, 4)], connected: true)
   expect search.run() fails :impossible
   expect search.run_steps(0) fails :impossible
 }
@@ -65,7 +65,7 @@ test "known pairs that the limits put out of reach are soon found impossible" {
 
 test "known pairs that are already one piece are an answer at once" {
   size = each(1, 2, 49, 50, 51, 500)
-  long = chain("C".repeat(size + 1))
+  long = word("C".repeat(size + 1))
   known = List.filled_by(size, node => Pair(node, node))
   var search = Search(long, long, known.reversed() + known, connected: true)
   expect search.run_steps(0).pairs == known

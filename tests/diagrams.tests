@@ -2,7 +2,8 @@
 
 import random { Rng }
 import subgraph { Edge, Graph, Search }
-import ../bench/plans { chain, floor_plan, grid, remodeled }
+import ../bench/plans { floor_plan, remodeled }
+import ../bench/shapes { chain, grid }
 import ../rules/limits { no_limits }
 import ./finishing { expect_across_saves, expect_either_way_round, finished }
 import ./samples { Sample }

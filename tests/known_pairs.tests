@@ -1,7 +1,7 @@
 import random
 import subgraph { Conflict, Graph, Pair, Search }
 import ./model
-import ./samples { Sample }
+import ./samples { Sample, path }
 
 test "known pairs are kept, unless no mapping has them" (seed: u64, connected: Bool) {
   var rng = random.new(seed)
@@ -33,8 +33,6 @@ test "known pairs are kept, unless no mapping has them" (seed: u64, connected: B
     expect allowed.all(pairs => pairs.size <= answer.pairs.size)
   }
 }
-
-fn path() -> Sample { Graph.undirected([0, 0, 0], [(0, 1, 0), (1, 2, 0)]) }
 
 test "a known pair is kept even if it costs a larger mapping" {
   var search = Search(path(), path(), known: [Pair(0, 1)])

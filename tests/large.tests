@@ -1,6 +1,7 @@
 import random
 import subgraph { Graph, Pair, Search }
-import ../bench/plans { floor_plan, grid, remodeled, renumbered }
+import ../bench/plans { floor_plan, remodeled, renumbered }
+import ../bench/shapes { chain, clique_less_a_matching, grid }
 
 test "a renumbered copy is found without backtracking, though all its keys are equal" {
   var rng = random.new(1)
@@ -44,25 +45,15 @@ test "a short run finds the core that five changes leave" {
 
 test "a dense graph whose nodes are nearly twins is quick to prepare" {
   set_time_limit(30s)
-  var edges = List<(Int, Int, Int)>()
-  for a in 0..2000 {
-    for b in 0..a {
-      if a / 2 != b / 2 { edges.push((a, b, 0)) }
-    }
-  }
-
   dot: Graph<Int, Int> = Graph([0], [])
-  expect Search(Graph.undirected(List.filled(2000, 0), edges), dot).upper_bound == 1
+  expect Search(clique_less_a_matching(2000), dot).upper_bound == 1
 }
 
 test "a known pair doesn't slow a search whose nodes all have their own keys" {
   set_time_limit(30s)
   size = 200_000
-  chain = Graph.undirected(
-    List.filled_by(size, node => Int(node)),
-    List.filled_by(size - 1, node => (Int(node), node + 1, 0)),
-  )
-  var search = Search(chain, chain, [Pair(0, 0)])
+  long = chain(size, node => node)
+  var search = Search(long, long, [Pair(0, 0)])
   expect search.run().pairs.size == size
 }
 

@@ -1,5 +1,5 @@
 import subgraph { BadLimit, Conflict, Graph, Pair, Search }
-import ./samples { chain }
+import ./samples { word }
 
 pub fn chains(
   known: [Int] = [],
@@ -9,8 +9,8 @@ pub fn chains(
 ) -> Search<Char, Int> {
   pairs = known.map(node => Pair(node, node))
   Search.with_limits(
-    chain("abcXdeXf"),
-    chain("abcYdeYf"),
+    word("abcXdeXf"),
+    word("abcYdeYf"),
     pairs,
     connected,
     max_pieces,
@@ -73,7 +73,7 @@ test "the largest mapping without scraps isn't part of the largest with them" {
 }
 
 test "a run that stops partway through a piece gives the pieces before it" {
-  var search = Search.with_limits(chain("abcXdef"), chain("abcYdef"), min_piece_size: 3)
+  var search = Search.with_limits(word("abcXdef"), word("abcYdef"), min_piece_size: 3)
   expect List.filled_by(6, _ => search.run_steps(1).pairs.size) == [0, 0, 3, 3, 3, 6]
 }
 
@@ -88,7 +88,7 @@ test "a save fits only the same limits" {
 }
 
 test "two ways to ask for the same limits share their saves" {
-  (left, right) = (chain("abcXdeXf"), chain("abcYdeYf"))
+  (left, right) = (word("abcXdeXf"), word("abcYdeYf"))
   connected = each(true, false)
   var plain = Search(left, right, [], connected)
   var search = if connected { chains(max_pieces: 1) } else { chains(min_piece_size: 1) }
@@ -98,7 +98,7 @@ test "two ways to ask for the same limits share their saves" {
 }
 
 test "a limit below 1 is refused before the known pairs are looked at" {
-  (left, right, known) = (chain("abcXdeXf"), chain("abcYdeYf"), [Pair(0, 1)])
+  (left, right, known) = (word("abcXdeXf"), word("abcYdeYf"), [Pair(0, 1)])
   connected = each(true, false)
   expect Search.with_limits(left, right, known, connected, max_pieces: 0) fails BadLimit(
     :max_pieces

@@ -2,7 +2,7 @@ import random
 import subgraph { BadOffer, Conflict, Graph, Pair, Search }
 import ./limits { chains }
 import ./model
-import ./samples { chain }
+import ./samples { word }
 import ./saving { outcome }
 
 // Pairs each node with the one that has its number.
@@ -33,7 +33,7 @@ test "unlike known pairs, offered ones needn't be kept" {
 test "if there's none larger, the latest offer comes back, even from a finished search" {
   (straight, flipped) = (same([0, 1, 2]), List.filled_by(3, node => Pair(node, 2 - node)))
   (first, second) = each((straight, flipped), (flipped, straight))
-  var search = Search(chain("aaa"), chain("aaa"))
+  var search = Search(word("aaa"), word("aaa"))
   _ = search.run_steps(each(0..5))
   search.offer(first)
   expect search.run().pairs == first

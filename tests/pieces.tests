@@ -1,15 +1,15 @@
 import random
 import subgraph { Pair, Search }
 import ./model
-import ./samples { chain }
+import ./samples { word }
 
 test "the largest piece comes first, and ties go by their lowest left node" {
-  var search = Search(chain("fXdeXab"), chain("abYdeYf"))
+  var search = Search(word("fXdeXab"), word("abYdeYf"))
   expect search.run().pieces == [[Pair(2, 3), Pair(3, 4)], [Pair(5, 0), Pair(6, 1)], [Pair(0, 6)]]
 }
 
 test "the empty mapping has no pieces" {
-  var search = Search(chain("ab"), chain("cd"))
+  var search = Search(word("ab"), word("cd"))
   expect search.run().pieces == []
 }
 

@@ -2,14 +2,17 @@
 
 import random { Rng }
 import subgraph { Pair, Search }
+import ../bench/shapes { chain }
 import ../rules/graphs { Edge, Graph }
 import ../rules/limits { Limits }
 
 pub type Sample = Graph<Int, Int>
 
-pub fn chain(atoms: Str) -> Graph<Char, Int> {
-  Graph.undirected(atoms.char_list(), List.filled_by(atoms.size - 1, at => (Int(at), at + 1, 1)))
-}
+// A chain whose keys are these letters.
+pub fn word(letters: Str) -> Graph<Char, Int> { chain(letters.size, at => Char(letters[at])) }
+
+// Three nodes in a row, with one key.
+pub fn path() -> Sample { chain(3, _ => 0) }
 
 pub fn any_limits(edit rng: Rng) -> Limits {
   Limits {

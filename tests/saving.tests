@@ -3,7 +3,7 @@ import subgraph { BadOffer, Conflict, Edge, Graph, Pair, Search }
 import ../bench/plans { floor_plan }
 import ../engine/checkpoints { Checkpoint }
 import ./model
-import ./samples { Sample, chain }
+import ./samples { Sample, path, word }
 
 pub fn outcome(edit search: Search<Int, Int>, steps: Int) -> Text {
   answer = search.run_steps(steps) catch e { return "{e}, under {search.upper_bound}" }
@@ -71,8 +71,8 @@ test "with limits, pausing and restoring change no answer" (seed: u64) {
 }
 
 test "a save fits the same graphs with their keys renamed" {
-  var search = Search(chain("abcXdeXf"), chain("abcYdeYf"))
-  var renamed = Search(chain("pqrXstXu"), chain("pqrYstYu"))
+  var search = Search(word("abcXdeXf"), word("abcYdeYf"))
+  var renamed = Search(word("pqrXstXu"), word("pqrYstYu"))
   paused = search.run_steps(2)
   renamed.restore(search.save())
   expect renamed.run_steps(0) == paused
@@ -81,7 +81,7 @@ test "a save fits the same graphs with their keys renamed" {
 }
 
 test "a save fits the same known pairs, in another order and with a repeat" {
-  (left, right) = (chain("abcXdeXf"), chain("abcYdeYf"))
+  (left, right) = (word("abcXdeXf"), word("abcYdeYf"))
   var search = Search(left, right, [Pair(0, 0), Pair(4, 4)])
   var reordered = Search(left, right, [Pair(4, 4), Pair(0, 0), Pair(4, 4)])
   _ = search.run()
@@ -91,15 +91,13 @@ test "a save fits the same known pairs, in another order and with a repeat" {
 }
 
 test "known pairs that were found impossible still are after a restore" {
-  var search = Search(chain("NCCO"), chain("NCCCO"), [Pair(0, 0), Pair(3, 4)], connected: true)
+  var search = Search(word("NCCO"), word("NCCCO"), [Pair(0, 0), Pair(3, 4)], connected: true)
   var restored = copy search
   expect search.run() fails :impossible
   restored.restore(search.save())
   expect restored.run_steps(0) fails :impossible
   expect restored.upper_bound == 0
 }
-
-fn path() -> Sample { Graph.undirected([0, 0, 0], [(0, 1, 0), (1, 2, 0)]) }
 
 fn after_one_step() -> List<u8> {
   var search = Search(path(), path())

@@ -1,5 +1,6 @@
 import random
 import subgraph { Graph, Leftover, Pair, Search }
+import ../bench/shapes { clique }
 import ./model
 import ./samples { Sample }
 
@@ -60,13 +61,8 @@ test "a node with a loop has no partner without one, and its loop is left over" 
 }
 
 test "interchangeable nodes aren't tried in every order" {
-  var edges = List<(Int, Int, Int)>()
-  for a in 0..30 {
-    for b in 0..a { edges.push((a, b, 0)) }
-  }
-
-  nodes = List.filled(30, 0)
-  var search = Search(Graph.undirected(nodes, edges), Graph.undirected(nodes, edges[1..]))
+  whole = clique(30)
+  var search = Search(whole, Graph(whole.nodes, whole.edges[1..]))
   answer = search.run_steps(1000)
   expect answer.pairs.size == 29 and answer.is_largest()
 }

@@ -2,7 +2,8 @@
 
 import random
 import subgraph { Edge, Graph, Pair, Search }
-import ../bench/plans { chain, floor_plan, remodeled, wing }
+import ../bench/plans { floor_plan, remodeled, wing }
+import ../bench/shapes { chain }
 import ../rules/limits { one_piece }
 import ../rules/pieces { pieces_of }
 import ./finishing { expect_either_way_round }
