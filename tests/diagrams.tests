@@ -6,7 +6,7 @@ import ../bench/plans { floor_plan, remodeled }
 import ../bench/shapes { chain, grid }
 import ../rules/limits { no_limits }
 import ./finishing { expect_across_saves, expect_either_way_round, finished }
-import ./samples { Sample }
+import ./samples { Change, Sample, changed }
 
 // Well under a second's worth.
 const max_steps = 500_000
@@ -41,19 +41,7 @@ fn any_diagram(edit rng: Rng) -> Sample {
   Graph(List.filled_by(shape.nodes.size, node => Int(node)), shape.edges)
 }
 
-// Adds a link, or removes one, or gives one another key or a direction.
-fn with_a_change(edit rng: Rng, diagram: Sample) -> Sample {
-  var edges = copy diagram.edges
-  (at, size) = (rng.below(edges.size), diagram.nodes.size)
-  match rng.below(4) {
-    0 => edges.push(Edge { from: rng.below(size), to: rng.below(size), key: 0 })
-    1 => _ = edges.remove(at)
-    2 => edges[at].key += 1
-    else => edges[at].is_directed = true
-  }
-
-  Graph(diagram.nodes, edges)
-}
+const link_changes: List<Change> = [:new_edge, :lost_edge, :edge_key, :direction]
 
 // All that there is to choose is which end of each changed link to leave out.
 test "each link that differs at most doubles the steps that a diagram takes" (seed: u64) {
@@ -62,7 +50,8 @@ test "each link that differs at most doubles the steps that a diagram takes" (se
   before = any_diagram(edit rng)
   var after = remodeled(edit rng, before, 0)
   for changes in 1..=8 {
-    after = with_a_change(edit rng, after)
+    change = link_changes[rng.below(link_changes.size)]
+    after = changed(edit rng, after, change)
     steps = before.nodes.size << changes
     size = finished(Search(before, after), steps).pairs.size
     expect size >= before.nodes.size - changes

@@ -1,22 +1,5 @@
 import subgraph { BadLimit, Conflict, Graph, Pair, Search }
-import ./samples { word }
-
-pub fn chains(
-  known: [Int] = [],
-  connected: Bool = false,
-  max_pieces: Int? = none,
-  min_piece_size: Int = 1,
-) -> Search<Char, Int> {
-  pairs = known.map(node => Pair(node, node))
-  Search.with_limits(
-    word("abcXdeXf"),
-    word("abcYdeYf"),
-    pairs,
-    connected,
-    max_pieces,
-    min_piece_size,
-  )
-}
+import ./samples { chains, word }
 
 // In the chains each node's partner has its own number, so a piece is given by its nodes.
 fn largest(take search: Search<Char, Int>) -> List<List<Int>> {

@@ -1,12 +1,7 @@
 import random
 import subgraph { BadOffer, Conflict, Graph, Pair, Search }
-import ./limits { chains }
 import ./model
-import ./samples { word }
-import ./saving { outcome }
-
-// Pairs each node with the one that has its number.
-fn same(nodes: [Int]) -> List<Pair> { nodes.map(node => Pair(node, node)) }
+import ./samples { chains, outcome, same, word }
 
 test "an offer is the answer until there's a larger one" {
   var search = chains()

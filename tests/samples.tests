@@ -1,4 +1,4 @@
-// Graphs for the tests to search, and limits to search them with.
+// The graphs, limits and searches that the tests share.
 
 import random { Rng }
 import subgraph { Pair, Search }
@@ -23,6 +23,26 @@ pub fn any_limits(edit rng: Rng) -> Limits {
 
 pub fn limited(left: Sample, right: Sample, known: [Pair], limits: Limits) -> Search<Int, Int> {
   Search.with_limits(left, right, known, false, limits.max_pieces, limits.min_piece_size)
+}
+
+// Two chains that differ in two places, which leaves pieces of three nodes, two and one.
+pub fn chains(
+  known: [Int] = [],
+  connected: Bool = false,
+  max_pieces: Int? = none,
+  min_piece_size: Int = 1,
+) -> Search<Char, Int> {
+  (left, right) = (word("abcXdeXf"), word("abcYdeYf"))
+  Search.with_limits(left, right, same(known), connected, max_pieces, min_piece_size)
+}
+
+// Pairs each node with the one that has its number.
+pub fn same(nodes: [Int]) -> List<Pair> { nodes.map(node => Pair(node, node)) }
+
+// Describes a run's answer or its failure, so that two runs can be compared.
+pub fn outcome(edit search: Search<Int, Int>, steps: Int) -> Text {
+  answer = search.run_steps(steps) catch e { return "{e}, under {search.upper_bound}" }
+  "{answer}"
 }
 
 // A graph of up to `max_nodes` nodes. Some are simple and undirected, and others have arrows, loops
@@ -82,4 +102,32 @@ pub fn with_copies(edit rng: Rng, graph: Sample, count: Size) -> Sample {
   }
 
   Graph.new(nodes, edges)
+}
+
+pub type Change =
+  | node_key
+  | new_node
+  | edge_key
+  | direction
+  | edge_end
+  | new_edge
+  | doubled_edge
+  | lost_edge
+
+// Makes the change at a random place, in a graph that has an edge.
+pub fn changed(edit rng: Rng, graph: Sample, change: Change) -> Sample {
+  var nodes = copy graph.nodes, edges = copy graph.edges
+  (node, edge) = (rng.below(nodes.size), rng.below(edges.size))
+  match change {
+    :node_key => nodes[node] += 1
+    :new_node => nodes.push(0)
+    :edge_key => edges[edge].key += 1
+    :direction => edges[edge].is_directed = true
+    :edge_end => edges[edge].to = node
+    :new_edge => edges.push(Edge { from: node, to: rng.below(nodes.size), key: 0 })
+    :doubled_edge => edges.push(graph.edges[edge])
+    :lost_edge => _ = edges.remove(edge)
+  }
+
+  Graph(nodes, edges)
 }

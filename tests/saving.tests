@@ -3,12 +3,7 @@ import subgraph { BadOffer, Conflict, Edge, Graph, Pair, Search }
 import ../bench/plans { floor_plan }
 import ../engine/checkpoints { Checkpoint }
 import ./model
-import ./samples { Sample, path, word }
-
-pub fn outcome(edit search: Search<Int, Int>, steps: Int) -> Text {
-  answer = search.run_steps(steps) catch e { return "{e}, under {search.upper_bound}" }
-  "{answer}"
-}
+import ./samples { Change, Sample, chains, changed, outcome, path, same, word }
 
 test "a restored search keeps pace with one in memory" (seed: u64, connected: Bool) {
   var rng = random.new(seed)
@@ -71,23 +66,20 @@ test "with limits, pausing and restoring change no answer" (seed: u64) {
 }
 
 test "a save fits the same graphs with their keys renamed" {
-  var search = Search(word("abcXdeXf"), word("abcYdeYf"))
-  var renamed = Search(word("pqrXstXu"), word("pqrYstYu"))
+  var search = chains(), renamed = Search(word("pqrXstXu"), word("pqrYstYu"))
   paused = search.run_steps(2)
   renamed.restore(search.save())
   expect renamed.run_steps(0) == paused
   answer = renamed.run()
-  expect answer.pairs == [0, 1, 2, 4, 5, 7].map(node => Pair(node, node)) and answer.is_largest()
+  expect answer.pairs == same([0, 1, 2, 4, 5, 7]) and answer.is_largest()
 }
 
 test "a save fits the same known pairs, in another order and with a repeat" {
-  (left, right) = (word("abcXdeXf"), word("abcYdeYf"))
-  var search = Search(left, right, [Pair(0, 0), Pair(4, 4)])
-  var reordered = Search(left, right, [Pair(4, 4), Pair(0, 0), Pair(4, 4)])
+  var search = chains([0, 4]), reordered = chains([4, 0, 4])
   _ = search.run()
   reordered.restore(search.save())
   answer = reordered.run_steps(0)
-  expect answer.pairs == [0, 1, 2, 4, 5, 7].map(node => Pair(node, node)) and answer.is_largest()
+  expect answer.pairs == same([0, 1, 2, 4, 5, 7]) and answer.is_largest()
 }
 
 test "known pairs that were found impossible still are after a restore" {
@@ -148,23 +140,6 @@ test "a known pair sets a search apart even if its nodes have no other partners"
   expect pinned.run().upper_bound == 1
   expect search.restore(pinned.save()) fails :other_search
   expect search.run().pairs.size == 2
-}
-
-type Change = node_key | edge_key | direction | edge_end | extra_edge | extra_node
-
-fn changed(edit rng: random.Rng, graph: Sample, change: Change) -> Sample {
-  var nodes = copy graph.nodes, edges = copy graph.edges
-  (node, edge) = (rng.below(nodes.size), rng.below(edges.size))
-  match change {
-    :node_key => nodes[node] += 1
-    :edge_key => edges[edge].key += 1
-    :direction => edges[edge].is_directed = true
-    :edge_end => edges[edge].to = node
-    :extra_edge => edges.push(graph.edges[edge])
-    :extra_node => nodes.push(0)
-  }
-
-  Graph(nodes, edges)
 }
 
 test "a search takes no save that it wouldn't have made itself" (seed: u64) {
