@@ -141,7 +141,7 @@ The proofs are checked for graphs with Int keys, and for `run` and `run_steps`. 
 - A search that's paused, or saved and restored into a new one, gives the same answers as an unbroken run.
 - A save is refused if it's damaged, or comes from other graphs or options. Both rest on 64-bit hashes.
 - The order of the search is the one that existing saves rely on.
-- Preparing, running and restoring take time in proportion to the graphs, for the easy searches in bench/growth.stet, which slow/growth.sh runs outside the gate. An offer takes about as long as preparing, for those in bench/offers.stet.
+- Preparing, running and restoring take time in proportion to the graphs, for the easy searches in bench/growth.stet. An offer takes about as long as preparing, for those in bench/offers.stet.
 - Stretches, polymers, diagrams, wings and chains like those in the first table of times take few steps. bench/wings.stet times a wing that has a door changed.
 - The limits that the search works to are the `max_pieces` and `min_piece_size` that you gave. The proofs and the search read them through the same small function.
 - `run_steps` and `run_until` stop when you ask.

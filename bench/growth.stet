@@ -12,15 +12,19 @@ const slack = 5.0
 const sparse_size = 100_000
 const dense_size = 1200
 
-type Shape =
-  | plan
-  | plan_with_many_keys
-  | chain
-  | chain_with_own_keys
-  | clique
-  | clique_less_a_matching
-  | clique_less_a_path
-  | clique_with_leaves
+// One run checks one batch of shapes, so that no script in test/ takes a minute.
+type Batch = sparse | dense
+
+table Shape              | batch: Batch {
+  plan                   | :sparse
+  plan_with_many_keys    | :sparse
+  chain                  | :sparse
+  chain_with_own_keys    | :sparse
+  clique                 | :dense
+  clique_less_a_matching | :dense
+  clique_less_a_path     | :dense
+  clique_with_leaves     | :dense
+}
 
 fn Shape.graph(self) -> Graph<Int, Int> {
   var rng = random.new(1)
@@ -65,10 +69,21 @@ fn slowdown(graph: Graph<Int, Int>, known: [Pair], is_limited: Bool, plan_cost: 
   least
 }
 
+fn requested_batch() -> Batch? {
+  [name] = Env.args() else return none
+  Batch.from_name(name)
+}
+
 fn main() -> u8 {
+  batch = requested_batch() else {
+    Log.line("give one argument, which is sparse or dense")
+    return 2
+  }
+
   plan_cost = cost(Shape.plan.graph())
   var code: u8 = 0
   for shape in Shape.all {
+    if shape.batch != batch { continue }
     graph = shape.graph()
     for (count, is_limited) in [(0, false), (1, false), (graph.nodes.size / 4, false), (0, true)] {
       if is_limited and shape is not :plan { continue }

@@ -8,7 +8,7 @@ import random { Rng }
 import subgraph { Graph, Search }
 import ../bench/plans { floor_plan, remodeled }
 import ../bench/shapes { chain }
-import ../tests/samples { Sample }
+import ../tests/samples { Sample, consistent_pairs }
 
 type Inputs = small | sparse | unrelated_plans | related_plans | chains
 
@@ -67,9 +67,7 @@ test "this version takes the steps that it always has" {
   var rng = random.new(1), hash = Xxh64()
   for _ in 0..12 {
     (left, right) = inputs.draw(edit rng)
-    var unpinned = Search(left, right)
-    var pairs = unpinned.run_steps(30).pairs
-    rng.shuffle(edit pairs)
+    pairs = consistent_pairs(edit rng, left, right)
     for known_count in [0, 1, 3] {
       for connected in [false, true] {
         add_steps(edit hash, Search(left, right, pairs.first_items(known_count), connected))
@@ -95,9 +93,7 @@ test "with limits too, this version takes the steps that it always has" {
   for inputs in Inputs.all {
     for _ in 0..12 {
       (left, right) = inputs.draw(edit rng)
-      var unpinned = Search(left, right)
-      var pairs = unpinned.run_steps(30).pairs
-      rng.shuffle(edit pairs)
+      pairs = consistent_pairs(edit rng, left, right)
       for known_count in [0, 3] {
         search =
           samples.limited(left, right, pairs.first_items(known_count), samples.any_limits(edit rng))

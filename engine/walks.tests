@@ -1,5 +1,4 @@
 import random
-import subgraph { Search }
 import ../bench/plans { floor_plan }
 import ../rules/limits { one_piece }
 import ../tests/samples
@@ -12,9 +11,7 @@ test "a walk takes the same steps with a ranking as without one" (seed: u64) {
     else => (floor_plan(edit rng, 40, 8), floor_plan(edit rng, 40, 8))
   }
 
-  var unpinned = Search(a, b)
-  var known = unpinned.run_steps(30).pairs
-  rng.shuffle(edit known)
+  var known = samples.consistent_pairs(edit rng, a, b)
   known.truncate(rng.below(4))
 
   limits = each(no_limits, one_piece, samples.any_limits(edit rng))

@@ -21,6 +21,23 @@ fn Shape.draw(self, edit rng: Rng) -> (Sample, Sample) {
   }
 }
 
+// Each of the two calls has its own tests, since a slow test only gets so many inputs.
+type Options = plain(Bool) | with_limits(Limits)
+
+fn Options.search(self, left: Sample, right: Sample, known: [Pair] = []) -> Search<Int, Int> {
+  match self {
+    :plain(connected) => Search(left, right, known, connected)
+    :with_limits(limits) => samples.limited(left, right, known, limits)
+  }
+}
+
+fn Options.limits(self) -> Limits {
+  match self {
+    :plain(connected) => if connected { one_piece } else { no_limits }
+    :with_limits(limits) => limits
+  }
+}
+
 // Up to three pairs that don't conflict. They needn't be part of a largest mapping.
 fn some_known_pairs(edit rng: Rng, left: Sample, right: Sample) -> List<Pair> {
   var known = List<Pair>()
@@ -47,29 +64,27 @@ fn expect_to_close_in(fresh: Search<Int, Int>, largest: Int) {
   expect search.upper_bound == largest
 }
 
-test "the bound closes in on the model's size, for up to 16 nodes" (seed: u64, connected: Bool) {
-  set_time_limit(120s)
-  var rng = random.new(seed)
+fn compare_with_the_model(edit rng: Rng, options: Options) {
   (left, right) = Shape.all[rng.below(Shape.all.size)].draw(edit rng)
   known = some_known_pairs(edit rng, left, right)
-  var search = Search(left, right, known, connected)
-  largest = model.largest_size(left, right, known, if connected { one_piece } else { no_limits })
+  var search = options.search(left, right, known)
+  largest = model.largest_size(left, right, known, options.limits())
 
   expect_to_close_in(search, largest else 0)
   if largest is none { expect search.run() fails :impossible }
 }
 
+test "the bound closes in on the model's size, for up to 16 nodes" (seed: u64, connected: Bool) {
+  set_time_limit(120s)
+  var rng = random.new(seed)
+  compare_with_the_model(edit rng, :plain(connected))
+}
+
 test "with limits too, the bound closes in on the model's size" (seed: u64) {
   set_time_limit(120s)
   var rng = random.new(seed)
-  (left, right) = Shape.all[rng.below(Shape.all.size)].draw(edit rng)
-  known = some_known_pairs(edit rng, left, right)
   limits = samples.any_limits(edit rng)
-  var search = samples.limited(left, right, known, limits)
-  largest = model.largest_size(left, right, known, limits)
-
-  expect_to_close_in(search, largest else 0)
-  if largest is none { expect search.run() fails :impossible }
+  compare_with_the_model(edit rng, :with_limits(limits))
 }
 
 test "the bound closes in on one piece, though one graph dwarfs the other" (seed: u64) {
@@ -85,24 +100,23 @@ test "the bound closes in on one piece, though one graph dwarfs the other" (seed
 
 // No model reaches this size. But the two searches have unrelated trees, so a shortcut that loses
 // the largest mapping in one is unlikely to lose as much in the other.
+fn compare_with_swapped_plans(edit rng: Rng, options: Options, size: Size, kinds: Int) {
+  (left, right) = (floor_plan(edit rng, size, kinds), floor_plan(edit rng, size, kinds))
+  var swapped = options.search(remodeled(edit rng, right, 0), remodeled(edit rng, left, 0))
+  expect_to_close_in(options.search(left, right), swapped.run().pairs.size)
+}
+
 test "swapping and renumbering the graphs changes no size, for up to 80 nodes" (seed: u64) {
   set_time_limit(120s)
   var rng = random.new(seed)
   connected = rng.below(2) == 0
   size = if connected { 30 + rng.below(51) } else { 18 + rng.below(8) }
-  (left, right) = (floor_plan(edit rng, size, 6), floor_plan(edit rng, size, 6))
-
-  var swapped = Search(remodeled(edit rng, right, 0), remodeled(edit rng, left, 0), [], connected)
-  expect_to_close_in(Search(left, right, [], connected), swapped.run().pairs.size)
+  compare_with_swapped_plans(edit rng, :plain(connected), size, kinds: 6)
 }
 
 test "with limits too, swapping and renumbering changes no size, for up to 30 nodes" (seed: u64) {
   set_time_limit(120s)
   var rng = random.new(seed)
   (size, limits) = (18 + rng.below(13), samples.any_limits(edit rng))
-  (left, right) = (floor_plan(edit rng, size, 8), floor_plan(edit rng, size, 8))
-
-  var swapped =
-    samples.limited(remodeled(edit rng, right, 0), remodeled(edit rng, left, 0), [], limits)
-  expect_to_close_in(samples.limited(left, right, [], limits), swapped.run().pairs.size)
+  compare_with_swapped_plans(edit rng, :with_limits(limits), size, kinds: 8)
 }

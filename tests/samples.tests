@@ -39,6 +39,14 @@ pub fn chains(
 // Pairs each node with the one that has its number.
 pub fn same(nodes: [Int]) -> List<Pair> { nodes.map(node => Pair(node, node)) }
 
+// The pairs that a short search finds, shuffled. Any of them may be given as known.
+pub fn consistent_pairs(edit rng: Rng, left: Sample, right: Sample) -> List<Pair> {
+  var search = Search(left, right)
+  var pairs = search.run_steps(30).pairs
+  rng.shuffle(edit pairs)
+  pairs
+}
+
 // Describes a run's answer or its failure, so that two runs can be compared.
 pub fn outcome(edit search: Search<Int, Int>, steps: Int) -> Text {
   answer = search.run_steps(steps) catch e { return "{e}, under {search.upper_bound}" }

@@ -1,0 +1,3 @@
+#!/bin/sh
+# Checks that easy searches stay quick on large sparse graphs.
+exec bench/run.sh growth sparse
