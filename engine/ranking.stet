@@ -1,18 +1,22 @@
-// Keeps track of the class that a walk should choose from next. In large graphs, looking through
-// all the classes at each step would make a descent quadratic.
+// Finds the live class with the lowest rank, or the earliest of those that tie. There are two ways,
+// which have to agree. Scanning all the classes is quickest in small graphs, but in large ones it
+// would make a descent quadratic, so they keep a tournament of the ranks.
 
 import ./classes { Classes, Mark }
 import ./sides { left, right }
 
-// The class with the lowest rank comes first. The last two are above any that `rank_of` gives.
-pub const pinned = 0
-pub const single = 1
+// If no more classes than this can be live, scanning them is cheaper than keeping a tournament.
+pub const max_scanned = 1000
+
+// These are ranks. The last two are above any that `rank_of` gives.
+const pinned = 0
+const single = 1
 const not_adjacent = 1 << 60
 const not_live = Int.max_value()
 
 // After the pinned classes comes the one whose larger side is smallest, as in McSplit. If there's a
 // choice of partners, an adjacent class wins a tie, since a guess that's far away is riskier.
-pub fn rank_of(classes: Classes, at: Int) -> Int {
+fn rank_of(classes: Classes, at: Int) -> Int {
   class = classes.all[at]
   if class.is_pinned { return pinned }
 
@@ -21,6 +25,63 @@ pub fn rank_of(classes: Classes, at: Int) -> Int {
 }
 
 pub type Ranking {
+  // No class can have a lower rank, so a scan stops at the first that has this one.
+  unbeatable: Int,
+  pub readonly tournament: Tournament? = none,
+}
+
+pub fn Ranking.new(has_pins: Bool) -> Ranking {
+  Ranking { unbeatable: if has_pins { pinned } else { single } }
+}
+
+// With `adjacent_first`, any adjacent class beats all the others, as suits a walk that finishes
+// each piece before it starts the next.
+pub fn Ranking.start_tournament(edit self, classes: Classes, adjacent_first: Bool) {
+  var tournament = Tournament { adjacent_first }
+  tournament.update(classes)
+  @tournament = tournament
+}
+
+// Only the classes from `start` on are considered.
+pub fn Ranking.lowest_from(self, classes: Classes, start: Int) -> Int? {
+  claim if result is some(class) {
+    class >= start and classes.live.has(class)
+  } else {
+    every class: Int { class < start or not classes.live.has(class) }
+  }
+
+  // Nothing is proved of the tournament, so the bound rests only on this check.
+  if @tournament?.winner() is some(class) and class >= start and classes.live.has(class) {
+    return class
+  }
+
+  // A proof doesn't know that the loop visits every live class, so the first is found before it.
+  first = try classes.live.first_from(start)
+  var lowest = first, lowest_rank = not_live
+  for at in classes.live.iter_from(first) {
+    if at < start { panic("the loop went back before its first class") }
+    rank = rank_of(classes, at)
+    if rank <= @unbeatable { return at }
+    if rank < lowest_rank { (lowest, lowest_rank) = (at, rank) }
+  }
+
+  lowest
+}
+
+// Call this before the classes go back to a mark, since they then forget what had changed.
+pub fn Ranking.prepare_for_undo(edit self, classes: Classes, mark: Mark) {
+  if edit @tournament is some(tournament) { tournament.note_changes(classes, mark) }
+}
+
+// Catches up with that undo, and with what has changed since the mark.
+pub fn Ranking.update(edit self, classes: Classes, mark: Mark) {
+  if edit @tournament is some(tournament) {
+    tournament.note_changes(classes, mark)
+    tournament.update(classes)
+  }
+}
+
+pub type Tournament {
   adjacent_first: Bool,
   // A binary tree, in which item i is the lower of items 2i and 2i + 1. Its second half has the
   // rank of each class.
@@ -29,14 +90,8 @@ pub type Ranking {
   stale: List<Int> = [],
 }
 
-pub fn Ranking.new(classes: Classes, adjacent_first: Bool) -> Ranking {
-  var ranking = Ranking { adjacent_first }
-  ranking.update(classes)
-  ranking
-}
-
-// The earliest of the live classes with the lowest rank.
-pub fn Ranking.first(self) -> Int? {
+// This is none if no class is live.
+pub fn Tournament.winner(self) -> Int? {
   lowest = @tree[1]
   if lowest == not_live { return none }
 
@@ -45,13 +100,11 @@ pub fn Ranking.first(self) -> Int? {
   at - @width()
 }
 
-// Has the next update look at the classes that have changed since a mark. Call it before an undo
-// too, since that changes them back.
-pub fn Ranking.note_changes(edit self, classes: Classes, since: Mark) {
+fn Tournament.note_changes(edit self, classes: Classes, since: Mark) {
   classes.each_changed(since, class => @stale.push(class))
 }
 
-pub fn Ranking.update(edit self, classes: Classes) {
+fn Tournament.update(edit self, classes: Classes) {
   if @width() < classes.all.size {
     var width = 1
     while width < classes.all.size { width *= 2 }
@@ -62,14 +115,14 @@ pub fn Ranking.update(edit self, classes: Classes) {
   while @stale.pop() is some(class) { @set(class, @rank(classes, class)) }
 }
 
-fn Ranking.rank(self, classes: Classes, at: Int) -> Int {
+fn Tournament.rank(self, classes: Classes, at: Int) -> Int {
   if not classes.live.has(at) { return not_live }
 
   rank = rank_of(classes, at)
   if @adjacent_first and at < classes.first_adjacent { not_adjacent + rank } else { rank }
 }
 
-fn Ranking.set(edit self, class: Int, rank: Int) {
+fn Tournament.set(edit self, class: Int, rank: Int) {
   var at = @width() + class, lowest = rank
   while at > 0 and @tree[at] != lowest {
     @tree[at] = lowest
@@ -78,4 +131,4 @@ fn Ranking.set(edit self, class: Int, rank: Int) {
   }
 }
 
-fn Ranking.width(self) -> Int { @tree.size / 2 }
+fn Tournament.width(self) -> Int { @tree.size / 2 }

@@ -10,13 +10,10 @@ import ./checkpoints { Checkpoint, Unusable, fingerprint }
 import ./choices { Choice, a_choice_can_be_left }
 import ./classes { Classes, extending_twice, is_of_one_kind, live_classes_have_two_sides }
 import ./quotas { Quota }
-import ./ranking { Ranking, pinned, rank_of, single }
+import ./ranking { Ranking, max_scanned }
 import ./reach
 import ./sides { Sides, are_valid, left, right }
 import ./stages { Stage, a_dead_end_offers_just_its_pairs, capacity_is_a_bound }
-
-// If no more classes than this can be live, looking through them is cheaper than ranking them.
-const max_unranked = 1000
 
 const no_ceiling = Int.max_value()
 
@@ -25,7 +22,7 @@ pub type Walk {
   pub readonly limits: Limits,
   known: List<Pair>,
   classes: Classes,
-  ranking: Ranking? = none,
+  ranking: Ranking,
   // The choices that lead from the root of the tree to here, and the pairs that they've made.
   path: List<Choice> = [],
   pairs: List<Pair> = [],
@@ -71,6 +68,7 @@ fn Walk.new(take graphs: Sides, known: [Pair], limits: Limits) -> Walk {
     limits,
     known,
     classes,
+    ranking: Ranking(has_pins: not known.is_empty()),
     quota: Quota { spare_pieces: limits.max_pieces },
   }
 
@@ -78,8 +76,8 @@ fn Walk.new(take graphs: Sides, known: [Pair], limits: Limits) -> Walk {
 
   if limits != no_limits { walk.root_ceiling = walk.remove_unreachable(may_skip: false) }
 
-  if walk.classes.capacity > max_unranked {
-    walk.ranking = Ranking(walk.classes, limits != no_limits)
+  if walk.classes.capacity > max_scanned {
+    walk.ranking.start_tournament(walk.classes, adjacent_first: limits != no_limits)
   }
 
   walk
@@ -199,6 +197,7 @@ fn Walk.next_choice(self) -> Choice? {
   Choice(@graphs, @limits, @classes, try @next_class(), @pairs.size, @quota, proof_only(@here()))
 }
 
+// The class to choose a node from, or none at a dead end.
 fn Walk.next_class(self) -> Int? {
   claim if result is some(class) {
     @classes.live.has(class)
@@ -207,10 +206,15 @@ fn Walk.next_class(self) -> Int? {
     @here().is_dead_end()
   }
 
-  if @limits == no_limits { return @anchors_class() else @smallest_class_from(0) }
-  if @pairs.size + @classes.capacity < @quota.pairs_needed { return none }
-  if @smallest_class_from(@classes.first_adjacent) is some(class) { return class }
-  if @may_start_a_piece() { @anchors_class() else @smallest_class_from(0) } else { none }
+  if @limits != no_limits {
+    if @bound_here() < @quota.pairs_needed { return none }
+
+    // The latest piece has to be finished before another starts.
+    if @ranking.lowest_from(@classes, @classes.first_adjacent) is some(class) { return class }
+    if not @may_start_a_piece() { return none }
+  }
+
+  @anchors_class() else @ranking.lowest_from(@classes, 0)
 }
 
 // The first choice is the anchor's, however large its class is.
@@ -224,33 +228,6 @@ fn Walk.may_start_a_piece(self) -> Bool {
   @quota.spare_pieces > 0
     and @pairs.size >= @quota.pairs_needed
     and @classes.capacity >= @limits.min_piece_size
-}
-
-// The earliest of the live classes with the lowest rank.
-fn Walk.smallest_class_from(self, start: Int) -> Int? {
-  claim if result is some(class) {
-    class >= start and @classes.live.has(class)
-  } else {
-    every class: Int { class < start or not @classes.live.has(class) }
-  }
-
-  // The ranking proposes the class that the loop below would find. That isn't proved, so the
-  // bound rests only on this check.
-  if @ranking?.first() is some(class) and class >= start and @classes.live.has(class) {
-    return class
-  }
-
-  // A proof doesn't know that the loop visits every live class, so the first is found before it.
-  first = try @classes.live.first_from(start)
-  var smallest = first, least = Int.max_value()
-  for at in @classes.live.iter_from(first) {
-    if at < start { panic("the loop went back before its first class") }
-    rank = rank_of(@classes, at)
-    if rank == pinned or (rank == single and @known.is_empty()) { return at }
-    if rank < least { (smallest, least) = (at, rank) }
-  }
-
-  smallest
 }
 
 // Goes back to the latest choice that has another branch, and could still beat the record.
@@ -298,7 +275,7 @@ fn Walk.take_next_branch(edit self, take choice: Choice) {
     @has_missed_nothing()
   }
 
-  if edit @ranking is some(ranking) { ranking.note_changes(@classes, choice.mark) }
+  @ranking.prepare_for_undo(@classes, choice.mark)
   @pairs.truncate(choice.pair_count)
   if choice.take_next_branch(@graphs, edit @classes) is some(pair) { @pairs.push(pair) }
   @quota = choice.branch_quota()
@@ -314,11 +291,7 @@ fn Walk.take_next_branch(edit self, take choice: Choice) {
     proof extending_twice(choice.stage.classes, entered.classes, @classes)
   }
 
-  if edit @ranking is some(ranking) {
-    ranking.note_changes(@classes, choice.mark)
-    ranking.update(@classes)
-  }
-
+  @ranking.update(@classes, choice.mark)
   @path.push(choice)
 }
 
