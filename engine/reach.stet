@@ -17,10 +17,6 @@ import ./quotas { Quota }
 import ./sides { Sides, left }
 import ./stages { Stage, an_offer_has_few_large_colors, other_nodes_can_go }
 
-// With `may_skip`, a graph is left as it is if it's over this many times as large as the other,
-// since reading it would take most of the search's time.
-const max_ratio = 16
-
 // Takes the unreachable nodes of one side out of play. Returns the most pairs that could still be
 // made, or none if the known pairs can't all be reached, so that no mapping is left.
 internal fn remove_unreachable(
@@ -29,7 +25,6 @@ internal fn remove_unreachable(
   edit classes: Classes,
   quota: Quota,
   side: Int,
-  may_skip: Bool,
   stage: ProofOnly<Stage>,
 ) -> Int? {
   proved require identical(stage, Stage { ..stage, graphs, limits, classes, quota })
@@ -41,13 +36,6 @@ internal fn remove_unreachable(
         and pairs.size <= stage.pair_count + most
         and Stage { ..stage, classes }.offers(pairs)
     }
-  }
-
-  // It's usual in a dense graph for all the classes to be adjacent.
-  if (may_skip and graphs[side].node_count > max_ratio * graphs[1 - side].node_count)
-      or classes.live.iter().all(class => class >= classes.first_adjacent) {
-    proof no_offer_exceeds_the_capacity(stage)
-    return classes.capacity
   }
 
   islands = Islands(graphs[side], classes, side, as_one: quota.spare_pieces == 0)

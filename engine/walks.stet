@@ -17,6 +17,9 @@ import ./stages { Stage, a_dead_end_offers_just_its_pairs, capacity_is_a_bound }
 
 const no_ceiling = Int.max_value()
 
+// One graph dwarfs the other if it's over this many times as large.
+const dwarfing_ratio = 16
+
 pub type Walk {
   pub readonly graphs: Sides,
   pub readonly limits: Limits,
@@ -74,8 +77,7 @@ fn Walk.new(take graphs: Sides, known: [Pair], limits: Limits) -> Walk {
 
   proof nothing_comes_before_the_root(walk.here())
 
-  if limits != no_limits { walk.root_ceiling = walk.remove_unreachable(may_skip: false) }
-
+  walk.root_ceiling = walk.remove_unreachable()
   if walk.classes.capacity > max_scanned {
     walk.ranking.start_tournament(walk.classes, adjacent_first: limits != no_limits)
   }
@@ -275,53 +277,55 @@ fn Walk.take_next_branch(edit self, take choice: Choice) {
     @has_missed_nothing()
   }
 
-  @ranking.prepare_for_undo(@classes, choice.mark)
+  mark = choice.mark
+  @ranking.prepare_for_undo(@classes, mark)
   @pairs.truncate(choice.pair_count)
   if choice.take_next_branch(@graphs, edit @classes) is some(pair) { @pairs.push(pair) }
   @quota = choice.branch_quota()
-  spec entered = @here()
-  proof a_path_leads_on(@path, choice.stage, entered)
-
-  // This reads both graphs, so doing it on first branches too would make a descent quadratic.
-  @ceiling = no_ceiling
-  is_retry = choice.branches_taken > 1
-  if is_retry and @limits != no_limits and @bound_here() > @record.size {
-    // One piece soon runs out of the smaller graph, but a further piece could start anywhere.
-    @ceiling = @remove_unreachable(may_skip: @limits.max_pieces == 1)
-    proof extending_twice(choice.stage.classes, entered.classes, @classes)
-  }
-
-  @ranking.update(@classes, choice.mark)
+  proof a_path_leads_on(@path, choice.stage, @here())
   @path.push(choice)
+
+  @ceiling = @remove_unreachable()
+  @ranking.update(@classes, mark)
 }
 
-// Returns the most pairs that any mapping from here can have.
-fn Walk.remove_unreachable(edit self, may_skip: Bool) -> Int {
-  proved require @here().is_valid()
-  claim @here().is_valid() and @classes.extends(old @classes)
-  claim every limit: Int {
-    if result <= limit or @here().is_within(limit) { (old self).here().is_within(limit) }
-  }
+// Takes out of play the nodes that the limits put out of reach, in each graph that's worth a look.
+// Returns the most pairs that any mapping from here can have, or `no_ceiling` if it didn't look.
+fn Walk.remove_unreachable(edit self) -> Int {
+  claim is_trimmed_from(@here(), (old self).here(), result)
 
-  on_left = reach.remove_unreachable(
-    @graphs,
-    @limits,
-    edit @classes,
-    @quota,
-    left,
-    may_skip,
-    proof_only(@here()),
-  )
-  spec between = @classes
-  on_right = reach.remove_unreachable(
-    @graphs,
-    @limits,
-    edit @classes,
-    @quota,
-    right,
-    may_skip,
-    proof_only(@here()),
-  )
-  proof extending_twice(old @classes, between, @classes)
-  if on_left is some(a) and on_right is some(b) { @pairs.size + min(a, b) } else { 0 }
+  on_left = if @is_worth_a_look(left) { @remove_unreachable_from(left) } else { no_ceiling }
+  on_right = if @is_worth_a_look(right) { @remove_unreachable_from(right) } else { no_ceiling }
+  min(on_left, on_right)
+}
+
+// Whether to look for one graph's unreachable nodes here, which takes reading all of that graph.
+fn Walk.is_worth_a_look(self, side: Int) -> Bool {
+  // With no limits, every node can be reached. With any, the root's ceiling serves the whole walk.
+  if @limits == no_limits { return false }
+  latest = @path.last() else return true
+
+  // Looking on each first branch would make a descent quadratic.
+  if latest.branches_taken == 1 { return false }
+
+  // The walk is about to turn back anyway.
+  if @bound_here() <= @record.size { return false }
+
+  // Reading a graph that dwarfs the other would take most of the time, and one piece soon runs out
+  // of the smaller graph anyway. But a further piece could start anywhere.
+  is_huge = @graphs[side].node_count > dwarfing_ratio * @graphs[1 - side].node_count
+  if is_huge and @limits.max_pieces == 1 { return false }
+
+  // A node that's adjacent to a pair is within reach, and in a dense graph they usually all are.
+  @classes.live.iter().any(class => class < @classes.first_adjacent)
+}
+
+fn Walk.remove_unreachable_from(edit self, side: Int) -> Int {
+  proved require 0 <= side < 2
+  claim is_trimmed_from(@here(), (old self).here(), result)
+
+  room =
+    reach.remove_unreachable(@graphs, @limits, edit @classes, @quota, side, proof_only(@here()))
+  proof a_path_leads_on(@path, (old self).here(), @here())
+  if room is some(more) { @pairs.size + more } else { 0 }
 }

@@ -52,15 +52,6 @@ spec fn color_of(islands: Islands, node: Int) -> Int {
   max(islands.island_of.get(node) else mainland, mainland)
 }
 
-proof fn no_offer_exceeds_the_capacity(stage: Stage) {
-  require stage.is_valid()
-  claim every pairs: List<Pair> {
-    if stage.offers(pairs) { pairs.size <= stage.pair_count + stage.classes.capacity }
-  } by {
-    no_more_pairs_than_capacity(stage.classes, pairs)
-  }
-}
-
 proof fn only_unmade_pairs_are_in_play(stage: Stage, side: Int, islands: Islands, pairs: [Pair]) {
   require are_islands_of(stage, side, islands), stage.offers(pairs)
   claim every pair in pairs {

@@ -77,6 +77,13 @@ spec fn is_under(stage: Stage, above: Stage) -> Bool {
     and stage.classes.extends(above.classes)
 }
 
+// Taking nodes out of play has lost no mapping, and none is larger than the ceiling.
+spec fn is_trimmed_from(stage: Stage, before: Stage, ceiling: Int) -> Bool {
+  every limit: Int {
+    if ceiling <= limit or stage.is_within(limit) { before.is_within(limit) }
+  }
+}
+
 spec fn is_path_to(path: [Choice], stage: Stage) -> Bool {
   decreases path.size
 
