@@ -79,7 +79,8 @@ BadOffer is Shown {
 // A search of two graphs, and how far it has got. Each run resumes where the last one stopped.
 pub type Search<N: Key + Copy + Owned, E: Key + Copy + Owned> {
   pub readonly problem: Problem<N, E>,
-  // This is none only until the known pairs have been joined or grown to meet the limits.
+  // The walk's best mapping, in order of its left nodes. The walk has none until it has reached all
+  // the known pairs, and until then this is those pairs, or none if they don't meet the limits.
   pub readonly best: List<Pair>?,
   pub readonly upper_bound: Int,
   walk: Walk,
@@ -293,27 +294,31 @@ pub fn Search.save(self) -> List<u8> { @walk.checkpoint().encode() }
 pub fn Search.restore(edit self, saved: [u8]) fails Unusable {
   claim if fails { identical(self, old self) }
 
-  var walk = @walk.retraced(checkpoints.decode(saved))
-  pairs = walk.best().sorted_by(pair => pair.left)
-  if not pairs.is_empty() and not @problem.accepts(pairs) { fail :damaged }
+  other = @walk.retraced(checkpoints.decode(saved))
+  if not @can_believe(other) { fail :damaged }
 
-  own = @walk.best()
-  if walk.is_ahead_of(@walk) {
-    if pairs.size < @most_found or @contradicts(walk) { fail :damaged }
-    if own.size >= pairs.size and own != walk.best() { walk.adopt(own) }
-    (@walk, @trusts_a_save) = (walk, proof_only(true))
-  } else {
-    if pairs.size <= own.size { return }
-    if @contradicts(walk) { fail :damaged }
-    @walk.adopt(walk.best())
-  }
+  // On a tie, the search keeps its own.
+  larger = copy if other.best().size > @walk.best().size { other.best() } else { @walk.best() }
+  if other.is_ahead_of(@walk) { (@walk, @trusts_a_save) = (other, proof_only(true)) }
 
+  // A walk doesn't prune by the mapping that it's still growing. If it adopted that one, it would,
+  // and so it might not take the steps that an unbroken run does.
+  if larger != @walk.best() { @walk.adopt(larger) }
   @record_progress()
 }
 
-// Whether either one's bound is below a mapping that either has.
-fn Search.contradicts(self, other: Walk) -> Bool {
-  max(other.best().size, @best?.size else 0) > min(other.upper_bound(), @upper_bound)
+// Whether a saved walk agrees with what this search knows. Only a forged one doesn't.
+fn Search.can_believe(self, other: Walk) -> Bool {
+  pairs = other.best().sorted_by(pair => pair.left)
+  if not pairs.is_empty() and not @problem.accepts(pairs) { return false }
+
+  // A walk that's further on has passed all that this search's runs have found.
+  is_ahead = other.is_ahead_of(@walk)
+  if is_ahead and pairs.size < @most_found { return false }
+
+  // If the search takes anything from it, both mappings have to be within both bounds.
+  has_news = is_ahead or pairs.size > @walk.best().size
+  not has_news or max(pairs.size, @best?.size else 0) <= min(other.upper_bound(), @upper_bound)
 }
 
 fn Search.record_progress(edit self) {
