@@ -3,22 +3,40 @@
 // same for as far as their surroundings go, so this looks further. It only affects the order of the
 // search, so it can't make an answer wrong.
 
+import arrays
 import graph { UnionFind }
 import ../rules/mappings { Pair }
 import ./numbering { Node }
+import ./sides { left, right }
 import ./surroundings { Surroundings, telling_hash, widened }
 
 // Once it has visited this many nodes and links, it looks no further out. Otherwise a long chain
 // would take quadratic time.
 const max_visits = 1_000_000
 
-data View {
-  // The nodes of one graph that may still have a lookalike in the other.
-  nodes: List<Int>,
-  // How each node looks, and the size of the part that it's in.
-  hashes: List<u64>,
-  part_sizes: List<Int>,
+type Graphs = [List<Node>; 2]
+
+// For each node of each graph, the size of the part that it's in.
+type PartSizes = [List<Int>; 2]
+
+// The nodes of both graphs, grouped by how they look.
+type Comparison {
+  graphs: read Graphs,
+  part_sizes: read PartSizes,
+  views: [View; 2],
+  groups: Groups,
+  // How many nodes and links it has visited, in looking further out.
+  visits: Int = 0,
 }
+
+data View {
+  // How each node of one graph looks.
+  hashes: List<u64>,
+  // The nodes that may still have a lookalike in the other graph.
+  nodes: List<Int>,
+}
+
+type Groups = Map<u64, Lookalikes>
 
 // How many nodes of each graph have one hash, and the first that's in the largest of their parts.
 data Lookalikes {
@@ -31,26 +49,12 @@ data Lookalikes {
 // looks where there's room for the largest piece.
 pub fn find_anchor(graphs: [List<Node>; 2], surveys: [List<Surroundings>; 2]) -> Pair? {
   // Known pairs have to come first.
-  if graphs[0].any(node => node.is_pinned) { return none }
+  if graphs[left].any(node => node.is_pinned) { return none }
 
-  var views = [View(graphs[0], graphs[1]), View(graphs[1], graphs[0])]
-  if likeliest(graphs, lookalikes(views), least_room: 1) is some(kind) and kind.pair_count() == 1 {
-    return kind.first_pair()
-  }
+  sizes = [part_sizes(graphs[left], graphs[right]), part_sizes(graphs[right], graphs[left])]
+  if Comparison(graphs, sizes, by_kind(graphs)).only_pair() is some(pair) { return pair }
 
-  for side in 0..2 {
-    views[side].hashes = surveys[side].map(around => u64(telling_hash(around)))
-  }
-
-  furthest_alike(graphs, views)
-}
-
-fn View.new(nodes: [Node], others: [Node]) -> View {
-  View {
-    nodes: List.filled_by(nodes.size, node => Int(node)),
-    hashes: nodes.map(node => u64(node.kind)),
-    part_sizes: part_sizes(nodes, others),
-  }
+  Comparison(graphs, sizes, by_surroundings(surveys)).furthest_alike()
 }
 
 // A part is a group of nodes that are joined through nodes whose kinds the other graph has.
@@ -70,25 +74,75 @@ fn part_sizes(nodes: [Node], others: [Node]) -> List<Int> {
   roots.map(root => sizes[root])
 }
 
-// Looks one link further out each time, until that shows no more differences.
-fn furthest_alike(graphs: [List<Node>; 2], take views: [View; 2]) -> Pair? {
-  var finalists = [List<Int>(), List<Int>()], room = 1, visits = 0, last_counts = (0, 0)
-  loop {
-    groups = lookalikes(views)
-    group = likeliest(graphs, groups, room) else return Pair(
-      try views[0].most_typical(finalists[0], groups),
-      try views[1].most_typical(finalists[1], groups),
-    )
+fn by_kind(graphs: Graphs) -> [View; 2] {
+  arrays.map(graphs, nodes => View(nodes.map(node => u64(node.kind))))
+}
 
-    counts = (Int(groups.size), views.sum(view => view.nodes.size))
-    if counts == last_counts or visits > max_visits { return group.first_pair() }
-    (room, last_counts) = (group.room(), counts)
+fn by_surroundings(surveys: [List<Surroundings>; 2]) -> [View; 2] {
+  arrays.map(surveys, survey => View(survey.map(around => u64(telling_hash(around)))))
+}
 
-    for side in 0..2 {
-      finalists[side] = views[side].nodes_like(group.firsts[side])
-      visits += views[side].widen(graphs[side], groups)
+fn Comparison.new(graphs: Graphs, sizes: PartSizes, take views: [View; 2]) -> Comparison {
+  Comparison { graphs, part_sizes: sizes, groups: lookalikes(views, sizes), views }
+}
+
+// The likeliest group's pair, if it has just one.
+fn Comparison.only_pair(self) -> Pair? {
+  group = try @likeliest(least_room: 1)
+  if group.pair_count() == 1 { group.first_pair() } else { none }
+}
+
+// Looks one link further out each time. If that stops showing differences, the answer is the
+// likeliest group's first pair. If it leaves no lookalikes with as much room, the answer comes from
+// the last group that had it.
+fn Comparison.furthest_alike(take self) -> Pair? {
+  var group = try @likeliest(least_room: 1)
+  while @visits <= max_visits {
+    finalists = @members_of(group)
+    shows_more = @widen()
+    match @likeliest(least_room: group.room()) {
+      some(next) => group = next
+      none => return @most_typical_pair(finalists)
     }
+
+    if not shows_more { break }
   }
+
+  group.first_pair()
+}
+
+// The group that has the most room, then the fewest pairs to choose from, and then the busiest
+// nodes.
+fn Comparison.likeliest(self, least_room: Int) -> Lookalikes? {
+  nodes = @graphs[left]
+  @groups.values()
+    .filter(group => group.room() >= least_room)
+    .min_by(group => (-group.room(), group.pair_count(), -nodes[group.firsts[left]].links.size))
+}
+
+fn Comparison.members_of(self, group: Lookalikes) -> [List<Int>; 2] {
+  [@views[left].nodes_like(group.firsts[left]), @views[right].nodes_like(group.firsts[right])]
+}
+
+fn Comparison.most_typical_pair(self, finalists: [List<Int>; 2]) -> Pair? {
+  Pair(
+    try @views[left].most_typical(finalists[left], @groups),
+    try @views[right].most_typical(finalists[right], @groups),
+  )
+}
+
+// Looks one link further out, and returns whether that split a group or dropped a node.
+fn Comparison.widen(edit self) -> Bool {
+  before = (@groups.size, @node_count())
+  for side in [left, right] { @visits += @views[side].widen(@graphs[side], @groups) }
+  @groups = lookalikes(@views, @part_sizes)
+  (@groups.size, @node_count()) != before
+}
+
+fn Comparison.node_count(self) -> Int { @views.sum(view => view.nodes.size) }
+
+fn View.new(take hashes: List<u64>) -> View {
+  View { nodes: List.filled_by(hashes.size, node => Int(node)), hashes }
 }
 
 fn View.nodes_like(self, first: Int) -> List<Int> {
@@ -96,16 +150,16 @@ fn View.nodes_like(self, first: Int) -> List<Int> {
 }
 
 // Of nodes that looked the same until now, an odd one out is likely to be too near an end.
-fn View.most_typical(self, nodes: [Int], groups: Map<u64, Lookalikes>) -> Int? {
+fn View.most_typical(self, nodes: [Int], groups: Groups) -> Int? {
   nodes.max_by(node => @group_of(node, groups).counts.sum())
 }
 
-fn View.group_of(self, node: Int, groups: Map<u64, Lookalikes>) -> Lookalikes {
+fn View.group_of(self, node: Int, groups: Groups) -> Lookalikes {
   groups.get(@hashes[node]) else panic("each node in view has a group")
 }
 
 // Drops the nodes that have no lookalike, and returns how many nodes and links it then visits.
-fn View.widen(edit self, graph: [Node], groups: Map<u64, Lookalikes>) -> Int {
+fn View.widen(edit self, graph: [Node], groups: Groups) -> Int {
   @nodes = @nodes.filter(node => @group_of(node, groups).pair_count() > 0)
   wider = @nodes.map(node => widened(@hashes[node], graph[node], @hashes))
   for at, node in @nodes { @hashes[node] = wider[at] }
@@ -113,14 +167,14 @@ fn View.widen(edit self, graph: [Node], groups: Map<u64, Lookalikes>) -> Int {
   @nodes.sum(node => 1 + graph[node].links.size)
 }
 
-fn lookalikes(views: [View; 2]) -> Map<u64, Lookalikes> {
-  var groups = Map<u64, Lookalikes>()
+fn lookalikes(views: [View; 2], sizes: PartSizes) -> Groups {
+  var groups = Groups()
   for side, view in views {
     for node in view.nodes {
       edit group = groups.get_or_insert(view.hashes[node], Lookalikes {})
       group.counts[side] += 1
-      if view.part_sizes[node] > group.part_sizes[side] {
-        (group.firsts[side], group.part_sizes[side]) = (node, view.part_sizes[node])
+      if sizes[side][node] > group.part_sizes[side] {
+        (group.firsts[side], group.part_sizes[side]) = (node, sizes[side][node])
       }
     }
   }
@@ -128,21 +182,9 @@ fn lookalikes(views: [View; 2]) -> Map<u64, Lookalikes> {
   groups
 }
 
-// The group that has the most room, then the fewest pairs to choose from, and then the busiest
-// nodes.
-fn likeliest(
-  graphs: [List<Node>; 2],
-  groups: Map<u64, Lookalikes>,
-  least_room: Int,
-) -> Lookalikes? {
-  groups.values()
-    .filter(group => group.room() >= least_room)
-    .min_by(group => (-group.room(), group.pair_count(), -graphs[0][group.firsts[0]].links.size))
-}
-
 // A piece that has its first pair can be no larger than this.
-fn Lookalikes.room(self) -> Int { min(@part_sizes[0], @part_sizes[1]) }
+fn Lookalikes.room(self) -> Int { min(@part_sizes[left], @part_sizes[right]) }
 
-fn Lookalikes.pair_count(self) -> Int { @counts[0] * @counts[1] }
+fn Lookalikes.pair_count(self) -> Int { @counts[left] * @counts[right] }
 
-fn Lookalikes.first_pair(self) -> Pair { Pair(@firsts[0], @firsts[1]) }
+fn Lookalikes.first_pair(self) -> Pair { Pair(@firsts[left], @firsts[right]) }

@@ -1,9 +1,9 @@
 import ../tests/samples { word }
 import ./surroundings { survey }
 
-fn anchor_of(left: Str, right: Str, known: [Pair] = []) -> Pair? {
-  graphs = numbering.number(word(left), word(right), known)
-  find_anchor(graphs, [survey(graphs[0]), survey(graphs[1])])
+fn anchor_of(a: Str, b: Str, known: [Pair] = []) -> Pair? {
+  graphs = numbering.number(word(a), word(b), known)
+  find_anchor(graphs, [survey(graphs[left]), survey(graphs[right])])
 }
 
 test "the anchor tells apart two places that look the same for over eight links around" {
