@@ -47,7 +47,7 @@ pub fn fingerprint(graphs: Sides, limits: Limits) -> u64 {
   hash.digest()
 }
 
-// The first two are what saves had when a search could only be connected or not.
+// These numbers go into each save's fingerprint, so if they changed, every save would be refused.
 fn numbers_for(limits: Limits) -> List<Int> {
   if limits == no_limits { return [0] }
   if limits == one_piece { return [1] }

@@ -142,14 +142,18 @@ fn Choice.next_branch_from(self, start: Int, graphs: Sides, classes: Classes) ->
   graph = graphs[right]
   wanted = graphs[left].surroundings[@node]
   tried: Partner? = if @branch is :paired(partner) { partner } else { none }
-  ceiling = tried?.likeness else max_likeness
+
+  // No partner that has yet to be tried is more alike than this.
+  top_likeness = tried?.likeness else max_likeness
 
   var next = Branch.left_out
   members = graph.nodes_in(classes.all[@class].groups[right])
   prove members == @members()
   for position in start..members.size {
     invariant @is_first_untried(next, start, position)
-    invariant if next is :paired(rival) { rival.position < position and rival.likeness < ceiling }
+    invariant if next is :paired(rival) {
+      rival.position < position and rival.likeness < top_likeness
+    }
 
     node = members[position]
     if classes.class_of[right][node] != @class { continue }
@@ -162,7 +166,7 @@ fn Choice.next_branch_from(self, start: Int, graphs: Sides, classes: Classes) ->
 
     prove @partner_at(position) == partner
     if tried is some(last) and not partner.follows(last) { continue }
-    if partner.likeness == ceiling { return :paired(partner) }
+    if partner.likeness == top_likeness { return :paired(partner) }
     if next is :paired(rival) and rival.likeness >= partner.likeness { continue }
     next = :paired(partner)
   }

@@ -3,7 +3,7 @@ import ../rules/mappings { check_mapping }
 import ../tests/samples { Sample }
 
 // All the pairs that share a class.
-fn Classes.offers(self) -> List<Pair> {
+fn Classes.allowed_pairs(self) -> List<Pair> {
   var pairs = List<Pair>()
   for l, class in @class_of[left] {
     for r, other in @class_of[right] {
@@ -36,14 +36,14 @@ test "two nodes share a class exactly when they could pair up" (seed: u64) {
   var classes = Classes(graphs), mapping = List<Pair>()
   start = classes.mark()
   loop {
-    offers = classes.offers()
-    expect offers == extensions(a, b, mapping)
+    allowed = classes.allowed_pairs()
+    expect allowed == extensions(a, b, mapping)
     expect classes.capacity == classes.all.sum(class => min(class.sizes[left], class.sizes[right]))
     for at, class in classes.all {
       expect classes.live.has(at) == class.sizes.all(size => size > 0)
     }
 
-    pair = rng.choice(offers) else break
+    pair = rng.choice(allowed) else break
     classes.pair(graphs, pair)
     mapping.push(pair)
   }

@@ -15,7 +15,7 @@ import ./islands { Islands, mainland }
 import ./numbering { is_linked }
 import ./quotas { Quota }
 import ./sides { Sides, left }
-import ./stages { Stage, an_offer_has_few_large_colors, other_nodes_can_go }
+import ./stages { Stage, a_mapping_has_few_large_colors, other_nodes_can_go }
 
 // Takes the unreachable nodes of one side out of play. Returns the most pairs that could still be
 // made, or none if the known pairs can't all be reached, so that no mapping is left.
@@ -31,10 +31,10 @@ internal fn remove_unreachable(
   proved require stage.is_valid() and 0 <= side < 2
   claim classes.fit(graphs) and classes.extends(old classes)
   claim every pairs: List<Pair> {
-    if stage.offers(pairs) {
+    if stage.admits(pairs) {
       result is some(most)
         and pairs.size <= stage.pair_count + most
-        and Stage { ..stage, classes }.offers(pairs)
+        and Stage { ..stage, classes }.admits(pairs)
     }
   }
 
@@ -60,7 +60,7 @@ internal fn remove_unreachable(
   }
 
   prove every pairs: List<Pair> {
-    if stage.offers(pairs) { not is_stranded and Stage { ..stage, classes }.offers(pairs) }
+    if stage.admits(pairs) { not is_stranded and Stage { ..stage, classes }.admits(pairs) }
   } by {
     only_usable_islands_are_reached(stage, side, islands, pairs)
     every_pin_is_reached(stage, side, islands, pairs, pinned_islands.keys())

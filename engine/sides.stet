@@ -136,16 +136,16 @@ fn arrange(nodes: [Node], own: [Surroundings], other: [Surroundings], anchor: In
   claim result.nodes == nodes and result.is_valid()
 
   family = twins.families(nodes)
-  ranks = ranks_of(nodes, family, recurring(own, other), anchor)
+  sort_keys = sort_keys_of(nodes, family, recurring(own, other), anchor)
 
   var members = List<Int>(), by_link = List<List<Group>>()
-  by_kind = add_groups(edit members, kinds_of(nodes), ranks)
+  by_kind = add_groups(edit members, kinds_of(nodes), sort_keys)
   for at, node in nodes {
     invariant is_grouping(members, by_kind, kind_labels(nodes)) and by_link.size == at
     invariant every i in 0..at { is_grouping(members, by_link[i], nodes[i].links) }
 
     spec earlier = members
-    groups = add_groups(edit members, node.links, ranks)
+    groups = add_groups(edit members, node.links, sort_keys)
     proof a_grouping_lasts(earlier, members, by_kind, kind_labels(nodes))
 
     by_link.push(groups)
@@ -164,12 +164,12 @@ fn arrange(nodes: [Node], own: [Surroundings], other: [Surroundings], anchor: In
   }
 }
 
-type Rank = (Bool, Bool, Int, Int)
+type SortKey = (Bool, Bool, Int, Int)
 
 // The search goes through a group in order. After the anchor come the nodes whose surroundings
 // recur in the other graph, since they're likely to be in the shared core. Then it prefers those
 // with the most neighbors, since pairing them rules out the most.
-fn ranks_of(nodes: [Node], family: [Int], recurs: [Bool], anchor: Int?) -> List<Rank> {
+fn sort_keys_of(nodes: [Node], family: [Int], recurs: [Bool], anchor: Int?) -> List<SortKey> {
   first_family = anchor.map(node => family[node])
   List.filled_by(
     nodes.size,
@@ -184,11 +184,11 @@ fn kinds_of(nodes: [Node]) -> List<Link> {
 }
 
 // Each item of `labeled` is a node and its label.
-fn add_groups(edit members: List<Int>, labeled: [Link], ranks: [Rank]) -> List<Group> {
+fn add_groups(edit members: List<Int>, labeled: [Link], sort_keys: [SortKey]) -> List<Group> {
   proved require is_in_order(labeled)
   claim (old members).is_prefix_of(members) and is_grouping(members, result, labeled)
 
-  sorted = by_label(labeled, ranks)
+  sorted = by_label(labeled, sort_keys)
   runs = sorted.chunks_by(link => link.label)
   proof runs_are_groups(labeled, sorted, runs)
 
@@ -205,13 +205,13 @@ fn add_groups(edit members: List<Int>, labeled: [Link], ranks: [Rank]) -> List<G
   groups
 }
 
-fn by_label(labeled: [Link], ranks: [Rank]) -> List<Link> {
+fn by_label(labeled: [Link], sort_keys: [SortKey]) -> List<Link> {
   claim is_permutation(result, labeled)
   claim every j in 0..result.size {
     every i in 0..j { result[i].label <= result[j].label }
   }
 
-  labeled.sorted_by(link => (link.label, ranks[link.to]))
+  labeled.sorted_by(link => (link.label, sort_keys[link.to]))
 }
 
 fn add_group(edit members: List<Int>, run: [Link]) -> Group {

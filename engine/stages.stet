@@ -29,7 +29,7 @@ pub spec data Stage {
 pub spec fn Stage.is_valid(self) -> Bool { are_valid(@graphs) and @classes.fit(@graphs) }
 
 // The mapping could still be reached from here.
-pub spec fn Stage.offers(self, pairs: [Pair]) -> Bool {
+pub spec fn Stage.admits(self, pairs: [Pair]) -> Bool {
   opaque
   is_candidate(@graphs, @limits, pairs)
     and (every pair in pairs { @classes.have_made(pair) or @classes.allow(pair) })
@@ -88,11 +88,11 @@ pub spec fn Stage.may_lead_to(self, next: Quota) -> Bool {
       and next.pairs_needed == @pair_count + @limits.min_piece_size)
 }
 
-// It offers no mapping that's larger than the limit.
+// It admits no mapping that's larger than the limit.
 pub spec fn Stage.is_within(self, limit: Int) -> Bool {
   opaque
   every pairs: List<Pair> {
-    if @offers(pairs) { pairs.size <= limit }
+    if @admits(pairs) { pairs.size <= limit }
   }
 }
 
@@ -100,7 +100,7 @@ pub spec fn Stage.is_within(self, limit: Int) -> Bool {
 pub spec fn Stage.is_within_given(self, pair: Pair, limit: Int) -> Bool {
   opaque
   every pairs: List<Pair> {
-    if @offers(pairs) and pairs.has(pair) { pairs.size <= limit }
+    if @admits(pairs) and pairs.has(pair) { pairs.size <= limit }
   }
 }
 
@@ -110,7 +110,7 @@ pub proof fn capacity_is_a_bound(stage: Stage, limit: Int) {
   claim stage.is_within(limit)
 
   prove every pairs: List<Pair> {
-    if stage.offers(pairs) { pairs.size <= limit }
+    if stage.admits(pairs) { pairs.size <= limit }
   } by {
     no_more_pairs_than_capacity(stage.classes, pairs)
   }
@@ -132,7 +132,7 @@ pub proof fn pairing_loses_nothing(
   claim before.is_within_given(pair, limit)
 
   prove every pairs: List<Pair> {
-    if before.offers(pairs) and pairs.has(pair) { after.offers(pairs) }
+    if before.admits(pairs) and pairs.has(pair) { after.admits(pairs) }
   } by {
     pairing_keeps_the_quota(before, after, pairs, pair)
     prove after.allows_only_what_fits(pairs)
@@ -142,13 +142,13 @@ pub proof fn pairing_loses_nothing(
 pub proof fn other_nodes_can_go(before: Stage, classes: Classes, pairs: [Pair]) {
   spec after = Stage { ..before, classes }
 
-  require before.offers(pairs), classes.only_lose_nodes(before.classes)
+  require before.admits(pairs), classes.only_lose_nodes(before.classes)
   require every pair in pairs {
     classes.class_of[left].get(pair.left) == before.classes.class_of[left].get(pair.left)
       and classes.class_of[right].get(pair.right) == before.classes.class_of[right].get(pair.right)
   }
 
-  claim after.offers(pairs)
+  claim after.admits(pairs)
 
   more_pairs_keep_the_quota(before, after, pairs)
 }
@@ -162,11 +162,11 @@ pub spec fn Stage.can_swap(self, side: Int, a: Int, b: Int) -> Bool {
     and @classes.class_of[side].get(b) == class
 }
 
-proof fn a_swap_is_offered(stage: Stage, pairs: [Pair], side: Int, a: Size, b: Size) {
-  require stage.is_valid(), stage.offers(pairs), stage.can_swap(side, a, b)
+proof fn a_swap_is_admitted(stage: Stage, pairs: [Pair], side: Int, a: Size, b: Size) {
+  require stage.is_valid(), stage.admits(pairs), stage.can_swap(side, a, b)
 
   spec other = with_swap(pairs, side, a, b)
-  claim stage.offers(other)
+  claim stage.admits(other)
 
   swapping_twins_gives_a_candidate(stage.graphs, stage.limits, pairs, side, a, b)
   prove every at, pair in pairs {
@@ -191,9 +191,9 @@ pub proof fn a_partners_twin_does_no_better(stage: Stage, tried: Pair, twin: Siz
   claim stage.is_within_given(skipped, limit)
 
   prove every pairs: List<Pair> {
-    if stage.offers(pairs) and pairs.has(skipped) { pairs.size <= limit }
+    if stage.admits(pairs) and pairs.has(skipped) { pairs.size <= limit }
   } by {
-    a_swap_is_offered(stage, pairs, right, twin, tried.right)
+    a_swap_is_admitted(stage, pairs, right, twin, tried.right)
   }
 }
 
@@ -218,12 +218,12 @@ pub proof fn leaving_out_loses_nothing(before: Stage, classes: Classes, node: Si
   claim before.is_within(limit)
 
   prove every pairs: List<Pair> {
-    if before.offers(pairs) { pairs.size <= limit }
+    if before.admits(pairs) { pairs.size <= limit }
   } by {
     if pairs.first_where(pair => before.can_swap(left, pair.left, node)) is some(pair) {
       tried = Pair { ..pair, left: node }
       prove before.classes.allow(pair) and before.is_within_given(tried, limit)
-      a_swap_is_offered(before, pairs, left, pair.left, node)
+      a_swap_is_admitted(before, pairs, left, pair.left, node)
     } else {
       other_nodes_can_go(before, classes, pairs)
     }
@@ -236,7 +236,7 @@ pub proof fn a_pin_has_one_partner(stage: Stage, pin: Pair, limit: Int) {
   claim stage.is_within(limit)
 
   prove every pairs: List<Pair> {
-    if stage.offers(pairs) { pairs.has(pin) }
+    if stage.admits(pairs) { pairs.has(pin) }
   } by {
     prove have_all_pins(stage.graphs, pairs) and have_node(pairs, left, pin.left)
   }
@@ -251,15 +251,15 @@ pub spec fn Stage.is_dead_end(self) -> Bool {
         or @classes.capacity < @limits.min_piece_size))
 }
 
-pub proof fn a_dead_end_offers_just_its_pairs(stage: Stage, pairs: [Pair]) {
-  require stage.is_valid(), stage.is_dead_end(), stage.offers(pairs)
+pub proof fn a_dead_end_admits_just_its_pairs(stage: Stage, pairs: [Pair]) {
+  require stage.is_valid(), stage.is_dead_end(), stage.admits(pairs)
   claim pairs.size == stage.pair_count and pairs.size >= stage.quota.pairs_needed
   claim every at, node in stage.graphs[left].nodes {
     if node.is_pinned { stage.classes.class_of[left].get(at) == left }
   }
 
   no_more_pairs_than_capacity(stage.classes, pairs)
-  enough_pairs_are_offered(stage, pairs)
+  enough_pairs_are_admitted(stage, pairs)
   if stage.is_between_pieces() { more_pairs_need_a_new_piece(stage, pairs) }
 
   prove every at, node in stage.graphs[left].nodes {

@@ -13,7 +13,7 @@ import ./quotas { Quota }
 import ./ranking { Ranking, max_scanned }
 import ./reach
 import ./sides { Sides, are_valid, left, right }
-import ./stages { Stage, a_dead_end_offers_just_its_pairs, capacity_is_a_bound }
+import ./stages { Stage, a_dead_end_admits_just_its_pairs, capacity_is_a_bound }
 
 const no_ceiling = Int.max_value()
 

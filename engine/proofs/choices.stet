@@ -1,4 +1,4 @@
-// Between them, a choice's branches offer a mapping as large as any that its stage does.
+// Between them, a choice's branches admit a mapping as large as any that its stage does.
 
 part of choices
 

@@ -1,4 +1,4 @@
-// If a stage offers a mapping that lacks a harmless pair, it offers that mapping with the pair too.
+// If a stage admits a mapping that lacks a harmless pair, it admits that mapping with the pair too.
 
 part of harmless
 
@@ -102,17 +102,17 @@ pub proof fn a_harmless_pair_loses_nothing(stage: Stage, pair: Pair, limit: Int)
   claim stage.is_within(limit)
 
   prove every pairs: List<Pair> {
-    if stage.offers(pairs) and not pairs.has(pair) { pairs.size < limit }
+    if stage.admits(pairs) and not pairs.has(pair) { pairs.size < limit }
   } by {
-    adding_it_is_offered(stage, pairs, pair)
+    adding_it_is_admitted(stage, pairs, pair)
   }
 }
 
-proof fn adding_it_is_offered(stage: Stage, pairs: [Pair], pair: Pair) {
-  require can_add(stage, pair), stage.offers(pairs), not pairs.has(pair)
+proof fn adding_it_is_admitted(stage: Stage, pairs: [Pair], pair: Pair) {
+  require can_add(stage, pair), stage.admits(pairs), not pairs.has(pair)
 
   spec more = pairs + [pair]
-  claim stage.offers(more)
+  claim stage.admits(more)
 
   it_goes_with_each_pair(stage, pairs, pair)
   prove have_equal_numbers(stage.graphs[left].nodes, stage.graphs[right].nodes, more)
@@ -129,7 +129,7 @@ proof fn adding_it_is_offered(stage: Stage, pairs: [Pair], pair: Pair) {
 }
 
 proof fn it_goes_with_each_pair(stage: Stage, pairs: [Pair], pair: Pair) {
-  require can_add(stage, pair), stage.offers(pairs), not pairs.has(pair)
+  require can_add(stage, pair), stage.admits(pairs), not pairs.has(pair)
   claim is_of_one_kind(stage.graphs, pair) and goes_with(stage.graphs, pair, pair)
   claim every other in pairs {
     other.left != pair.left
@@ -150,7 +150,7 @@ spec fn is_within_limits(stage: Stage, pairs: [Pair], coloring: Coloring) -> Boo
 }
 
 proof fn adding_it_breaks_no_limit(stage: Stage, pairs: [Pair], pair: Pair, coloring: Coloring) {
-  require can_add(stage, pair), stage.offers(pairs)
+  require can_add(stage, pair), stage.admits(pairs)
   require coloring.splits_no_piece(stage.graphs[left].nodes, pairs + [pair])
   claim is_within_limits(stage, pairs + [pair], coloring)
 

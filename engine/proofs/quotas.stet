@@ -3,8 +3,8 @@
 part of stages
 
 // What the limits and the quota say about one coloring.
-pub proof fn an_offer_has_few_large_colors(stage: Stage, pairs: [Pair], colors: [Int], end: Int) {
-  require stage.offers(pairs), end >= 1, colors.size == pairs.size
+pub proof fn a_mapping_has_few_large_colors(stage: Stage, pairs: [Pair], colors: [Int], end: Int) {
+  require stage.admits(pairs), end >= 1, colors.size == pairs.size
   require every at, pair in pairs {
     0 <= colors[at] < end and (colors[at] == 0 or not stage.classes.have_made(pair))
   }
@@ -26,15 +26,15 @@ pub proof fn an_offer_has_few_large_colors(stage: Stage, pairs: [Pair], colors: 
   prove coloring.splits_no_piece(stage.graphs[left].nodes, pairs)
 }
 
-proof fn enough_pairs_are_offered(stage: Stage, pairs: [Pair]) {
-  require stage.offers(pairs)
+proof fn enough_pairs_are_admitted(stage: Stage, pairs: [Pair]) {
+  require stage.admits(pairs)
   claim pairs.size >= stage.quota.pairs_needed
 
-  an_offer_has_few_large_colors(stage, pairs, pairs.map(_ => 0), 1)
+  a_mapping_has_few_large_colors(stage, pairs, pairs.map(_ => 0), 1)
 }
 
 proof fn finished_pieces_touch_nothing(stage: Stage, pairs: [Pair]) {
-  require stage.is_valid(), stage.is_between_pieces(), stage.offers(pairs)
+  require stage.is_valid(), stage.is_between_pieces(), stage.admits(pairs)
   claim every a in pairs {
     every b in pairs {
       if stage.classes.have_made(a) and is_next_to(stage.graphs, a, b) {
@@ -47,7 +47,7 @@ proof fn finished_pieces_touch_nothing(stage: Stage, pairs: [Pair]) {
 }
 
 proof fn more_pairs_need_a_new_piece(stage: Stage, pairs: [Pair]) {
-  require stage.is_valid(), stage.is_between_pieces(), stage.offers(pairs)
+  require stage.is_valid(), stage.is_between_pieces(), stage.admits(pairs)
   claim stage.pair_count >= stage.quota.pairs_needed
   claim pairs.size == stage.pair_count
     or (stage.quota.spare_pieces > 0
@@ -55,7 +55,7 @@ proof fn more_pairs_need_a_new_piece(stage: Stage, pairs: [Pair]) {
 
   finished_pieces_touch_nothing(stage, pairs)
   colors = pairs.map(pair => if stage.classes.have_made(pair) { 0 } else { 1 })
-  an_offer_has_few_large_colors(stage, pairs, colors, 2)
+  a_mapping_has_few_large_colors(stage, pairs, colors, 2)
   prove colors.count_of(0) + colors.count_of(1) == pairs.size
 }
 
@@ -71,7 +71,7 @@ proof fn more_pairs_keep_the_quota(before: Stage, after: Stage, pairs: [Pair]) {
 }
 
 proof fn pairing_keeps_the_quota(before: Stage, after: Stage, pairs: [Pair], pair: Pair) {
-  require before.is_valid(), before.offers(pairs), before.may_lead_to(after.quota)
+  require before.is_valid(), before.admits(pairs), before.may_lead_to(after.quota)
   require identical(after.graphs, before.graphs)
   require pairs.has(pair), after.classes.have_made(pair), not before.classes.have_made(pair)
   require every other in pairs {
@@ -96,7 +96,7 @@ proof fn pairing_keeps_the_quota(before: Stage, after: Stage, pairs: [Pair], pai
 proof fn a_new_piece_had_its_own_color(stage: Stage, pairs: [Pair], coloring: Coloring) {
   require stage.is_valid(),
     stage.is_between_pieces(),
-    stage.offers(pairs),
+    stage.admits(pairs),
     stage.is_coloring_of(pairs, coloring)
   require any at, pair in pairs {
     coloring.colors.get(at) == 0 and not stage.classes.have_made(pair)
@@ -110,7 +110,7 @@ proof fn a_new_piece_had_its_own_color(stage: Stage, pairs: [Pair], coloring: Co
   raised = range_list(0, pairs.size)
     .map(at => if stage.classes.have_made(pairs[at]) { 0 } else { colors[at] + 1 })
 
-  an_offer_has_few_large_colors(stage, pairs, raised, coloring.end + 1)
+  a_mapping_has_few_large_colors(stage, pairs, raised, coloring.end + 1)
   prove raised.count_of(0) == pairs.count(pair => stage.classes.have_made(pair))
   raising_adds_a_color(colors, raised, coloring.end)
   raising_splits_the_first_color(colors, raised)

@@ -53,7 +53,7 @@ spec fn color_of(islands: Islands, node: Int) -> Int {
 }
 
 proof fn only_unmade_pairs_are_in_play(stage: Stage, side: Int, islands: Islands, pairs: [Pair]) {
-  require are_islands_of(stage, side, islands), stage.offers(pairs)
+  require are_islands_of(stage, side, islands), stage.admits(pairs)
   claim every pair in pairs {
     islands.island_of.get(node_of(pair, side)) is some(island)
       and island < islands.sizes.size
@@ -64,8 +64,8 @@ proof fn only_unmade_pairs_are_in_play(stage: Stage, side: Int, islands: Islands
   live_classes_have_two_sides(stage.classes)
 }
 
-proof fn the_islands_color_an_offer(stage: Stage, side: Int, islands: Islands, pairs: [Pair]) {
-  require are_islands_of(stage, side, islands), stage.offers(pairs)
+proof fn the_islands_color_a_mapping(stage: Stage, side: Int, islands: Islands, pairs: [Pair]) {
+  require are_islands_of(stage, side, islands), stage.admits(pairs)
 
   spec colors = colors_of(islands, side, pairs)
   claim used(colors, islands.sizes.size) <= stage.quota.spare_pieces
@@ -82,7 +82,7 @@ proof fn the_islands_color_an_offer(stage: Stage, side: Int, islands: Islands, p
     }
   }
 
-  an_offer_has_few_large_colors(stage, pairs, colors, islands.sizes.size)
+  a_mapping_has_few_large_colors(stage, pairs, colors, islands.sizes.size)
 }
 
 proof fn an_island_holds_no_more(
@@ -92,7 +92,7 @@ proof fn an_island_holds_no_more(
   pairs: [Pair],
   island: Size,
 ) {
-  require are_islands_of(stage, side, islands), stage.offers(pairs), island < islands.sizes.size
+  require are_islands_of(stage, side, islands), stage.admits(pairs), island < islands.sizes.size
   claim colors_of(islands, side, pairs).count_of(island)
     <= islands.sizes[island] + if island == mainland { stage.pair_count } else { 0 }
 
@@ -107,12 +107,12 @@ proof fn an_island_holds_no_more(
 }
 
 proof fn only_usable_islands_are_reached(stage: Stage, side: Int, islands: Islands, pairs: [Pair]) {
-  require are_islands_of(stage, side, islands), stage.offers(pairs)
+  require are_islands_of(stage, side, islands), stage.admits(pairs)
   claim every pair in pairs {
     is_usable(stage, islands, islands.island_of.get(node_of(pair, side)) else mainland)
   }
 
-  the_islands_color_an_offer(stage, side, islands, pairs)
+  the_islands_color_a_mapping(stage, side, islands, pairs)
   prove every color in colors_of(islands, side, pairs) { is_usable(stage, islands, color) } by {
     an_island_holds_no_more(stage, side, islands, pairs, color)
   }
@@ -125,13 +125,13 @@ proof fn every_pin_is_reached(
   pairs: [Pair],
   pinned: [Int],
 ) {
-  require are_islands_of(stage, side, islands), stage.offers(pairs)
+  require are_islands_of(stage, side, islands), stage.admits(pairs)
   require pinned.all_distinct(island => island),
     every island in pinned { has_a_pin(stage, side, islands, island) }
   claim not are_too_much(stage, islands, pinned)
 
   colors = colors_of(islands, side, pairs)
-  the_islands_color_an_offer(stage, side, islands, pairs)
+  the_islands_color_a_mapping(stage, side, islands, pairs)
   only_usable_islands_are_reached(stage, side, islands, pairs)
   prove every node in 0..islands.island_of.size {
     if stage.graphs[side].is_pinned.get(node) == true { have_node(pairs, side, node) }
@@ -145,7 +145,7 @@ proof fn every_pin_is_reached(
 proof fn any_cutoff_gives_a_bound(stage: Stage, side: Int, islands: Islands, cutoff: Size) {
   require are_islands_of(stage, side, islands)
   claim every pairs: List<Pair> {
-    if stage.offers(pairs) {
+    if stage.admits(pairs) {
       pairs.size
         <= stage.pair_count
           + islands.sizes[mainland]
@@ -154,7 +154,7 @@ proof fn any_cutoff_gives_a_bound(stage: Stage, side: Int, islands: Islands, cut
     }
   } by {
     colors = colors_of(islands, side, pairs)
-    the_islands_color_an_offer(stage, side, islands, pairs)
+    the_islands_color_a_mapping(stage, side, islands, pairs)
     an_island_holds_no_more(stage, side, islands, pairs, mainland)
 
     // Each island that's used adds at most the cutoff, and whatever it has above that.

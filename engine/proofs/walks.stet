@@ -189,9 +189,9 @@ proof fn nothing_here_is_larger(walk: Walk, record: Int) {
     } else if here.is_dead_end() {
       live_classes_have_two_sides(walk.classes)
       prove every pairs: List<Pair> {
-        if here.offers(pairs) { pairs.size <= limit }
+        if here.admits(pairs) { pairs.size <= limit }
       } by {
-        a_dead_end_offers_just_its_pairs(here, pairs)
+        a_dead_end_admits_just_its_pairs(here, pairs)
       }
     }
   }
