@@ -14,9 +14,11 @@ pub spec fn node_of(pair: Pair, side: Int) -> Int {
   if side == left { pair.left } else { pair.right }
 }
 
+// A list in a proof may be of any length, so this has to say that it's one that a program could
+// hold.
 pub spec fn is_candidate(graphs: Sides, limits: Limits, pairs: [Pair]) -> Bool {
   opaque
-  pairs.size <= 1 << 48
+  pairs.size <= Size.max_items()
     and have_equal_numbers(graphs[left].nodes, graphs[right].nodes, pairs)
     and repeat_no_node(pairs)
     and have_all_pins(graphs, pairs)
@@ -63,7 +65,7 @@ pub proof fn every_solution_is_a_candidate<N: Key + Copy + Owned, E: Key + Copy 
     known,
   )
   require every pair in known { problem.known.has(pair) }
-  require pairs.size <= 1 << 48, problem.is_solved_by(pairs)
+  require pairs.size <= Size.max_items(), problem.is_solved_by(pairs)
   claim is_candidate(graphs, problem.limits(), pairs)
 
   prove every pair in known { pairs.has(pair) }

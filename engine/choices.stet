@@ -6,7 +6,7 @@ part proofs/choices
 
 import ../rules/limits { Limits, no_limits }
 import ../rules/mappings { Pair }
-import ./classes { Classes, Mark, extending_twice }
+import ./classes { Classes, Mark, extending_twice, first_real_class }
 import ./harmless { a_harmless_pair_loses_nothing, can_always_be_added, is_harmless }
 import ./quotas { Quota }
 import ./sides { Sides, left, nodes_of, right }

@@ -25,8 +25,10 @@ pub data Class {
   child: Int? = none,
 }
 
-// Classes 0 and 1 hold the left and the right nodes that have been paired or left out. As each of
-// those has one empty side, neither is ever live.
+// The two classes before this one are numbered `left` and `right`, and hold the nodes of those
+// sides that have been paired or left out. As each has one empty side, neither is ever live.
+pub const first_real_class = 2
+
 pub type Classes {
   pub readonly all: List<Class>,
   pub readonly class_of: [List<Int>; 2],
@@ -35,7 +37,7 @@ pub type Classes {
   // The most pairs that could still be made, which is the sum of each class's smaller side.
   pub readonly capacity: Int = 0,
   // The classes from this one on were split off by a pair, so their nodes are adjacent to it.
-  pub readonly first_adjacent: Int = 2,
+  pub readonly first_adjacent: Int = first_real_class,
   moves: List<Move> = [],
   // The classes that have a child.
   splitting: List<Int> = [],

@@ -79,7 +79,7 @@ pub spec fn kind_labels(nodes: [Node]) -> [Link] {
 
   claim is_in_order(result)
 
-  range_list(0, min(nodes.size, 1 << 48)).map(at => Link { to: at, label: nodes[at].kind })
+  range_list(0, min(nodes.size, Size.max_items())).map(at => Link { to: at, label: nodes[at].kind })
 }
 
 pub spec fn Side.is_valid(self) -> Bool {

@@ -9,7 +9,7 @@ import ./candidates {
   have_all_pins, have_node, is_candidate, swapping_twins_gives_a_candidate, with_swap,
 }
 import ./classes {
-  Classes, goes_with, is_next_to, is_of_one_kind, live_classes_have_two_sides,
+  Classes, first_real_class, goes_with, is_next_to, is_of_one_kind, live_classes_have_two_sides,
   no_more_pairs_than_capacity,
 }
 import ./colorings { Coloring, used }
@@ -158,7 +158,7 @@ pub spec fn Stage.can_swap(self, side: Int, a: Int, b: Int) -> Bool {
   0 <= side < 2
     and are_twins(@graphs[side].nodes, a, b)
     and @classes.class_of[side].get(a) is some(class)
-    and class >= 2
+    and class >= first_real_class
     and @classes.class_of[side].get(b) == class
 }
 

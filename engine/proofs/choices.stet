@@ -9,7 +9,7 @@ pub spec fn Choice.is_valid(self) -> Bool {
     and @quota == @stage.quota
     and @stage.may_lead_to(@paired_quota)
     and @bound == @pair_count + @stage.classes.capacity
-    and 2 <= @class < @stage.classes.all.size
+    and first_real_class <= @class < @stage.classes.all.size
     and (not @is_forced
       or @stage.classes.all[@class].is_pinned
       or can_always_be_added(@stage, @class))

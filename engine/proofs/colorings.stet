@@ -40,7 +40,7 @@ pub proof fn links_keep_the_limits_that_edges_meet<N: Key + Copy + Owned, E: Key
 ) {
   spec lefts = pairs.map(pair => pair.left)
 
-  require pairs.size <= 1 << 48,
+  require pairs.size <= Size.max_items(),
     pairs.all_distinct(pair => pair.left),
     limits.are_met_by(graph, lefts)
   require every pair in pairs { 0 <= pair.left < graph.nodes.size }
@@ -85,8 +85,10 @@ proof fn a_piece_has_one_color<E: Key + Copy + Owned>(
   nodes: [Int],
   colors: [Int],
 ) {
-  require nodes.size <= 1 << 48, colors.size == nodes.size, nodes.all_distinct(node => node)
-  require every node in nodes { 0 <= node < 1 << 56 }
+  require nodes.size <= Size.max_items(),
+    colors.size == nodes.size,
+    nodes.all_distinct(node => node)
+  require every node in nodes { 0 <= node < Size.largest() }
   require every edge in edges {
     every i, a in nodes {
       every j, b in nodes {

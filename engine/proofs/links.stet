@@ -255,7 +255,9 @@ proof fn a_link_leads_back(
 }
 
 proof fn links_are_two_way(labels: Labels, edges: [Edge<Int>], ends: [List<End>], links: Links) {
-  require are_all_ends(ends, edges), are_all_labeled(links, ends, labels), links.size <= 1 << 48
+  require are_all_ends(ends, edges),
+    are_all_labeled(links, ends, labels),
+    links.size <= Size.max_items()
   claim are_two_way(links)
 
   prove every node in 0..links.size {

@@ -47,7 +47,7 @@ proof fn runs_are_groups(labeled: [Link], sorted: [Link], runs: [[Link]]) {
 }
 
 pub proof fn labels_are_kinds(nodes: [Node]) {
-  require nodes.size <= 1 << 48
+  require nodes.size <= Size.max_items()
   claim every node: Int { label_to(kind_labels(nodes), node) == nodes.get(node)?.kind }
 }
 

@@ -7,17 +7,17 @@ pub spec fn Classes.fit(self, graphs: Sides) -> Bool {
   opaque
   @is_counted()
     and @is_at_rest()
-    and 2 <= @first_adjacent <= @all.size
+    and first_real_class <= @first_adjacent <= @all.size
     and @class_of[left].size == graphs[left].nodes.size
     and @class_of[right].size == graphs[right].nodes.size
     and (every node, class in @class_of[left] {
       class == left
-        or (2 <= class < @all.size
+        or (first_real_class <= class < @all.size
           and (graphs[left].nodes[node].is_pinned or not @all[class].is_pinned))
     })
     and every node, class in @class_of[right] {
       class == right
-        or (2 <= class < @all.size
+        or (first_real_class <= class < @all.size
           and is_in(graphs, @all[class].groups, right, node)
           and every other, its_class in @class_of[right] {
             if its_class == class and @all[class].is_pinned { other == node }
@@ -28,7 +28,7 @@ pub spec fn Classes.fit(self, graphs: Sides) -> Bool {
 // The pair's nodes share a class.
 pub spec fn Classes.allow(self, pair: Pair) -> Bool {
   @have_nodes(pair)
-    and 2 <= @class_of[left][pair.left]
+    and first_real_class <= @class_of[left][pair.left]
     and @class_of[left][pair.left] == @class_of[right][pair.right]
 }
 
@@ -130,7 +130,7 @@ spec fn Classes.has_moved_all(self, before: Classes, side: Int, nodes: [Int], to
 
 // The nodes of the groups are now in one new class.
 spec fn Classes.have_gathered(self, before: Classes, graphs: Sides, groups: [Group; 2]) -> Bool {
-  before.all.size >= 2 and every side in 0..2 {
+  before.all.size >= first_real_class and every side in 0..2 {
     @class_of[side].size == graphs[side].nodes.size
       and before.class_of[side].size == graphs[side].nodes.size
       and every node, class in before.class_of[side] {
@@ -152,7 +152,7 @@ spec fn Classes.have_new_children(self, start: Classes, groups: [Group; 2]) -> B
   opaque
   start.all.size <= @all.size and every at, class in @all {
     if class.child is some(child) {
-      at >= 2
+      at >= first_real_class
         and start.all.size <= child < @all.size
         and @splitting.has(at)
         and @all[child].groups == groups

@@ -8,7 +8,7 @@ pub proof fn both_graphs_have_the_same_pieces<N: Key + Copy + Owned, E: Key + Co
   pairs: [Pair],
   pieces: [List<Pair>],
 ) {
-  require pairs.size <= 1 << 48, is_mapping(left, right, pairs)
+  require pairs.size <= Size.max_items(), is_mapping(left, right, pairs)
   require are_pieces(pieces, left, pairs, pair => pair.left)
   claim are_pieces(pieces, right, pairs, pair => pair.right)
 
@@ -83,7 +83,7 @@ proof fn partners_are_joined_too<E: Key + Copy + Owned>(
 ) {
   spec (nodes, partners) = (pairs.map(node), pairs.map(partner))
 
-  require pairs.size <= 1 << 48, every pair in pairs { 0 <= node(pair) < 1 << 56 }
+  require pairs.size <= Size.max_items(), every pair in pairs { 0 <= node(pair) < Size.largest() }
   require every a in pairs {
     every b in pairs {
       (node(a) == node(b)) == (partner(a) == partner(b)) and every edge in edges {
