@@ -8,7 +8,7 @@ import ./candidates { have_all_pins, is_candidate, repeat_no_node }
 import ./classes { Classes, a_lone_node_has_no_classmates, goes_with, is_next_to, is_of_one_kind }
 import ./colorings { Coloring, keep_limits, no_more_colors_than_pairs, used }
 import ./links { label_to }
-import ./numbering { have_equal_numbers, is_linked }
+import ./numbering { a_neighbor_has_a_link_back, have_equal_numbers }
 import ./sides { Side, Sides, are_valid, each_neighbor_has_a_group, left, nodes_of, right }
 import ./stages { Stage }
 

@@ -39,8 +39,7 @@ pub spec fn is_in_order(links: [Link]) -> Bool {
   }
 }
 
-// The links are in order, and stay inside the graph. How one looks from one end decides how it
-// looks from the other.
+// The links are in order and stay inside the graph, and each has a matching one that leads back.
 pub spec fn are_two_way(links: Links) -> Bool {
   opaque
   (every own in links {
@@ -51,28 +50,20 @@ pub spec fn are_two_way(links: Links) -> Bool {
         if label_to(links[a], b) is not none { label_to(links[b], a) is not none }
       }
     })
-    and every a in 0..links.size {
-      every b in 0..links.size {
-        every c in 0..links.size {
-          if label_to(links[a], c) == label_to(links[b], c) {
-            label_to(links[c], a) == label_to(links[c], b)
-          }
-        }
-      }
-    }
+    and agree_both_ways(links, links)
 }
 
-// Two links that are alike from one end are alike from the other.
+// Two links that are alike from one end are alike from the other. The graphs may be the same one.
 pub spec fn agree_both_ways(left: Links, right: Links) -> Bool {
   opaque
-  every a: Pair {
-    every b: Pair {
-      if 0 <= a.left < left.size
-          and 0 <= a.right < right.size
-          and 0 <= b.left < left.size
-          and 0 <= b.right < right.size
-          and label_to(left[a.left], b.left) == label_to(right[a.right], b.right) {
-        label_to(left[b.left], a.left) == label_to(right[b.right], a.right)
+  every a in 0..left.size {
+    every b in 0..left.size {
+      every c in 0..right.size {
+        every d in 0..right.size {
+          if label_to(left[a], b) == label_to(right[c], d) {
+            label_to(left[b], a) == label_to(right[d], c)
+          }
+        }
       }
     }
   }

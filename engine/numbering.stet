@@ -19,26 +19,24 @@ data Kind { key: Int, loops: Int?, pin: Int?, links_to_pins: List<(Int, Int)> }
 // All that decides the kinds of one graph's nodes.
 data Parts { keys: List<Int>, links: Links, pins: Map<Int, Int> }
 
-// No node links to itself, how a link looks from one end decides how it looks from the other, and a
-// pin is the only node of its kind.
+pub spec fn links_among(nodes: [Node]) -> Links {
+  opaque
+
+  claim result.size == nodes.size and every at, node in nodes { result[at] == node.links }
+
+  nodes.map(node => node.links)
+}
+
+// The links go both ways, no node links to itself, and a pin is the only node of its kind.
 pub spec fn is_well_formed(nodes: [Node]) -> Bool {
   opaque
-  (every a, node in nodes {
-    is_in_order(node.links)
-      and every link in node.links { 0 <= link.to < nodes.size and link.to != a }
-  })
-    and (every a in 0..nodes.size {
-      every b in 0..nodes.size {
-        if nodes[a].is_pinned and nodes[a].kind == nodes[b].kind { a == b }
-      }
+  are_two_way(links_among(nodes))
+    and (every a, node in nodes {
+      every link in node.links { link.to != a }
     })
     and every a in 0..nodes.size {
       every b in 0..nodes.size {
-        every c in 0..nodes.size {
-          if c != a and c != b and label_to(nodes[a].links, c) == label_to(nodes[b].links, c) {
-            label_to(nodes[c].links, a) == label_to(nodes[c].links, b)
-          }
-        }
+        if nodes[a].is_pinned and nodes[a].kind == nodes[b].kind { a == b }
       }
     }
 }
@@ -56,22 +54,6 @@ pub spec fn have_equal_numbers(left: [Node], right: [Node], pairs: [Pair]) -> Bo
   }
 }
 
-// If one pair is linked alike to another, the other is linked alike to it.
-pub spec fn are_reversible(left: [Node], right: [Node]) -> Bool {
-  opaque
-  every a: Pair {
-    every b: Pair {
-      if 0 <= a.left < left.size
-          and 0 <= a.right < right.size
-          and 0 <= b.left < left.size
-          and 0 <= b.right < right.size
-          and label_to(left[a.left].links, b.left) == label_to(right[a.right].links, b.right) {
-        label_to(left[b.left].links, a.left) == label_to(right[b.right].links, a.right)
-      }
-    }
-  }
-}
-
 // The numbers rule out no mapping that has the known pairs.
 pub spec fn are_numbers_of<N: Key + Copy + Owned, E: Key + Copy + Owned>(
   numbered: [List<Node>; 2],
@@ -84,7 +66,7 @@ pub spec fn are_numbers_of<N: Key + Copy + Owned, E: Key + Copy + Owned>(
     and is_well_formed(lefts)
     and rights.size == right.nodes.size
     and is_well_formed(rights)
-    and are_reversible(lefts, rights)
+    and agree_both_ways(links_among(lefts), links_among(rights))
     and (every at, node in lefts {
       node.is_pinned == any pair in known { pair.left == at }
     })
@@ -140,13 +122,16 @@ pub fn number<N: Key + Copy + Owned, E: Key + Copy + Owned>(
   proof kinds_last(earlier, kinds, left_parts, left_nodes)
   proof nodes_are_well_formed(kinds, left_parts, left_nodes)
   proof nodes_are_well_formed(kinds, right_parts, right_nodes)
-  proof nodes_are_reversible(kinds, left_parts, left_nodes, right_parts, right_nodes)
+  proof nodes_agree_both_ways(kinds, left_parts, left_nodes, right_parts, right_nodes)
   proof kinds_decide_pins(kinds, left_parts, left_nodes, right_parts, right_nodes)
   prove every pairs: List<Pair> {
     if is_mapping(left, right, pairs) and (every pair in known { pairs.has(pair) }) {
       have_equal_numbers(left_nodes, right_nodes, pairs)
     }
   } by {
+    // Without these two steps, the proof takes a long search.
+    prove have_equal_parts(left_parts, right_parts, pairs)
+    prove have_all_pins(left_parts, right_parts, pairs)
     nodes_match(kinds, left_parts, left_nodes, right_parts, right_nodes, pairs)
   }
 

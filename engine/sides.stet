@@ -5,8 +5,8 @@ part proofs/sides
 import ../rules/graphs { Graph }
 import ../rules/mappings { Pair }
 import ./anchors { find_anchor }
-import ./links { Link, is_in_order, label_to }
-import ./numbering { Node, are_reversible, is_linked, is_well_formed }
+import ./links { Link, agree_both_ways, is_in_order, label_to }
+import ./numbering { Node, is_linked, is_well_formed, links_among }
 import ./runs { runs_of_sorted }
 import ./surroundings { Surroundings, recurring, survey }
 import ./twins { are_twins }
@@ -101,7 +101,7 @@ pub spec fn are_valid(graphs: Sides) -> Bool {
   opaque
   graphs[left].is_valid()
     and graphs[right].is_valid()
-    and are_reversible(graphs[left].nodes, graphs[right].nodes)
+    and agree_both_ways(links_among(graphs[left].nodes), links_among(graphs[right].nodes))
     and every a in graphs[left].nodes {
       every b in graphs[right].nodes {
         if a.kind == b.kind { a.is_pinned == b.is_pinned }

@@ -142,6 +142,7 @@ proof fn a_twin_is_ruled_out(choice: Choice, tried: Partner, twin: Partner, limi
   require choice.partner_at(tried.position) == tried, choice.partner_at(twin.position) == twin
   claim choice.rules_out(twin, limit)
 
+  twins_of_one_node_are_twins(choice.stage.graphs[right].nodes, twin.node, tried.node, tried.family)
   a_partners_twin_does_no_better(
     choice.stage,
     Pair { left: choice.node, right: tried.node },

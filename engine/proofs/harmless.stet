@@ -161,7 +161,7 @@ proof fn adding_it_breaks_no_limit(stage: Stage, pairs: [Pair], pair: Pair, colo
   if stage.classes.allow_next(pair) {
     prove any other in pairs { is_next_to(stage.graphs, other, pair) }
     if pairs.find_where(other => is_next_to(stage.graphs, other, pair)) is some(at) {
-      a_neighbor_has_a_link_back(stage, pairs[at].left, pair)
+      a_neighbor_has_a_link_back(stage.graphs[left].nodes, pairs[at].left, pair.left)
 
       // It has the color of the piece that it joins, so there's no new color.
       prove coloring.colors[pairs.size] == fewer.colors[at]
@@ -169,17 +169,4 @@ proof fn adding_it_breaks_no_limit(stage: Stage, pairs: [Pair], pair: Pair, colo
   } else {
     no_more_colors_than_pairs(coloring.colors, coloring.end)
   }
-}
-
-// Having no link to the neighbor would be like the right node, which has none to itself.
-proof fn a_neighbor_has_a_link_back(stage: Stage, neighbor: Size, pair: Pair) {
-  require stage.is_valid(),
-    stage.classes.allow(pair),
-    is_linked(stage.graphs[left].nodes, neighbor, pair.left)
-  claim is_linked(stage.graphs[left].nodes, pair.left, neighbor)
-
-  other = Pair { ..pair, left: neighbor }
-  prove not is_linked(stage.graphs[right].nodes, pair.right, pair.right)
-  prove not goes_with(stage.graphs, other, pair)
-  prove not goes_with(stage.graphs, pair, other)
 }

@@ -275,18 +275,6 @@ proof fn links_are_two_way(labels: Labels, edges: [Edge<Int>], ends: [List<End>]
   }
 
   links_agree_both_ways(labels, edges, ends, links, edges, ends, links)
-  prove every a in 0..links.size {
-    every b in 0..links.size {
-      every c in 0..links.size {
-        if label_to(links[a], c) == label_to(links[b], c) {
-          label_to(links[c], a) == label_to(links[c], b)
-        }
-      }
-    }
-  } by {
-    (near, far) = (Pair { left: a, right: b }, Pair { left: c, right: c })
-    prove label_to(links[far.left], near.left) == label_to(links[far.right], near.right)
-  }
 }
 
 proof fn links_agree_both_ways(
@@ -300,26 +288,23 @@ proof fn links_agree_both_ways(
 ) {
   require are_all_ends(left_ends, left), are_all_labeled(left_links, left_ends, labels)
   require are_all_ends(right_ends, right), are_all_labeled(right_links, right_ends, labels)
+  require left_links.size <= Size.max_items(), right_links.size <= Size.max_items()
   claim agree_both_ways(left_links, right_links)
 
-  prove every a: Pair {
-    every b: Pair {
-      if 0 <= a.left < left_links.size and 0 <= a.right < right_links.size {
-        (label_to(left_links[a.left], b.left) == label_to(right_links[a.right], b.right))
-          == have_same_ends(left, right, a, b)
+  prove every a in 0..left_links.size {
+    every b in 0..left_links.size {
+      every c in 0..right_links.size {
+        every d in 0..right_links.size {
+          (label_to(left_links[a], b) == label_to(right_links[c], d))
+            == have_same_ends(left, right, Pair { left: a, right: c }, Pair { left: b, right: d })
+        }
       }
     }
   } by {
     // A label stands for one bundle, and a bundle for how many ends there are of each sort.
-    labels_match(
-      labels,
-      left_ends[a.left],
-      left_links[a.left],
-      right_ends[a.right],
-      right_links[a.right],
-      b,
-    )
-    bundles_match(left, left_ends[a.left], right, right_ends[a.right], a, b)
+    (near, far) = (Pair { left: a, right: c }, Pair { left: b, right: d })
+    labels_match(labels, left_ends[a], left_links[a], right_ends[c], right_links[c], far)
+    bundles_match(left, left_ends[a], right, right_ends[c], near, far)
   }
 
   // Alike edges are alike from their other ends too.

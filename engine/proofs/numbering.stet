@@ -175,17 +175,9 @@ proof fn kinds_decide_pins(
   }
 }
 
-proof fn nodes_are_well_formed(kinds: Numbers<Kind>, parts: Parts, nodes: [Node]) {
+proof fn nodes_keep_their_links(kinds: Numbers<Kind>, parts: Parts, nodes: [Node]) {
   require parts.are_valid(), nodes.size == parts.keys.size, parts.give_all(nodes, kinds)
-  claim is_well_formed(nodes)
-  claim every at, node in nodes { node.is_pinned == parts.pins.has(at) }
   claim every at, node in nodes {
-    every to: Int {
-      to == at or label_to(node.links, to) == label_to(parts.links[at], to)
-    }
-  }
-
-  prove every at, node in nodes {
     is_in_order(node.links)
       and node.is_pinned == parts.pins.has(at)
       and (every link in node.links { 0 <= link.to < nodes.size and link.to != at })
@@ -197,7 +189,21 @@ proof fn nodes_are_well_formed(kinds: Numbers<Kind>, parts: Parts, nodes: [Node]
   }
 }
 
-proof fn nodes_are_reversible(
+proof fn nodes_are_well_formed(kinds: Numbers<Kind>, parts: Parts, nodes: [Node]) {
+  require parts.are_valid(), nodes.size == parts.keys.size, parts.give_all(nodes, kinds)
+  claim is_well_formed(nodes)
+  claim every at, node in nodes { node.is_pinned == parts.pins.has(at) }
+  claim every at, node in nodes {
+    every to: Int {
+      to == at or label_to(node.links, to) == label_to(parts.links[at], to)
+    }
+  }
+
+  nodes_keep_their_links(kinds, parts, nodes)
+  nodes_agree_both_ways(kinds, parts, nodes, parts, nodes)
+}
+
+proof fn nodes_agree_both_ways(
   kinds: Numbers<Kind>,
   left: Parts,
   left_nodes: [Node],
@@ -207,10 +213,16 @@ proof fn nodes_are_reversible(
   require left.are_valid(), left_nodes.size == left.keys.size, left.give_all(left_nodes, kinds)
   require right.are_valid(), right_nodes.size == right.keys.size, right.give_all(right_nodes, kinds)
   require agree_both_ways(left.links, right.links)
-  claim are_reversible(left_nodes, right_nodes)
+  claim agree_both_ways(links_among(left_nodes), links_among(right_nodes))
 
-  nodes_are_well_formed(kinds, left, left_nodes)
-  nodes_are_well_formed(kinds, right, right_nodes)
+  nodes_keep_their_links(kinds, left, left_nodes)
+  nodes_keep_their_links(kinds, right, right_nodes)
+}
+
+// This only picks out one part of `are_two_way`.
+pub proof fn a_neighbor_has_a_link_back(nodes: [Node], from: Int, to: Int) {
+  require is_well_formed(nodes), is_linked(nodes, from, to)
+  claim is_linked(nodes, to, from)
 }
 
 spec fn have_equal_links(left: Links, right: Links, pairs: [Pair]) -> Bool {
