@@ -124,7 +124,6 @@ pub proof fn swapping_twins_gives_a_candidate(
   prove have_equal_numbers(graphs[left].nodes, graphs[right].nodes, other)
   prove have_all_pins(graphs, other)
   equal_links_join_alike(graphs[left].nodes, pairs, other)
-  prove keep_limits(graphs[left].nodes, limits, other)
 }
 
 pub spec fn have_same_links(nodes: [Node], pairs: [Pair], other: [Pair]) -> Bool {

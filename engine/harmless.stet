@@ -42,9 +42,7 @@ fn outlook(graph: Side, classes: Classes, side: Int, node: Int) -> List<(Int, In
 
     neighbors = graph.nodes_in(group)
     prove every neighbor in neighbors { label_to(graph.nodes[node].links, neighbor) == group.label }
-    for i, neighbor in neighbors {
-      invariant has_each(found, classes, side, neighbors[..i], group.label)
-
+    for neighbor in neighbors {
       class = classes.class_of[side][neighbor]
       if not classes.live.has(class) { continue }
       if classes.all[class].sizes[side] != 1 { return none }

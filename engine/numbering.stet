@@ -116,10 +116,8 @@ pub fn number<N: Key + Copy + Owned, E: Key + Copy + Owned>(
 
   var kinds = Numbers<Kind>()
   left_nodes = left_parts.nodes(edit kinds)
-  spec earlier = kinds
   right_nodes = right_parts.nodes(edit kinds)
 
-  proof kinds_last(earlier, kinds, left_parts, left_nodes)
   proof nodes_are_well_formed(kinds, left_parts, left_nodes)
   proof nodes_are_well_formed(kinds, right_parts, right_nodes)
   proof nodes_agree_both_ways(kinds, left_parts, left_nodes, right_parts, right_nodes)
@@ -129,9 +127,8 @@ pub fn number<N: Key + Copy + Owned, E: Key + Copy + Owned>(
       have_equal_numbers(left_nodes, right_nodes, pairs)
     }
   } by {
-    // Without these two steps, the proof takes a long search.
+    // Without this step, the proof takes a long search.
     prove have_equal_parts(left_parts, right_parts, pairs)
-    prove have_all_pins(left_parts, right_parts, pairs)
     nodes_match(kinds, left_parts, left_nodes, right_parts, right_nodes, pairs)
   }
 

@@ -155,7 +155,6 @@ proof fn adding_it_breaks_no_limit(stage: Stage, pairs: [Pair], pair: Pair, colo
   claim is_within_limits(stage, pairs + [pair], coloring)
 
   fewer = Coloring { ..coloring, colors: coloring.colors[..pairs.size] }
-  prove fewer.splits_no_piece(stage.graphs[left].nodes, pairs)
   prove if stage.is_coloring_of(pairs + [pair], coloring) { stage.is_coloring_of(pairs, fewer) }
   prove is_within_limits(stage, pairs, fewer)
   if stage.classes.allow_next(pair) {

@@ -301,8 +301,9 @@ proof fn links_agree_both_ways(
       }
     }
   } by {
-    // A label stands for one bundle, and a bundle for how many ends there are of each sort.
     (near, far) = (Pair { left: a, right: c }, Pair { left: b, right: d })
+
+    // A label stands for one bundle, and a bundle for how many ends there are of each sort.
     labels_match(labels, left_ends[a], left_links[a], right_ends[c], right_links[c], far)
     bundles_match(left, left_ends[a], right, right_ends[c], near, far)
   }
