@@ -5,7 +5,9 @@ import subgraph { Graph }
 
 // A row of nodes, each linked to the next.
 pub fn chain<N: Key + Copy + Owned>(size: Size, key: fn(Int) -> N) -> Graph<N, Int> {
-  edges = List.filled_by(size - 1, node => (Int(node), node + 1, 0))
+  var edges = List<(Int, Int, Int)>()
+  for node in 1..size { edges.push((node - 1, node, 0)) }
+
   Graph.undirected(List.filled_by(size, node => key(node)), edges)
 }
 

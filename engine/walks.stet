@@ -301,8 +301,10 @@ fn Walk.remove_unreachable(edit self) -> Int {
 
 // Whether to look for one graph's unreachable nodes here, which takes reading all of that graph.
 fn Walk.is_worth_a_look(self, side: Int) -> Bool {
-  // With no limits, every node can be reached. With any, the root's ceiling serves the whole walk.
+  // With no limits, every node can be reached.
   if @limits == no_limits { return false }
+
+  // What it finds at the root serves the whole walk.
   latest = @path.last() else return true
 
   // Looking on each first branch would make a descent quadratic.

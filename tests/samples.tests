@@ -9,7 +9,12 @@ import ../rules/limits { Limits }
 pub type Sample = Graph<Int, Int>
 
 // A chain whose keys are these letters.
-pub fn word(letters: Str) -> Graph<Char, Int> { chain(letters.size, at => Char(letters[at])) }
+pub fn word(letters: Str) -> Graph<Char, Int> {
+  keys = letters.char_list()
+  chain(keys.size, node => keys[node])
+}
+
+expect word("").nodes == [] and word("").edges == []
 
 // Three nodes in a row, with one key.
 pub fn path() -> Sample { chain(3, _ => 0) }
