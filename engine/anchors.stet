@@ -3,7 +3,6 @@
 // same for as far as their surroundings go, so this looks further. It only affects the order of the
 // search, so it can't make an answer wrong.
 
-import arrays
 import graph { UnionFind }
 import ../rules/mappings { Pair }
 import ./numbering { Node }
@@ -52,9 +51,11 @@ pub fn find_anchor(graphs: [List<Node>; 2], surveys: [List<Surroundings>; 2]) ->
   if graphs[left].any(node => node.is_pinned) { return none }
 
   sizes = [part_sizes(graphs[left], graphs[right]), part_sizes(graphs[right], graphs[left])]
-  if Comparison(graphs, sizes, by_kind(graphs)).only_pair() is some(pair) { return pair }
+  by_kind = [View.of_kinds(graphs[left]), View.of_kinds(graphs[right])]
+  if Comparison(graphs, sizes, by_kind).only_pair() is some(pair) { return pair }
 
-  Comparison(graphs, sizes, by_surroundings(surveys)).furthest_alike()
+  by_surroundings = [View.of_surroundings(surveys[left]), View.of_surroundings(surveys[right])]
+  Comparison(graphs, sizes, by_surroundings).furthest_alike()
 }
 
 // A part is a group of nodes that are joined through nodes whose kinds the other graph has.
@@ -72,14 +73,6 @@ fn part_sizes(nodes: [Node], others: [Node]) -> List<Int> {
   var sizes = List.filled(nodes.size, 0)
   for root in roots { sizes[root] += 1 }
   roots.map(root => sizes[root])
-}
-
-fn by_kind(graphs: Graphs) -> [View; 2] {
-  arrays.map(graphs, nodes => View(nodes.map(node => u64(node.kind))))
-}
-
-fn by_surroundings(surveys: [List<Surroundings>; 2]) -> [View; 2] {
-  arrays.map(surveys, survey => View(survey.map(around => u64(telling_hash(around)))))
 }
 
 fn Comparison.new(graphs: Graphs, sizes: PartSizes, take views: [View; 2]) -> Comparison {
@@ -143,6 +136,12 @@ fn Comparison.node_count(self) -> Int { @views.sum(view => view.nodes.size) }
 
 fn View.new(take hashes: List<u64>) -> View {
   View { nodes: List.filled_by(hashes.size, node => Int(node)), hashes }
+}
+
+fn View.of_kinds(nodes: [Node]) -> View { View(nodes.map(node => u64(node.kind))) }
+
+fn View.of_surroundings(survey: [Surroundings]) -> View {
+  View(survey.map(around => u64(telling_hash(around))))
 }
 
 fn View.nodes_like(self, first: Int) -> List<Int> {
